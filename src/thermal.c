@@ -1,0 +1,33 @@
+// The C side of thermal.stet.
+// files: thm
+// cc: -Ithm thm/load.c
+#include <string.h>
+
+#include "stet.h"
+#include "thm.h"
+
+static StetOutcome thermal_Model_load(Text constants, StetOutcome ok(Model *result)) {
+  thm_error error;
+  thm_model *model = thm_load(constants.data, &error);
+  if (model) return ok((Model *)model);
+  if (error.line == 0) return stet_fail("%s", error.message);
+  return stet_fail("line %ld: %s", error.line, error.message);
+}
+
+static void thermal_free_Model(Model *self) { thm_free((thm_model *)self); }
+
+static const thm_unit *find_unit(Model *self, Text name) {
+  // C would stop at a zero byte, and find a unit with a shorter name.
+  return strlen(name.data) == name.size ? thm_find((thm_model *)self, name.data) : NULL;
+}
+
+static UnitOrNone thermal_Model_find(Model *self, Text name) {
+  const thm_unit *unit = find_unit(self, name);
+  if (!unit) return (UnitOrNone){.is_some = false};
+  return (UnitOrNone){.is_some = true, .value = {
+    .name = name,
+    .min_load = unit->min_load,
+    .max_load = unit->max_load,
+    .constants_checksum = thm_checksum(unit),
+  }};
+}

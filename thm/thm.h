@@ -1,0 +1,48 @@
+/* thm: the fitted thermal model of oil-filled transformers. ANSI C.
+ *
+ * Temperatures are in degrees Celsius, times are in minutes, and a load is a
+ * multiple of the unit's rated load. A model doesn't change once it's loaded,
+ * so several threads may use one. */
+#ifndef THM_H
+#define THM_H
+
+/* A unit's constants, in the order of the file's columns. */
+enum {
+  THM_OIL_RISE,         /* top oil over ambient, at rated load */
+  THM_WINDING_RISE,     /* hot spot over top oil, at rated load */
+  THM_LOSS_RATIO,       /* load loss over no-load loss, at rated load */
+  THM_OIL_EXPONENT,     /* n */
+  THM_WINDING_EXPONENT, /* m */
+  THM_OIL_MINUTES,      /* the oil's time constant */
+  THM_WINDING_MINUTES,  /* the winding's time constant */
+  THM_CONSTANTS
+};
+
+typedef struct {
+  char *name;
+  long line; /* where the file declares it */
+  double constants[THM_CONSTANTS];
+  double min_load, max_load;
+} thm_unit;
+
+typedef struct thm_model thm_model;
+
+typedef struct {
+  long line; /* 0 if the error is about the whole file */
+  const char *message;
+} thm_error;
+
+/* Loads a constants file, or returns NULL and fills in the error. Each line
+ * has a unit's name, its constants, and its lowest and highest load, with
+ * blanks between them. A # starts a comment. */
+thm_model *thm_load(const char *path, thm_error *error);
+
+void thm_free(thm_model *model);
+
+/* Returns NULL if there's no such unit. The unit lasts as long as its model. */
+const thm_unit *thm_find(const thm_model *model, const char *name);
+
+/* A 32-bit checksum of the unit's constants, without its name or its range. */
+unsigned long thm_checksum(const thm_unit *unit);
+
+#endif
