@@ -1,6 +1,6 @@
 // The C side of thermal.stet.
 // files: thm
-// cc: -Ithm thm/load.c
+// cc: -Ithm thm/load.c thm/step.c -lm
 #include <string.h>
 
 #include "stet.h"
@@ -30,4 +30,19 @@ static UnitOrNone thermal_Model_find(Model *self, Text name) {
     .max_load = unit->max_load,
     .constants_checksum = thm_checksum(unit),
   }};
+}
+
+static StetOutcome thermal_Model_step(Model *self, Unit unit, TemperaturesOrNone start,
+                                      double load, double ambient, Duration length,
+                                      StetOutcome ok(Temperatures result)) {
+  const thm_unit *fitted = find_unit(self, unit.name);
+  if (!fitted || thm_checksum(fitted) != unit.constants_checksum) {
+    return fail_with_ConstantsChanged((ConstantsChanged){0});
+  }
+
+  thm_temperatures from = start.is_some
+    ? (thm_temperatures){.top_oil = start.value.top_oil, .hot_spot = start.value.hot_spot}
+    : thm_steady(fitted, load, ambient);
+  thm_temperatures end = thm_step(fitted, from, load, ambient, length / 60e6);
+  return ok((Temperatures){.top_oil = end.top_oil, .hot_spot = end.hot_spot});
 }

@@ -28,6 +28,10 @@ typedef struct {
 typedef struct thm_model thm_model;
 
 typedef struct {
+  double top_oil, hot_spot;
+} thm_temperatures;
+
+typedef struct {
   long line; /* 0 if the error is about the whole file */
   const char *message;
 } thm_error;
@@ -44,5 +48,15 @@ const thm_unit *thm_find(const thm_model *model, const char *name);
 
 /* A 32-bit checksum of the unit's constants, without its name or its range. */
 unsigned long thm_checksum(const thm_unit *unit);
+
+/* The temperatures at which the unit settles under this load and ambient.
+ * Aborts if the load is so large that they overflow. */
+thm_temperatures thm_steady(const thm_unit *unit, double load, double ambient);
+
+/* The temperatures after so many minutes at this load and ambient, from the
+ * given start. It keeps no state, so a step can be repeated. Aborts as
+ * thm_steady does. */
+thm_temperatures thm_step(const thm_unit *unit, thm_temperatures start, double load,
+                          double ambient, double minutes);
 
 #endif
