@@ -1,0 +1,76 @@
+// Reads a recorded load stream, which is CSV with one reading for each interval.
+import csv
+import time
+import ./thermal { Celsius }
+
+pub type Interval = Duration where it > 0s, "has to be longer than 0s"
+
+// `time` is when the interval starts, and `line` is where the file has it.
+pub data Reading { line: Int, time: Moment, load: F64, ambient: Celsius }
+
+// A line that isn't the next interval's reading.
+pub data Damage { line: Int, problem: Text }
+
+// The readings before the first damaged line. Nothing after that line can be replayed, since each
+// interval starts from the temperatures of the one before.
+pub data Stream { readings: List<Reading>, damage: Damage? }
+
+const columns: List<Text> = ["time", "load", "ambient"]
+
+pub fn parse(contents: [u8], interval: Interval) -> Stream {
+  var readings = List<Reading>()
+  read_rows(contents, interval, edit readings) catch damage { return Stream { readings, damage } }
+  Stream { readings, damage: none }
+}
+
+fn read_rows(contents: [u8], interval: Interval, edit readings: List<Reading>) {
+  var rows = csv.named_line_reader(',')
+  for line in contents.split('\n') {
+    match rows.add_line(line.strip_suffix("\r") else line) {
+      :row => readings.push(read_row(rows, readings.last()?.time, interval))
+      :need_input => {}
+      :invalid(reason) => fail Damage { line: rows.line, problem: "{reason.message()}" }
+    }
+  }
+
+  if rows.end() is :invalid(reason) {
+    fail Damage { line: rows.line, problem: "{reason.message()}" }
+  }
+
+  if not columns.all(column => rows.names.has(column)) { fail bad_header() }
+}
+
+fn bad_header() -> Damage {
+  Damage { line: 1, problem: "expected a header with the columns time, load and ambient" }
+}
+
+fn cell(rows: csv.LineReader, column: Str) -> Str {
+  (rows.get(column) else fail bad_header()).trim()
+}
+
+fn read_row(rows: csv.LineReader, previous: Moment?, interval: Interval) -> Reading {
+  line = rows.line
+  start = time.parse(cell(rows, "time"))
+    else fail Damage { line, problem: "the time isn't written like 2026-07-14T15:00:00Z" }
+
+  // A repeated row would count its interval twice, and a gap would leave one out.
+  if previous is some(before) and start - before != interval {
+    fail Damage {
+      line,
+      problem: "expected the reading for {before + interval}, {interval} after the one before",
+    }
+  }
+
+  load = finite_number(cell(rows, "load"))
+    else fail Damage { line, problem: "the load isn't a number" }
+  degrees = finite_number(cell(rows, "ambient"))
+    else fail Damage { line, problem: "the ambient isn't a number" }
+  ambient = Celsius.of(degrees)
+    else fail Damage { line, problem: "the ambient isn't above absolute zero" }
+  Reading { line, time: start, load, ambient }
+}
+
+fn finite_number(text: Str) -> F64? {
+  number = try text.to_float()
+  if number.is_finite() { number } else { none }
+}

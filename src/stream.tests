@@ -1,0 +1,71 @@
+const first_rows = "time,load,ambient\n2026-07-14T00:00:00Z,0.8,31.5\n"
+
+// Returns a stream's text, with a reading every 15 minutes at an ambient of 30.
+pub fn stream_text(loads: [F64]) -> Text {
+  start = time.parse("2026-07-14T00:00:00Z") else panic("that's a time")
+  var text = "time,load,ambient\n"
+  for index, load in loads { text.add("{start + 15m * index},{load},30\n") }
+  text
+}
+
+pub fn test_readings(loads: [F64]) -> List<Reading> { parse(stream_text(loads), 15m).readings }
+
+test "each load is read exactly as it was written" (loads: List<F64>) {
+  stream = parse(stream_text(loads), 15m)
+  good = loads.find_where(load => not load.is_finite()) else loads.size
+  expect stream.readings.map(reading => reading.load) == loads[..good]
+  expect stream.damage?.line == if good < loads.size { good + 2 } else { none }
+}
+
+test "a spreadsheet's export is read, with its columns in any order" {
+  text = "\u{feff}ambient,note,time,load\r\n\r\n-3,\"a, b\",2026-07-14T02:00:00+02:00, 1.25"
+  stream = parse(text, 15m)
+  expect stream.damage is none
+  expect stream.readings
+    == [Reading { line: 3, time: test_readings([1.0])[0].time, load: 1.25, ambient: -3.0 }]
+}
+
+// Returns what's wrong with a stream's second reading, and checks that only the first is kept.
+fn problem_with(row: [u8]) -> Text {
+  stream = parse(concat([first_rows, row, "\n2026-07-14T00:30:00Z,1,30\n"]), 15m)
+  damage = stream.damage else return "nothing"
+  expect stream.readings.size == 1 and damage.line == 3
+  damage.problem
+}
+
+test "a repeated, missing or earlier reading ends the stream" {
+  start = each(
+    "2026-07-14T00:00:00Z",
+    "2026-07-14T00:30:00Z",
+    "2026-07-13T23:45:00Z",
+    "9999-12-31T23:45:00Z",
+  )
+  expect problem_with("{start},1,30")
+    == "expected the reading for 2026-07-14T00:15:00.000Z, 900s after the one before"
+}
+
+test "a damaged row ends the stream" {
+  at = "2026-07-14T00:15:00Z"
+  expect problem_with("{at},1,30") == "nothing"
+  expect problem_with("noon,1,30") == "the time isn't written like 2026-07-14T15:00:00Z"
+  expect problem_with("{at},{each("", "x", "nan", "inf", "1e999")},30") == "the load isn't a number"
+  expect problem_with("{at},1,") == "the ambient isn't a number"
+  expect problem_with("{at},1,-273") == "the ambient isn't above absolute zero"
+  expect problem_with("{at},1") == "{csv.ErrorKind.wrong_cell_count.message()}"
+  expect problem_with("{at},1,\"30") == "{csv.ErrorKind.unclosed_quote.message()}"
+  expect problem_with([0xff]) == "{csv.ErrorKind.invalid_utf8.message()}"
+}
+
+test "a stream needs its header, though it may have no readings yet" {
+  expect parse("time,load,ambient\n", 15m) == Stream { readings: [], damage: none }
+  text =
+    each("", "time,load\n", "time,load\n2026-07-14T00:00:00Z,1\n", "2026-07-14T00:00:00Z,1,30\n")
+  expect parse(text, 15m) == Stream { readings: [], damage: bad_header() }
+}
+
+test "whatever byte is damaged, the readings are one interval apart" (position: u16, byte: u8) {
+  var contents = stream_text([0.5, 1.0, 1.5]).into_bytes()
+  contents[Int(position) % contents.size] = byte
+  readings = parse(contents, 15m).readings
+  for at in 1..readings.size { expect readings[at].time - readings[at - 1].time == 15m }
+}
