@@ -1,0 +1,81 @@
+// A unit's total, together with its resume point. Only `count` changes either, and it changes both.
+import crc
+import ./aging { Aging }
+import ./stream { Reading }
+import ./thermal { Temperatures }
+
+// An interval's position in its stream, counted from 1.
+pub type Position = Int where it >= 1
+
+// What the model made of one reading. The temperatures are those at the end of its interval.
+pub data Outcome { temperatures: Temperatures, aging: Aging }
+
+pub data Peak { interval: Position, time: Moment, load: F64, temperatures: Temperatures }
+
+pub type Tally {
+  // The first interval whose aging is missing from `aging_hours`.
+  pub readonly resume_at: Position,
+  pub readonly aging_hours: Aging,
+  // The last counted interval's temperatures, which the next one starts from.
+  pub readonly latest: Temperatures?,
+  pub readonly hottest: Peak?,
+  readings_checksum: u32,
+}
+  claim if @latest is some(last) { last.hot_spot >= last.top_oil },
+    "a hot spot is below its top oil"
+  claim if @hottest is some(peak) { peak.temperatures.hot_spot >= peak.temperatures.top_oil },
+    "a hot spot is below its top oil"
+  claim (@resume_at == 1) == (@latest is none), "the resume point has no temperatures to start from"
+  claim if @resume_at == 1 { @aging_hours == 0 }, "there's aging, but no counted interval"
+
+pub fn Tally.new() -> Tally {
+  claim result.resume_at == 1 and result.aging_hours == 0
+
+  Tally { resume_at: 1, aging_hours: 0, latest: none, hottest: none, readings_checksum: 0 }
+}
+
+// The number of intervals in the total, which is also the index of the next reading.
+pub fn Tally.counted(self) -> Int { @resume_at - 1 }
+
+pub fn Tally.has_room_for(self, aging: Aging) -> Bool {
+  @aging_hours.checked_add(aging) is not none
+}
+
+// Adds the interval at the resume point.
+pub fn Tally.count(edit self, reading: Reading, outcome: Outcome) {
+  proved require outcome.temperatures.hot_spot >= outcome.temperatures.top_oil
+  proved require @has_room_for(outcome.aging)
+  claim @resume_at == old @resume_at + 1
+  claim @aging_hours == old @aging_hours + outcome.aging
+  claim @latest is some(last) and identical(last, outcome.temperatures)
+
+  temperatures = outcome.temperatures
+  if @hottest is not some(peak) or temperatures.hot_spot > peak.temperatures.hot_spot {
+    @hottest = Peak { interval: @resume_at, time: reading.time, load: reading.load, temperatures }
+  }
+
+  @latest = temperatures
+  @aging_hours += outcome.aging
+  @readings_checksum = with_reading(@readings_checksum, reading)
+  @resume_at += 1
+}
+
+// Whether the stream still begins with the readings that were counted.
+pub fn Tally.is_from(self, readings: [Reading]) -> Bool {
+  claim if result { @counted() <= readings.size }
+
+  if readings.size < @counted() { return false }
+  var checksum: u32 = 0
+  for reading in readings[..@counted()] { checksum = with_reading(checksum, reading) }
+  checksum == @readings_checksum
+}
+
+// This covers a reading's values, and not how or where it's written. Saved reports depend on it.
+fn with_reading(earlier: u32, reading: Reading) -> u32 {
+  var checksum = earlier
+  for word in [u64.wrap(reading.time.micros()), reading.load.bits(), reading.ambient.bits()] {
+    checksum = crc.crc32c(checksum, word.le_bytes())
+  }
+
+  checksum
+}

@@ -1,0 +1,33 @@
+import ./stream { test_readings }
+import ./thermal { Celsius }
+
+fn tally_of(readings: [Reading], hot_spots: [Celsius]) -> Tally {
+  var tally = Tally.new()
+  for at, hot_spot in hot_spots {
+    temperatures = Temperatures { top_oil: 60.0 + F64(at), hot_spot }
+    tally.count(readings[at], Outcome { temperatures, aging: 0.1 })
+  }
+
+  tally
+}
+
+test "the peak is the first of the hottest intervals, with its own load and top oil" {
+  readings = test_readings([0.5, 1.2, 1.1, 0.7])
+  tally = tally_of(readings, [80.0, 120.0, 120.0, 90.0])
+  temperatures = Temperatures { top_oil: 61.0, hot_spot: 120.0 }
+  expect tally.hottest == Peak { interval: 2, time: readings[1].time, load: 1.2, temperatures }
+  expect tally.latest == Temperatures { top_oil: 63.0, hot_spot: 90.0 }
+  expect tally.resume_at == 5 and tally.aging_hours == 0.4
+}
+
+test "a stream may grow, but what was counted may not change" {
+  readings = test_readings([0.5, 1.2])
+  tally = tally_of(readings, [80.0, 120.0])
+  expect tally.is_from(readings) and tally.is_from(test_readings([0.5, 1.2, 9.0]))
+  expect tally.is_from([readings[0], Reading { ..readings[1], line: 40 }])
+
+  expect not tally.is_from(readings[..1])
+  expect not tally.is_from(test_readings([1.2, 0.5]))
+  expect not tally.is_from([readings[0], Reading { ..readings[1], ambient: 31.0 }])
+  expect not tally.is_from(readings.map(reading => Reading { ..reading, time: reading.time + 24h }))
+}
