@@ -1,0 +1,111 @@
+// Steps a unit's readings through the library, and counts each interval once it has an answer.
+import ./aging
+import ./stream { Interval, Reading }
+import ./tally { Outcome, Tally }
+import ./thermal { Model, Temperatures, Thermal, Unit }
+
+// Why the interval at the resume point wasn't counted.
+pub type Halt = out_of_range | constants_changed | too_much_aging
+
+pub fn accepts(unit: Unit, load: F64) -> Bool {
+  claim result == (unit.min_load <= load <= unit.max_load)
+
+  load >= unit.min_load and load <= unit.max_load
+}
+
+// Counts the readings from the tally's resume point on. If it fails, the tally has every interval
+// before the one that's at fault.
+pub fn replay(
+  model: Model,
+  unit: Unit,
+  interval: Interval,
+  readings: [Reading],
+  edit tally: Tally,
+) {
+  require tally.counted() <= readings.size
+
+  // The total grows by the aging of each interval that was worked out, and the resume point moves
+  // past just those intervals.
+  claim tally.aging_hours.units
+    == old tally.aging_hours.units + work_out.calls.sum(call => if call.result is some(outcome) {
+      outcome.aging.units
+    } else {
+      0
+    })
+
+  claim tally.resume_at
+    == old tally.resume_at + work_out.calls.count(call => call.result is not none)
+
+  // The readings are worked out in order, each from the temperatures of the one before.
+  claim before work_out(_, _, _, reading, so_far) {
+    so_far.resume_at == old tally.resume_at + work_out.calls.count(call => call.result is not none)
+      and identical(reading, readings[so_far.resume_at - 1])
+  }
+
+  claim before work_out(_, _, _, _, so_far) {
+    identical(so_far, old tally)
+      or last work_out returned previous and identical(so_far.latest, some(previous.temperatures))
+  }
+
+  // Aging is never taken back, no reading is left over, and none is made up.
+  claim tally.aging_hours >= old tally.aging_hours
+  claim if succeeds {
+    tally.resume_at == readings.size + 1
+  } else {
+    tally.resume_at <= readings.size
+  }
+
+  // No load outside the range is counted or stepped, and a rejection points at such a load.
+  claim every at in old tally.resume_at - 1..tally.resume_at - 1 {
+    unit.min_load <= readings[at].load <= unit.max_load
+  }
+
+  claim before Thermal.step(_, _, _, load, _, _) { unit.min_load <= load <= unit.max_load }
+  claim if fails {
+    (fails Halt.out_of_range)
+      == not (unit.min_load <= readings[tally.resume_at - 1].load <= unit.max_load)
+  }
+
+  while tally.counted() < readings.size {
+    reading = readings[tally.counted()]
+    tally.count(reading, work_out(model, unit, interval, reading, tally))
+  }
+}
+
+// Works out the interval at the resume point. It can't change the tally, so whatever goes wrong
+// here leaves no trace in the total.
+fn work_out(
+  model: Model,
+  unit: Unit,
+  interval: Interval,
+  reading: Reading,
+  tally: Tally,
+) -> Outcome {
+  // The library is given the reading as it was recorded, and the outcome is its answer.
+  claim before Thermal.step(_, asked, start, load, ambient, length) {
+    identical(asked, unit)
+      and identical(start, tally.latest)
+      and identical(load, reading.load)
+      and identical(ambient, reading.ambient)
+      and length == interval
+  }
+
+  claim if succeeds {
+    any Thermal.step(_, _, _, _, _, _) returned answer { identical(answer, result.temperatures) }
+  }
+
+  claim if succeeds {
+    aging.during(interval, result.temperatures.hot_spot) == result.aging
+  }
+
+  if not accepts(unit, reading.load) { fail Halt.out_of_range }
+  temperatures = model.step(
+    unit, tally.latest, reading.load, reading.ambient, interval,
+  ) catch thermal.ConstantsChanged(_) {
+    fail Halt.constants_changed
+  }
+
+  hours = aging.during(interval, temperatures.hot_spot) else fail Halt.too_much_aging
+  if not tally.has_room_for(hours) { fail Halt.too_much_aging }
+  Outcome { temperatures, aging: hours }
+}
