@@ -1,11 +1,23 @@
 // Steps a unit's readings through the library, and counts each interval once it has an answer.
+import runtime
+import tasks
 import ./aging
 import ./stream { Interval, Reading }
 import ./tally { Outcome, Tally }
 import ./thermal { Model, Temperatures, Thermal, Unit }
 
 // Why the interval at the resume point wasn't counted.
-pub type Halt = out_of_range | constants_changed | too_much_aging
+pub type Halt =
+  | out_of_range
+  | constants_changed
+  | too_much_aging
+  | library_failed
+  | hot_spot_below_top_oil
+
+// A crash that comes back this often is caused by the input, and more tries wouldn't get past it.
+pub const max_tries = 3
+
+pub fn find_unit(model: Model, name: Str) -> Unit? { despite_crashes(() => model.find(name)) }
 
 pub fn accepts(unit: Unit, load: F64) -> Bool {
   claim result == (unit.min_load <= load <= unit.max_load)
@@ -98,14 +110,36 @@ fn work_out(
     aging.during(interval, result.temperatures.hot_spot) == result.aging
   }
 
+  claim if succeeds { result.temperatures.hot_spot >= result.temperatures.top_oil }
+  claim (fails Halt.out_of_range) == not (unit.min_load <= reading.load <= unit.max_load)
+
   if not accepts(unit, reading.load) { fail Halt.out_of_range }
-  temperatures = model.step(
-    unit, tally.latest, reading.load, reading.ambient, interval,
-  ) catch thermal.ConstantsChanged(_) {
-    fail Halt.constants_changed
-  }
+  temperatures = despite_crashes(() => {
+    model.step(
+      unit, tally.latest, reading.load, reading.ambient, interval,
+    ) catch thermal.ConstantsChanged(_) {
+      fail Halt.constants_changed
+    }
+  })
 
   hours = aging.during(interval, temperatures.hot_spot) else fail Halt.too_much_aging
   if not tally.has_room_for(hours) { fail Halt.too_much_aging }
   Outcome { temperatures, aging: hours }
+}
+
+// Repeats a call of the library that crashed. The model has to come from `reopen.after_crash`,
+// which rebuilds it from its file for the next try.
+fn despite_crashes<R: Copy + Owned>(call: concurrent fn() -> R fails Halt) -> R {
+  for _ in 0..max_tries {
+    return tasks.isolated(call) catch tasks.StopReport(report) {
+      if report.reason is not :panic { panic("nothing limits or cancels a call of the library") }
+
+      // The guarded claim refused the answer. That's not a crash, and the library would say it
+      // again.
+      if runtime.last_stop()?.kind == "Ensures" { fail Halt.hot_spot_below_top_oil }
+      continue
+    }
+  }
+
+  fail Halt.library_failed
 }

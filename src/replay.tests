@@ -1,3 +1,4 @@
+import sim
 import ./stream { test_readings }
 import ./thermal { test_model, test_unit }
 
@@ -59,4 +60,94 @@ test "aging that doesn't fit, alone or in the total, is refused" {
   var tally = Tally.new()
   expect replay(test_model(), test_unit("T1"), 15m, readings, edit tally) fails :too_much_aging
   expect tally == replayed(readings[..counted])
+}
+
+// What the next call of a faulty library does.
+pub type Fault = works | crashes_first | crashes_after_stepping | swaps_temperatures
+
+// This is apart from the library, since a panic while a shared value is edited would end the test.
+pub port Faults {
+  next() -> Fault
+}
+
+pub shared type FaultList { pub faults: List<Fault> }
+
+pub FaultList is Faults {
+  fn next(edit self) -> Fault {
+    if @faults.is_empty() { :works } else { @faults.remove(0) }
+  }
+}
+
+// Stands in front of the real library. A test can't survive the real one's crash, so
+// test/crashes.sh tries that.
+pub type FaultyLibrary {}
+
+pub FaultyLibrary is Thermal {
+  forward load
+
+  fn find(self, model: Model, name: Str) -> Unit? {
+    if Faults.next() is :crashes_first { panic("the library crashed") }
+    model.find(name)
+  }
+
+  fn step(
+    self,
+    model: Model,
+    unit: Unit,
+    start: Temperatures?,
+    load: F64,
+    ambient: thermal.Celsius,
+    length: Duration,
+  ) -> Temperatures {
+    fault = Faults.next()
+    if fault is :crashes_first { panic("the library crashed") }
+    answer = model.step(unit, start, load, ambient, length)
+    if fault is :crashes_after_stepping { panic("the library crashed") }
+    if fault is not :swaps_temperatures { return answer }
+    Temperatures { top_oil: answer.hot_spot, hot_spot: answer.top_oil }
+  }
+}
+
+// Replays the readings as far as it can with these faults, and says why it stopped.
+fn replayed_with(faults: [Fault], readings: [Reading]) -> (Tally, Halt?) {
+  (model, unit) = (test_model(), test_unit("T1"))
+  var tally = Tally.new()
+  sim.allow_panics(faults.count(fault => fault is not :works))
+  with Faults = FaultList { faults }, Thermal = FaultyLibrary {} {
+    replay(model, unit, 15m, readings, edit tally) catch halt { return (tally, halt) }
+  }
+
+  (tally, none)
+}
+
+type Crashes = Int where 0 <= it < max_tries
+
+test "crashes change nothing in the tally" (steps: List<(Percent, Crashes, Bool)>) {
+  readings = test_readings(steps.map(step => F64(step.0) / 100.0))
+  var faults = List<Fault>()
+  for (_, crashes, is_late) in steps {
+    faults.grow_by(crashes, if is_late { :crashes_after_stepping } else { :crashes_first })
+    faults.push(:works)
+  }
+
+  expect replayed_with(faults, readings) == (replayed(readings), none)
+}
+
+test "an interval that always crashes is left as the resume point" {
+  readings = test_readings([0.9, 1.3, 1.0])
+  faults: List<Fault> = [:works, :crashes_first, :crashes_after_stepping, :crashes_first]
+  expect replayed_with(faults, readings) == (replayed(readings[..1]), :library_failed)
+}
+
+test "a hot spot below its top oil is refused as it arrives" {
+  readings = test_readings([0.9, 1.3, 1.0])
+  expect replayed_with([:works, :swaps_temperatures], readings)
+    == (replayed(readings[..1]), :hot_spot_below_top_oil)
+}
+
+test "looking a unit up survives a crash too" {
+  sim.allow_panics(1)
+  with Faults = FaultList { faults: [:crashes_first] }, Thermal = FaultyLibrary {} {
+    expect find_unit(test_model(), "T2") == test_unit("T2")
+  }
 }
