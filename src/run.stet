@@ -1,0 +1,83 @@
+// Takes one stream from its file to its entry in the report.
+import io
+import system
+import ./replay { Halt }
+import ./report { Entry, Report, Status }
+import ./stream { Interval, Reading }
+import ./tally { Tally }
+import ./thermal { Model, Unit }
+
+// A unit's stream. `label` is the file's name as the user gave it.
+pub data Job { unit_name: Text, path: Path, label: Text, interval: Interval }
+
+// Why a stream wasn't replayed to its end. `others` are faults that lie further on.
+data Stopped { reason: Text, others: List<Text> = [] }
+
+// Replays as much of the stream as it can, and returns whether that was all of it.
+pub fn run_job(model: Model, job: Job, edit report: Report) -> Bool {
+  var tally = Tally.new(), status: Status = :complete
+  _ = replay_stream(model, job, edit tally) catch Stopped(stopped) {
+    for problem in [stopped.reason] + stopped.others {
+      Log.line("thermal: {system.unquoted_line("{job.label}: {problem}")}")
+    }
+
+    status = :stopped("{job.label}: {stopped.reason}")
+  }
+
+  report.units[job.unit_name] = Entry { status, tally }
+  status is :complete
+}
+
+fn replay_stream(model: Model, job: Job, edit tally: Tally) {
+  unit = find_unit(model, job.unit_name)
+  contents = io.read(job.path) catch e { fail Stopped { reason: "{e.reason}" } }
+  recorded = stream.parse(contents, job.interval)
+  replay.replay(model, unit, job.interval, recorded.readings, edit tally) catch halt {
+    fail stopped_by(halt, unit, recorded.readings, tally.counted())
+  }
+
+  if recorded.damage is some(damage) {
+    fail Stopped { reason: "{place(damage.line, recorded.readings.size)}: {damage.problem}" }
+  }
+}
+
+fn find_unit(model: Model, name: Str) -> Unit {
+  found = replay.find_unit(model, name) catch halt { fail Stopped { reason: explain(halt) } }
+  found else fail Stopped { reason: "the constants file has no unit named {name}" }
+}
+
+// Lists each later load that's out of range too, so that they can all be mended at once.
+fn stopped_by(halt: Halt, unit: Unit, readings: [Reading], index: Int) -> Stopped {
+  reading = readings[index]
+  reason = if halt is :out_of_range {
+    rejection(unit, reading, index)
+  } else {
+    "{place(reading.line, index)}: {explain(halt)}"
+  }
+
+  var others = List<Text>()
+  for later in index + 1..readings.size {
+    if not replay.accepts(unit, readings[later].load) {
+      others.push(rejection(unit, readings[later], later))
+    }
+  }
+
+  Stopped { reason, others }
+}
+
+fn rejection(unit: Unit, reading: Reading, index: Int) -> Text {
+  range = "{unit.min_load} to {unit.max_load}"
+  "{place(reading.line, index)}: {explain(:out_of_range)} ({reading.load} isn't in {range})"
+}
+
+fn place(line: Int, index: Int) -> Text { "line {line}, interval {index + 1}" }
+
+fn explain(halt: Halt) -> Text {
+  match halt {
+    :out_of_range => "the load is outside the unit's range"
+    :constants_changed => "the unit's constants changed during the run"
+    :too_much_aging => "the aging is too large to count"
+    :library_failed => "the library failed on each of {replay.max_tries} tries"
+    :hot_spot_below_top_oil => "the library returned a hot spot below the top oil"
+  }
+}
