@@ -1,4 +1,4 @@
-// thermal --constants FILE STREAM...
+// thermal --constants FILE --report FOLDER STREAM...
 //
 // Replays load streams through the C thermal model, and totals each unit's insulation aging.
 import cli
@@ -7,8 +7,8 @@ import io
 import reopen
 import system
 import ./replay
-import ./report { Report }
 import ./run { Job }
+import ./store { Store }
 import ./stream { Interval }
 import ./tally { Tally }
 import ./thermal { Model, Thermal }
@@ -22,11 +22,14 @@ type Streams = List<cli.File> where it.size > 0
 // Replays load streams through each transformer's thermal model, and totals its insulation aging.
 data Options {
   constants: cli.File,       // each unit's fitted constants and range of load
+  report: cli.File,          // where report.json is kept, and resumed from
   interval: Interval = 15m,  // the time from one reading to the next
   streams: Streams,          // a file named UNIT.csv, with the columns time, load and ambient
 }
 
-Options is cli.Cli { constants as "--constants FILE", streams as "STREAM" }
+Options is cli.Cli {
+  constants as "--constants FILE", report as "--report FOLDER", streams as "STREAM"
+}
 
 // What ends the whole run, and not just one stream.
 data Failure { exit_code: u8, message: Text }
@@ -54,12 +57,20 @@ fn run_all(options: Options) -> Bool {
     fail Failure { exit_code: 2, message: "{options.constants.text()}: {e.message}" }
   }
 
-  var report = Report { units: Map() }, is_complete = true
-  for job in jobs {
-    if not run.run_job(model, job, edit report) { is_complete = false }
+  var store = Store.open(options.report.path()) catch e {
+    fail Failure { exit_code: 2, message: e.message }
   }
 
-  io.with_stdout(add => add(report.summary())) catch e {
+  var is_complete = true
+  for job in jobs {
+    if not run.run_job(model, job, edit store) { is_complete = false }
+  }
+
+  store.save() catch e {
+    fail Failure { exit_code: 3, message: "the report wasn't saved: {e}" }
+  }
+
+  io.with_stdout(add => add(store.report.summary())) catch e {
     fail Failure { exit_code: 3, message: "the summary is incomplete: {e}" }
   }
 

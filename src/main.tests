@@ -1,8 +1,11 @@
 // These tests run the real main on a simulated machine, with the real library.
-import server/scenarios { CommandResult, run_command, start_command, write_file }
+import json
+import server/scenarios {
+  CommandResult, check_concurrent, read_file, run_command, start_command, write_file,
+}
 import ./stream { stream_text }
 
-const options = "--constants testdata/constants.txt"
+const options = "--constants testdata/constants.txt --report out"
 
 // Runs a test's commands on a machine that has streams for two units.
 fn with_tool(scene: fn()) {
@@ -80,7 +83,7 @@ test "a mistake in the command line or the constants ends the run with 2" with s
     expect thermal("").exit_code == 2 and thermal("--interval 0s T1.csv").exit_code == 2
     expect thermal("T1.csv wave/T1.csv")
       == CommandResult { exit_code: 2, stderr: "thermal: there's more than one stream for T1\n" }
-    expect run_command("--constants testdata/duplicate.txt T1.csv") == CommandResult {
+    expect run_command("--constants testdata/duplicate.txt --report out T1.csv") == CommandResult {
       exit_code: 2,
       stderr: "thermal: testdata/duplicate.txt: line 3: this unit is already declared\n",
     }
@@ -93,4 +96,104 @@ test "a reader that goes away ends the tool with 141" with scenarios {
     process.close_output()
     expect process.wait_for_exit(1m) == 141
   })
+}
+
+fn saved_report() -> Text { read_file("out/report.json") else "no report" }
+
+test "the report has the total, the resume point and why a stream stopped" with scenarios {
+  with_tool(() => {
+    write_file("T1.csv", stream_text([1.0, 1.0, 2.5]))
+    _ = thermal("T1.csv")
+    saved = json.parse(saved_report())
+    unit = saved.at("units").at("T1")
+    expect unit.at("status").at("stopped").text().starts_with("T1.csv: line 4, interval 3: ")
+    expect unit.at("tally").at("resume_at").int() == 3
+    expect unit.at("tally").at("aging_hours").float() == 0.5
+    expect unit.at("tally").at("hottest").at("temperatures").at("hot_spot").float() == 110.0
+  })
+}
+
+type Percent = Int where 0 <= it <= 200
+
+test "a stream that's mended or has grown ends as if it had been replayed at once" (
+  percents: List<Percent>,
+  cut: u8,
+  is_rejected: Bool,
+) with scenarios {
+  loads = percents.map(percent => F64(percent) / 100.0)
+  var first_loads = copy loads[..Int(cut) % (loads.size + 1)]
+  if is_rejected { first_loads += [7.0, 1.0] }
+  with_tool(() => {
+    write_file("T1.csv", stream_text(first_loads))
+    expect thermal("T1.csv").exit_code == if is_rejected { 1 } else { 0 }
+    write_file("T1.csv", stream_text(loads))
+    at_once = run_command("--constants testdata/constants.txt --report new T1.csv")
+    for _ in 0..2 {
+      expect thermal("T1.csv") == at_once and saved_report() == read_file("new/report.json")
+    }
+  })
+}
+
+test "a unit that isn't named keeps its entry" with scenarios {
+  with_tool(() => {
+    _ = thermal("T1.csv")
+    expect row(thermal("wave/T2.csv"), "T1") == "complete 5 1.000"
+  })
+}
+
+test "a total isn't continued with other readings, constants or intervals" with scenarios {
+  whole = stream_text([1.0, 1.0, 1.0, 1.0])
+  (arguments, text, obstacle) = each(
+    (options, stream_text([1.0, 1.1, 1.0, 1.0, 1.0]), "the report's total is from other readings"),
+    (options, stream_text([1.0, 1.0]), "the report's total is from other readings"),
+    (options, whole.replace(",1,", ",x,"), "line 2, interval 1: the load isn't a number"),
+    ("{options} --interval 5m", whole, "the report's total is from another --interval"),
+    (
+      "--constants testdata/refitted.txt --report out",
+      whole,
+      "the report's total is from other constants",
+    ),
+  )
+  with_tool(() => {
+    first = thermal("T1.csv")
+    write_file("T1.csv", text)
+    result = run_command("{arguments} T1.csv")
+    expect result.exit_code == 1 and result.stderr == "thermal: T1.csv: can't resume: {obstacle}\n"
+    expect row(result, "T1") == "stopped 5 1.000"
+
+    write_file("T1.csv", whole)
+    expect thermal("T1.csv") == first
+  })
+}
+
+test "a range may be widened, but not narrowed past a load that was counted" with scenarios {
+  with_tool(() => {
+    write_file("T2.csv", stream_text([1.0, 1.8, 1.0]))
+    expect row(thermal("T2.csv"), "T2").starts_with("stopped 2")
+    widened = run_command("--constants testdata/refitted.txt --report out T2.csv")
+    expect row(widened, "T2").starts_with("complete 4")
+    expect thermal("T2.csv").stderr
+      .starts_with("thermal: T2.csv: can't resume: line 3, interval 2: the load is outside")
+  })
+}
+
+test "a damaged report is refused and left as it is" with scenarios {
+  (good, bad) = each(
+    ("units", "unit"),
+    (`"hot_spot": 110`, `"hot_spot": 80`),
+    (`"resume_at": 5`, `"resume_at": 1`),
+  )
+  with_tool(() => {
+    _ = thermal("T1.csv")
+    damaged = saved_report().replace(good, bad)
+    write_file("out/report.json", damaged)
+    result = thermal("T1.csv")
+    expect result.exit_code == 2 and result.stderr.contains("report.json is damaged")
+    expect saved_report() == damaged
+  })
+}
+
+test "two runs at once act as if one ran after the other" with scenarios {
+  second = each("T1.csv", "wave/T2.csv")
+  with_tool(() => check_concurrent("{options} T1.csv", "{options} {second}", busy: ["another run"]))
 }

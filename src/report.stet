@@ -1,12 +1,21 @@
 // What's known about each unit.
+import json { Json }
 import unicode
 import ./tally { Tally }
 
 // How a unit's latest replay ended.
 pub type Status = complete | stopped(Text)
 
-pub data Entry { status: Status, tally: Tally }
+// What a total was worked out with, besides the readings. A unit's range isn't part of it, so that
+// a stream can be resumed once a range that was too narrow has been widened.
+pub data Basis { constants_checksum: u32, interval_seconds: F64 }
+
+// `basis` is none until the unit has been found in the constants file.
+pub data Entry { status: Status, basis: Basis?, tally: Tally }
+
 pub data Report { units: Map<Text, Entry> }
+
+pub Report is Json { is_saved = true }
 
 // A table for people, with the most aged unit first.
 pub fn Report.summary(self) -> Text {

@@ -2,8 +2,9 @@
 import io
 import system
 import ./replay { Halt }
-import ./report { Entry, Report, Status }
-import ./stream { Interval, Reading }
+import ./report { Basis, Entry }
+import ./store { Store }
+import ./stream { Damage, Interval, Reading, Stream }
 import ./tally { Tally }
 import ./thermal { Model, Unit }
 
@@ -13,32 +14,68 @@ pub data Job { unit_name: Text, path: Path, label: Text, interval: Interval }
 // Why a stream wasn't replayed to its end. `others` are faults that lie further on.
 data Stopped { reason: Text, others: List<Text> = [] }
 
-// Replays as much of the stream as it can, and returns whether that was all of it.
-pub fn run_job(model: Model, job: Job, edit report: Report) -> Bool {
-  var tally = Tally.new(), status: Status = :complete
-  _ = replay_stream(model, job, edit tally) catch Stopped(stopped) {
+// Replays as much as it can of what the report lacks, and returns whether the stream is complete.
+pub fn run_job(model: Model, job: Job, edit store: Store) -> Bool {
+  var entry = copy store.report.units.get(job.unit_name)
+    else Entry { status: :complete, basis: none, tally: Tally.new() }
+  entry.status = :complete
+  _ = replay_stream(model, job, edit entry) catch Stopped(stopped) {
     for problem in [stopped.reason] + stopped.others {
       Log.line("thermal: {system.unquoted_line("{job.label}: {problem}")}")
     }
 
-    status = :stopped("{job.label}: {stopped.reason}")
+    entry.status = :stopped("{job.label}: {stopped.reason}")
   }
 
-  report.units[job.unit_name] = Entry { status, tally }
-  status is :complete
+  store.put(job.unit_name, entry)
+  entry.status is :complete
 }
 
-fn replay_stream(model: Model, job: Job, edit tally: Tally) {
+fn replay_stream(model: Model, job: Job, edit entry: Entry) {
   unit = find_unit(model, job.unit_name)
   contents = io.read(job.path) catch e { fail Stopped { reason: "{e.reason}" } }
   recorded = stream.parse(contents, job.interval)
-  replay.replay(model, unit, job.interval, recorded.readings, edit tally) catch halt {
-    fail stopped_by(halt, unit, recorded.readings, tally.counted())
+  basis = Basis {
+    constants_checksum: unit.constants_checksum,
+    interval_seconds: job.interval.float_seconds(),
   }
 
-  if recorded.damage is some(damage) {
-    fail Stopped { reason: "{place(damage.line, recorded.readings.size)}: {damage.problem}" }
+  if obstacle_to_resuming(entry, basis, unit, recorded) is some(obstacle) {
+    fail Stopped { reason: "can't resume: {obstacle}" }
   }
+
+  entry.basis = basis
+  replay.replay(model, unit, job.interval, recorded.readings, edit entry.tally) catch halt {
+    fail stopped_by(halt, unit, recorded.readings, entry.tally.counted())
+  }
+
+  if recorded.damage is some(damage) { fail Stopped { reason: describe(damage, recorded) } }
+}
+
+// A total may only be continued if a new replay would have reached the same one.
+fn obstacle_to_resuming(entry: Entry, basis: Basis, unit: Unit, recorded: Stream) -> Text? {
+  counted = entry.tally.counted()
+  if counted == 0 { return none }
+  if entry.basis?.constants_checksum != basis.constants_checksum {
+    return "the report's total is from other constants"
+  }
+
+  if entry.basis != basis { return "the report's total is from another --interval" }
+  if recorded.readings.size < counted and recorded.damage is some(damage) {
+    return describe(damage, recorded)
+  }
+
+  if not entry.tally.is_from(recorded.readings) {
+    return "the report's total is from other readings"
+  }
+
+  index =
+    try recorded.readings[..counted].find_where(reading => not replay.accepts(unit, reading.load))
+  rejection(unit, recorded.readings[index], index)
+}
+
+fn describe(damage: Damage, recorded: Stream) -> Text {
+  "{place(damage.line, recorded.readings.size)}: {damage.problem}"
 }
 
 fn find_unit(model: Model, name: Str) -> Unit {

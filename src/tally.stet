@@ -1,5 +1,6 @@
 // A unit's total, together with its resume point. Only `count` changes either, and it changes both.
 import crc
+import json { Json }
 import ./aging { Aging }
 import ./stream { Reading }
 import ./thermal { Temperatures }
@@ -27,6 +28,8 @@ pub type Tally {
     "a hot spot is below its top oil"
   claim (@resume_at == 1) == (@latest is none), "the resume point has no temperatures to start from"
   claim if @resume_at == 1 { @aging_hours == 0 }, "there's aging, but no counted interval"
+
+pub Tally is Json
 
 pub fn Tally.new() -> Tally {
   claim result.resume_at == 1 and result.aging_hours == 0

@@ -8,7 +8,7 @@ printf 'time,load,ambient\n2026-07-14T00:00:00Z,1,30\n' > T1.csv
 check() {
   printf "$1" > constants
   code=0
-  "$PROGRAM" --constants constants T1.csv > out 2> err || code=$?
+  "$PROGRAM" --constants constants --report report T1.csv > out 2> err || code=$?
   if [ "$code" != "$2" ] || [ "$(cat err)" != "$3" ]; then
     echo "$1: expected $2 and '$3', but got $code and '$(cat err)'"
     exit 1
