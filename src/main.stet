@@ -8,7 +8,7 @@ import reopen
 import system
 import ./replay
 import ./run { Job }
-import ./store { Store }
+import ./store { SaveEvery, Store }
 import ./stream { Interval }
 import ./tally { Tally }
 import ./thermal { Model, Thermal }
@@ -21,10 +21,11 @@ type Streams = List<cli.File> where it.size > 0
 
 // Replays load streams through each transformer's thermal model, and totals its insulation aging.
 data Options {
-  constants: cli.File,       // each unit's fitted constants and range of load
-  report: cli.File,          // where report.json is kept, and resumed from
+  constants: cli.File,  // each unit's fitted constants and range of load
+  report: cli.File,  // where report.json is kept, and resumed from
   interval: Interval = 15m,  // the time from one reading to the next
-  streams: Streams,          // a file named UNIT.csv, with the columns time, load and ambient
+  save_every: SaveEvery = 100_000,  // save the report after every N intervals
+  streams: Streams,  // a file named UNIT.csv, with the columns time, load and ambient
 }
 
 Options is cli.Cli {
@@ -57,17 +58,12 @@ fn run_all(options: Options) -> Bool {
     fail Failure { exit_code: 2, message: "{options.constants.text()}: {e.message}" }
   }
 
-  var store = Store.open(options.report.path()) catch e {
+  var store = Store.open(options.report.path(), options.save_every) catch e {
     fail Failure { exit_code: 2, message: e.message }
   }
 
-  var is_complete = true
-  for job in jobs {
-    if not run.run_job(model, job, edit store) { is_complete = false }
-  }
-
-  store.save() catch e {
-    fail Failure { exit_code: 3, message: "the report wasn't saved: {e}" }
+  is_complete = run.run_jobs(model, jobs, edit store) catch e {
+    fail Failure { exit_code: 3, message: "the report wasn't saved: {e.unquoted()}" }
   }
 
   io.with_stdout(add => add(store.report.summary())) catch e {

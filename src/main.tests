@@ -3,6 +3,8 @@ import json
 import server/scenarios {
   CommandResult, check_concurrent, read_file, run_command, start_command, write_file,
 }
+import ./aging
+import ./report
 import ./stream { stream_text }
 
 const options = "--constants testdata/constants.txt --report out"
@@ -196,4 +198,32 @@ test "a damaged report is refused and left as it is" with scenarios {
 test "two runs at once act as if one ran after the other" with scenarios {
   second = each("T1.csv", "wave/T2.csv")
   with_tool(() => check_concurrent("{options} T1.csv", "{options} {second}", busy: ["another run"]))
+}
+
+test "after a kill, a power loss or a failing disk, the next run reaches the same report"
+    with scenarios {
+  with_tool(() => {
+    streams = "T1.csv wave/T2.csv"
+    at_once = run_command("--constants testdata/constants.txt --report new {streams}")
+    write_file("T1.csv", stream_text([1.0]))
+    _ = thermal("T1.csv")
+    write_file("T1.csv", stream_text([1.0, 1.0, 1.0, 1.0]))
+    exit_code = simulate(() => thermal("--save-every 2 {streams}").exit_code)
+    if exit_code == 0 { expect saved_report() == read_file("new/report.json") }
+
+    // Each of T1's intervals is a quarter of an hour at the normal rate.
+    saved = json.decode<report.Report>(saved_report()).units["T1"]
+    expect saved.tally.counted() >= 1
+      and saved.tally.aging_hours == aging.Hours.units(250_000_000) * saved.tally.counted()
+
+    expect thermal(streams) == at_once and saved_report() == read_file("new/report.json")
+  })
+}
+
+test "finished work isn't stepped again" with scenarios {
+  with_tool(() => {
+    _ = thermal("--save-every 3 T1.csv wave/T2.csv")
+    _ = thermal("T1.csv wave/T2.csv")
+    expect Thermal.step.calls.size == 8
+  })
 }

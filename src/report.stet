@@ -3,8 +3,8 @@ import json { Json }
 import unicode
 import ./tally { Tally }
 
-// How a unit's latest replay ended.
-pub type Status = complete | stopped(Text)
+// How a unit's latest replay ended. It stays :unfinished if the run was killed.
+pub type Status = unfinished | complete | stopped(Text)
 
 // What a total was worked out with, besides the readings. A unit's range isn't part of it, so that
 // a stream can be resumed once a range that was too narrow has been widened.
@@ -33,6 +33,7 @@ pub fn Report.summary(self) -> Text {
 
 fn summary_row(name: Str, entry: Entry) -> List<Text> {
   status = match entry.status {
+    :unfinished => "unfinished"
     :complete => "complete"
     :stopped(_) => "stopped"
   }

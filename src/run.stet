@@ -1,8 +1,8 @@
-// Takes one stream from its file to its entry in the report.
+// Takes each stream from its file to its entry in the report.
 import io
 import system
 import ./replay { Halt }
-import ./report { Basis, Entry }
+import ./report { Basis, Entry, Status }
 import ./store { Store }
 import ./stream { Damage, Interval, Reading, Stream }
 import ./tally { Tally }
@@ -14,24 +14,38 @@ pub data Job { unit_name: Text, path: Path, label: Text, interval: Interval }
 // Why a stream wasn't replayed to its end. `others` are faults that lie further on.
 data Stopped { reason: Text, others: List<Text> = [] }
 
+// Returns whether every stream is complete. It only fails if the report can't be saved.
+pub fn run_jobs(model: Model, jobs: [Job], edit store: Store) -> Bool {
+  var is_complete = true
+  for job in jobs {
+    if not run_job(model, job, edit store) { is_complete = false }
+  }
+
+  store.save()
+  is_complete
+}
+
 // Replays as much as it can of what the report lacks, and returns whether the stream is complete.
-pub fn run_job(model: Model, job: Job, edit store: Store) -> Bool {
+fn run_job(model: Model, job: Job, edit store: Store) -> Bool {
   var entry = copy store.report.units.get(job.unit_name)
-    else Entry { status: :complete, basis: none, tally: Tally.new() }
-  entry.status = :complete
-  _ = replay_stream(model, job, edit entry) catch Stopped(stopped) {
+    else Entry { status: :unfinished, basis: none, tally: Tally.new() }
+  entry.status = :unfinished
+  status: Status = {
+    replay_stream(model, job, edit entry, edit store)
+    :complete
+  } catch Stopped(stopped) {
     for problem in [stopped.reason] + stopped.others {
       Log.line("thermal: {system.unquoted_line("{job.label}: {problem}")}")
     }
 
-    entry.status = :stopped("{job.label}: {stopped.reason}")
+    :stopped("{job.label}: {stopped.reason}")
   }
 
-  store.put(job.unit_name, entry)
-  entry.status is :complete
+  store.put(job.unit_name, Entry { ..entry, status })
+  status is :complete
 }
 
-fn replay_stream(model: Model, job: Job, edit entry: Entry) {
+fn replay_stream(model: Model, job: Job, edit entry: Entry, edit store: Store) {
   unit = find_unit(model, job.unit_name)
   contents = io.read(job.path) catch e { fail Stopped { reason: "{e.reason}" } }
   recorded = stream.parse(contents, job.interval)
@@ -45,8 +59,15 @@ fn replay_stream(model: Model, job: Job, edit entry: Entry) {
   }
 
   entry.basis = basis
-  replay.replay(model, unit, job.interval, recorded.readings, edit entry.tally) catch halt {
-    fail stopped_by(halt, unit, recorded.readings, entry.tally.counted())
+  readings = recorded.readings
+  while entry.tally.counted() < readings.size {
+    counted = entry.tally.counted()
+    end = counted + min(readings.size - counted, store.intervals_until_save())
+    replay.replay(model, unit, job.interval, readings[..end], edit entry.tally) catch halt {
+      fail stopped_by(halt, unit, readings, entry.tally.counted())
+    }
+
+    store.put(job.unit_name, entry)
   }
 
   if recorded.damage is some(damage) { fail Stopped { reason: describe(damage, recorded) } }

@@ -4,11 +4,20 @@ import io
 import json
 import ./report { Entry, Report }
 
-pub type Store { pub readonly report: Report, file: Path, lock: io.Lock }
+pub type SaveEvery = Int where it >= 1
+
+// `unsaved` is how many intervals have been counted since the last save, over all the units.
+pub type Store {
+  pub readonly report: Report,
+  file: Path,
+  lock: io.Lock,
+  save_every: SaveEvery,
+  unsaved: Int = 0,
+}
 
 pub data CantOpen { message: Text }
 
-pub fn Store.open(folder: Path) -> Store {
+pub fn Store.open(folder: Path, save_every: SaveEvery) -> Store {
   file: Path = "{folder}/report.json"
   {
     io.make_folders(folder)
@@ -18,7 +27,7 @@ pub fn Store.open(folder: Path) -> Store {
       fail CantOpen { message: "another run is using the report in {folder}" }
     }
 
-    Store { report: load(file), file, lock }
+    Store { report: load(file), file, lock, save_every }
   } catch io.Error(e) {
     fail CantOpen { message: e.unquoted() }
   }
@@ -29,6 +38,17 @@ fn load(file: Path) -> Report {
   json.decode_saved<Report>(saved) catch e { fail CantOpen { message: "{file} is damaged: {e}" } }
 }
 
-pub fn Store.put(edit self, unit_name: Str, take entry: Entry) { @report.units[unit_name] = entry }
+pub fn Store.intervals_until_save(self) -> Int { @save_every - @unsaved }
 
-pub fn Store.save(self) { io.save(@file, json.pretty(json.encode(@report)) + "\n") }
+// Replaces a unit's entry with a later one, and saves the report if that's due.
+pub fn Store.put(edit self, unit_name: Str, take entry: Entry) {
+  earlier = if @report.units.get(unit_name) is some(had) { had.tally.counted() } else { 0 }
+  @unsaved += entry.tally.counted() - earlier
+  @report.units[unit_name] = entry
+  if @unsaved >= @save_every { @save() }
+}
+
+pub fn Store.save(edit self) {
+  io.save(@file, json.pretty(json.encode(@report)) + "\n")
+  @unsaved = 0
+}
