@@ -79,7 +79,7 @@ pub FaultList is Faults {
 }
 
 // Stands in front of the real library. A test can't survive the real one's crash, so
-// test/crashes.sh tries that.
+// test/crashes.py tries that.
 pub type FaultyLibrary {}
 
 pub FaultyLibrary is Thermal {

@@ -1,0 +1,113 @@
+#!/usr/bin/env python3
+# Crashes the real C library under the built program, $PROGRAM. It runs in an empty folder.
+import datetime, json, os, signal, subprocess, time
+from pathlib import Path
+
+CONSTANTS = "A 55 25 5 0.8 0.8 180 5 0 1e300\nB 45 35 4.5 0.9 0.8 150 7 0 2\n"
+
+
+def stream(loads):
+    start = datetime.datetime(2026, 7, 14)
+    times = (start + datetime.timedelta(minutes=15 * at) for at in range(len(loads)))
+    return "time,load,ambient\n" + "".join(f"{t.isoformat()}Z,{k},35\n" for t, k in zip(times, loads))
+
+
+def start(folder, *arguments):
+    command = [os.environ["PROGRAM"], "--constants", "constants", "--report", folder, *arguments]
+    with open("errors", "w") as errors:
+        return subprocess.Popen(command, stdout=subprocess.DEVNULL, stderr=errors)
+
+
+def finish(run, exit_code):
+    code = run.wait(120)
+    errors = Path("errors").read_text()
+    assert code == exit_code, f"expected exit code {exit_code}, but got {code}: {errors}"
+    return errors
+
+
+def units(folder):
+    report = Path(folder, "report.json")
+    return json.loads(report.read_text())["units"] if report.exists() else {}
+
+
+def resume_point(folder, unit):
+    return units(folder).get(unit, {"tally": {"resume_at": 1}})["tally"]["resume_at"]
+
+
+def descendants(parent):
+    found = []
+    for stat in Path("/proc").glob("[0-9]*/stat"):
+        try:
+            fields = stat.read_text().rsplit(")", 1)[1].split()
+        except OSError:
+            continue  # That process has just ended.
+        if int(fields[1]) == parent:
+            found += [int(stat.parent.name)] + descendants(int(stat.parent.name))
+    return found
+
+
+def crash_library(run):
+    os.kill(descendants(run.pid)[-1], signal.SIGKILL)
+
+
+def wait_for_progress(run, folder):
+    before = resume_point(folder, "A")
+    while resume_point(folder, "A") == before:
+        assert run.poll() is None, "the run ended too soon"
+        time.sleep(0.001)
+
+
+def crashes_and_kills_change_nothing():
+    Path("A.csv").write_text(stream([0.5 + at % 97 / 100 for at in range(400_000)]))
+    finish(start("calm", "A.csv"), 0)
+
+    run = start("rough", "--save-every", "1000", "A.csv")
+    for _ in range(5):
+        wait_for_progress(run, "rough")
+        crash_library(run)
+        wait_for_progress(run, "rough")  # This save may have begun before the crash.
+    wait_for_progress(run, "rough")
+    run.kill()
+    assert finish(run, -signal.SIGKILL).count("killed by signal") == 5
+    assert units("rough")["A"]["status"] == "unfinished"
+
+    finish(start("rough", "A.csv"), 0)
+    assert units("rough") == units("calm")
+
+
+def input_that_always_crashes_stops_only_its_stream():
+    Path("A.csv").write_text(stream([1, 1, 1e200, 1]))
+    Path("B.csv").write_text(stream([1, 1.2]))
+    errors = finish(start("odd", "A.csv", "B.csv"), 1)
+    assert "thermal: A.csv: line 4, interval 3: the library failed on each of 3 tries" in errors
+    assert resume_point("odd", "A") == 3
+
+    Path("A.csv").write_text(stream([1, 1]))
+    finish(start("even", "A.csv", "B.csv"), 0)
+    assert units("odd")["A"]["tally"] == units("even")["A"]["tally"]
+    assert units("odd")["B"] == units("even")["B"]
+
+
+def a_rebuilt_model_has_to_have_the_same_constants():
+    os.mkdir("pipes")
+    os.mkfifo("pipes/A.csv")
+    for folder, edited, problem in [
+        ("refitted", CONSTANTS.replace("55", "56"), "the unit's constants changed during the run"),
+        ("emptied", "", "the library failed on each of 3 tries"),
+    ]:
+        Path("constants").write_text(CONSTANTS)
+        run = start(folder, "pipes/A.csv")
+
+        # The run has looked its unit up by the time that it opens the pipe.
+        with open("pipes/A.csv", "w") as pipe:
+            Path("constants").write_text(edited)
+            crash_library(run)
+            pipe.write(stream([1, 1]))
+        assert f"interval 1: {problem}" in finish(run, 1)
+        assert resume_point(folder, "A") == 1
+
+
+Path("constants").write_text(CONSTANTS)
+crashes_and_kills_change_nothing()
+input_that_always_crashes_stops_only_its_stream()
+a_rebuilt_model_has_to_have_the_same_constants()
