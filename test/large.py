@@ -1,0 +1,53 @@
+#!/usr/bin/env python3
+# Replays a whole utility's heat wave, and one very long stream, through the built program,
+# $PROGRAM. It compares the report with a plain model's. It runs in an empty folder.
+import datetime, json, math, os, subprocess
+from pathlib import Path
+
+
+def plain_model(oil_rise, minutes, readings):
+    """Returns the hours of aging and the highest hot spot, by the standard's equations."""
+    hours, hottest, oil, winding = 0, -math.inf, None, None
+    for load, ambient in readings:
+        final_oil = ambient + oil_rise * ((load**2 * 5 + 1) / 6) ** 0.9
+        final_winding = 25 * load**1.6
+        if oil is None:
+            oil, winding = final_oil, final_winding
+        oil += (final_oil - oil) * (1 - math.exp(-minutes / 180))
+        winding += (final_winding - winding) * (1 - math.exp(-minutes / 7))
+        hours += minutes / 60 * math.exp(15000 / 383 - 15000 / (oil + winding + 273))
+        hottest = max(hottest, oil + winding)
+    return hours, hottest
+
+
+def check(folder, unit_count, days, minutes):
+    start = datetime.datetime(2026, 7, 14)
+    readings, rows = [], ["time,load,ambient\n"]
+    for minute in range(0, days * 1440, minutes):
+        sun = -math.cos(minute / 1440 * math.tau)
+        load, ambient = round(0.9 + 0.4 * sun, 3), round(33 + 8 * sun, 1)
+        readings.append((load, ambient))
+        rows.append(f"{(start + datetime.timedelta(minutes=minute)).isoformat()}Z,{load},{ambient}\n")
+
+    os.mkdir(folder)
+    rises = {f"T{number}": 40 + number / 100 for number in range(unit_count)}
+    Path("constants").write_text("".join(f"{u} {r} 25 5 0.9 0.8 180 7 0 2\n" for u, r in rises.items()))
+    Path(folder, "stream").write_text("".join(rows))
+    for unit in rises:
+        os.link(f"{folder}/stream", f"{folder}/{unit}.csv")
+
+    options = ["--constants", "constants", "--report", f"{folder}/out", "--interval", f"{minutes}m"]
+    streams = [f"{folder}/{unit}.csv" for unit in rises]
+    subprocess.run([os.environ["PROGRAM"], *options, *streams], check=True, stdout=subprocess.DEVNULL)
+
+    units = json.loads(Path(folder, "out/report.json").read_text())["units"]
+    for unit, rise in rises.items():
+        tally = units[unit]["tally"]
+        hours, hottest = plain_model(rise, minutes, readings)
+        assert tally["resume_at"] == len(readings) + 1, unit
+        assert abs(tally["aging_hours"] - hours) <= 1e-9 * len(readings), (unit, hours, tally)
+        assert abs(tally["hottest"]["temperatures"]["hot_spot"] - hottest) <= 1e-9, (unit, hottest, tally)
+
+
+check("fleet", unit_count=1000, days=14, minutes=15)
+check("year", unit_count=1, days=365, minutes=1)
