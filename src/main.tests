@@ -67,6 +67,16 @@ test "the interval sets how long each reading lasts" with scenarios {
   })
 }
 
+test "a run with the wrong interval counts nothing, so it can be run again" with scenarios {
+  with_tool(() => {
+    result = thermal("--interval 1m T1.csv")
+    expect result.exit_code == 1 and row(result, "T1") == "stopped 1 0.000"
+    expect result.stderr
+      == "thermal: T1.csv: line 2, interval 1: the next reading is 900s later, but --interval is 60s\n"
+    expect row(thermal("T1.csv"), "T1") == "complete 5 1.000"
+  })
+}
+
 test "a stream with no file or no unit is shown as stopped" with scenarios {
   with_tool(() => {
     write_file("T9.csv", stream_text([1.0]))

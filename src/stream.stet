@@ -27,7 +27,7 @@ fn read_rows(contents: [u8], interval: Interval, edit readings: List<Reading>) {
   var rows = csv.named_line_reader(',')
   for line in contents.split('\n') {
     match rows.add_line(line.strip_suffix("\r") else line) {
-      :row => readings.push(read_row(rows, readings.last()?.time, interval))
+      :row => add_reading(edit readings, read_row(rows), interval)
       :need_input => {}
       :invalid(reason) => fail Damage { line: rows.line, problem: "{reason.message()}" }
     }
@@ -40,6 +40,28 @@ fn read_rows(contents: [u8], interval: Interval, edit readings: List<Reading>) {
   if not columns.all(column => rows.names.has(column)) { fail bad_header() }
 }
 
+// A repeated row would count its interval twice, and a gap would leave one out.
+fn add_reading(edit readings: List<Reading>, reading: Reading, interval: Interval) {
+  previous = readings.last() else return readings.push(reading)
+  gap = reading.time - previous.time
+  if gap == interval { return readings.push(reading) }
+
+  // The interval is likelier to be wrong than the stream. So the first reading is dropped too, or
+  // it would be counted at the wrong length, and block a run with the right one.
+  if readings.size == 1 {
+    readings.clear()
+    fail Damage {
+      line: previous.line,
+      problem: "the next reading is {gap} later, but --interval is {interval}",
+    }
+  }
+
+  fail Damage {
+    line: reading.line,
+    problem: "expected the reading for {previous.time + interval}, {interval} after the one before",
+  }
+}
+
 fn bad_header() -> Damage {
   Damage { line: 1, problem: "expected a header with the columns time, load and ambient" }
 }
@@ -48,18 +70,10 @@ fn cell(rows: csv.LineReader, column: Str) -> Str {
   (rows.get(column) else fail bad_header()).trim()
 }
 
-fn read_row(rows: csv.LineReader, previous: Moment?, interval: Interval) -> Reading {
+fn read_row(rows: csv.LineReader) -> Reading {
   line = rows.line
   start = time.parse(cell(rows, "time"))
     else fail Damage { line, problem: "the time isn't written like 2026-07-14T15:00:00Z" }
-
-  // A repeated row would count its interval twice, and a gap would leave one out.
-  if previous is some(before) and start - before != interval {
-    fail Damage {
-      line,
-      problem: "expected the reading for {before + interval}, {interval} after the one before",
-    }
-  }
 
   load = finite_number(cell(rows, "load"))
     else fail Damage { line, problem: "the load isn't a number" }

@@ -1,4 +1,4 @@
-const first_rows = "time,load,ambient\n2026-07-14T00:00:00Z,0.8,31.5\n"
+const first_rows = "time,load,ambient\n2026-07-13T23:45:00Z,1,30\n2026-07-14T00:00:00Z,0.8,31.5\n"
 
 // Returns a stream's text, with a reading every 15 minutes at an ambient of 30.
 pub fn stream_text(loads: [F64]) -> Text {
@@ -25,11 +25,11 @@ test "a spreadsheet's export is read, with its columns in any order" {
     == [Reading { line: 3, time: test_readings([1.0])[0].time, load: 1.25, ambient: -3.0 }]
 }
 
-// Returns what's wrong with a stream's second reading, and checks that only the first is kept.
+// Returns what's wrong with a stream's third reading, and checks that only the first two are kept.
 fn problem_with(row: [u8]) -> Text {
   stream = parse(concat([first_rows, row, "\n2026-07-14T00:30:00Z,1,30\n"]), 15m)
   damage = stream.damage else return "nothing"
-  expect stream.readings.size == 1 and damage.line == 3
+  expect stream.readings.size == 2 and damage.line == 4
   damage.problem
 }
 
