@@ -59,6 +59,13 @@ pub fn replay(
       or last work_out returned previous and identical(so_far.latest, some(previous.temperatures))
   }
 
+  // What's counted is the outcome that was just worked out, for that same reading.
+  claim before Tally.count(_, reading, outcome) {
+    last work_out(_, _, _, asked, _) returned answer
+      and identical(asked, reading)
+      and identical(answer, outcome)
+  }
+
   // Aging is never taken back, no reading is left over, and none is made up.
   claim tally.aging_hours >= old tally.aging_hours
   claim if succeeds {

@@ -63,16 +63,16 @@ test "aging that doesn't fit, alone or in the total, is refused" {
 }
 
 // What the next call of a faulty library does.
-pub type Fault = works | crashes_first | crashes_after_stepping | swaps_temperatures
+type Fault = works | crashes_first | crashes_after_stepping | swaps_temperatures
 
 // This is apart from the library, since a panic while a shared value is edited would end the test.
-pub port Faults {
+port Faults {
   next() -> Fault
 }
 
-pub shared type FaultList { pub faults: List<Fault> }
+shared type FaultList { faults: List<Fault> }
 
-pub FaultList is Faults {
+FaultList is Faults {
   fn next(edit self) -> Fault {
     if @faults.is_empty() { :works } else { @faults.remove(0) }
   }
@@ -80,9 +80,9 @@ pub FaultList is Faults {
 
 // Stands in front of the real library. A test can't survive the real one's crash, so
 // test/crashes.py tries that.
-pub type FaultyLibrary {}
+type FaultyLibrary {}
 
-pub FaultyLibrary is Thermal {
+FaultyLibrary is Thermal {
   forward load
 
   fn find(self, model: Model, name: Str) -> Unit? {

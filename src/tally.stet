@@ -52,6 +52,18 @@ pub fn Tally.count(edit self, reading: Reading, outcome: Outcome) {
   claim @aging_hours == old @aging_hours + outcome.aging
   claim @latest is some(last) and identical(last, outcome.temperatures)
 
+  // The peak never falls or misses a hotter interval, and its two temperatures come from one
+  // interval.
+  claim @hottest is some(peak) and peak.temperatures.hot_spot >= outcome.temperatures.hot_spot
+  claim if old @hottest is some(earlier) {
+    @hottest is some(peak) and peak.temperatures.hot_spot >= earlier.temperatures.hot_spot
+  }
+
+  claim identical(@hottest, old @hottest)
+    or @hottest is some(peak)
+      and peak.interval == old @resume_at
+      and identical(peak.temperatures, outcome.temperatures)
+
   temperatures = outcome.temperatures
   if @hottest is not some(peak) or temperatures.hot_spot > peak.temperatures.hot_spot {
     @hottest = Peak { interval: @resume_at, time: reading.time, load: reading.load, temperatures }
