@@ -12,3 +12,16 @@
 4. The resume point is always the first interval whose aging is missing from the total.
 5. A crash of the library doesn't end the run, or change its results.
 6. A total never mixes two sets of constants, or two versions of a stream.
+
+## Other rules
+- A stream's first interval starts with the unit already settled at that reading's load and ambient.
+- A reading's time is when its interval starts. The interval's temperatures are those at its end, and its aging is at that hot spot, rounded to a billionth of an hour.
+- Of equally hot intervals, the report has the first.
+- Both ends of a unit's range are allowed. A range may include negative loads, for reverse flow, which heat the unit as positive ones do.
+- When a stream stops at an interval, every later load that's out of range is listed too, as far as the first damaged line.
+- A damaged line, or a repeated, missing or out-of-order time, stops its stream there. If the first two readings aren't one `--interval` apart, neither is counted.
+- A call of the library is tried three times, and then its stream stops. The library aborts on a load so large that the temperatures overflow.
+- A stream also stops if a hot spot is below its top oil, if its total would pass about 9 billion hours, or if a rebuilt library finds other constants for its unit.
+- A unit isn't resumed if its constants, the interval or a counted reading has changed, or if its range no longer covers a counted load. Its total is kept. Widening its range is allowed.
+- A run takes one stream for each unit. Units that it doesn't name keep their entries, and are shown in the summary.
+- A mistake anywhere in the constants file, a damaged report, or another run in the same report folder ends the run before it counts anything.
