@@ -24,4 +24,5 @@
 - A stream also stops if a hot spot is below its top oil, if its total would pass about 9 billion hours, or if a rebuilt library finds other constants for its unit.
 - A unit isn't resumed if its constants, the interval or a counted reading has changed, or if its range no longer covers a counted load. Its total is kept. Widening its range is allowed.
 - A run takes one stream for each unit. Units that it doesn't name keep their entries, and are shown in the summary.
+- A report is damaged if any value in it has changed since it was saved, which its checksum shows. Its spacing may change. A report from before there were checksums is taken on trust, and gets one when it's next saved.
 - A mistake anywhere in the constants file, a damaged report, or another run in the same report folder ends the run before it counts anything.

@@ -194,6 +194,13 @@ test "a damaged report is refused and left as it is" with scenarios {
     ("units", "unit"),
     (`"hot_spot": 110`, `"hot_spot": 80`),
     (`"resume_at": 5`, `"resume_at": 1`),
+    (`"resume_at": 5`, `"resume_at": 4`),
+    (`"aging_hours": 1.0`, `"aging_hours": 7.5`),
+    (`"top_oil": 85`, `"top_oil": 84`),
+    (`"complete"`, `"unfinished"`),
+    (`"T1"`, `"T2"`),
+    (`"crc32c": `, `"crc32c": 1`),
+    (`"stet_version": 2,`, ""),
   )
   with_tool(() => {
     _ = thermal("T1.csv")
@@ -202,6 +209,21 @@ test "a damaged report is refused and left as it is" with scenarios {
     result = thermal("T1.csv")
     expect result.exit_code == 2 and result.stderr.contains("report.json is damaged")
     expect saved_report() == damaged
+  })
+}
+
+// Both were saved by a run on two intervals at rated load. Don't write them again: if a build can't
+// resume them, it can't resume its users' reports.
+const report_v1: [u8] = embed "../testdata/report-v1.json"
+const report_v2: [u8] = embed "../testdata/report-v2.json"
+
+test "a report that an earlier build saved is resumed" with scenarios {
+  earlier = each(report_v1, report_v2)
+  with_tool(() => {
+    at_once = run_command("--constants testdata/constants.txt --report new T1.csv")
+    write_file("out/report.json", earlier)
+    expect thermal("T1.csv") == at_once and saved_report() == read_file("new/report.json")
+    expect Thermal.step.calls.size == 4 + 2
   })
 }
 
@@ -222,7 +244,7 @@ test "after a kill, a power loss or a failing disk, the next run reaches the sam
     if exit_code == 0 { expect saved_report() == read_file("new/report.json") }
 
     // Each of T1's intervals is a quarter of an hour at the normal rate.
-    saved = json.decode<report.Report>(saved_report()).units["T1"]
+    saved = report.Report.decode(saved_report()).units["T1"]
     expect saved.tally.counted() >= 1
       and saved.tally.aging_hours == aging.Hours.units(250_000_000) * saved.tally.counted()
 

@@ -1,4 +1,5 @@
 // What's known about each unit.
+import crc
 import json { Json }
 import unicode
 import ./tally { Tally }
@@ -13,9 +14,49 @@ pub data Basis { constants_checksum: u32, interval_seconds: F64 }
 // `basis` is none until the unit has been found in the constants file.
 pub data Entry { status: Status, basis: Basis?, tally: Tally }
 
+pub Entry is Json
+
 pub data Report { units: Map<Text, Entry> }
 
-pub Report is Json { is_saved = true }
+// Nothing else could show that a digit of a total has changed. It's a case and not an optional, so
+// that a report which has lost its checksum isn't taken for an older one.
+type Checksum = crc32c(u32) | predates_checksums
+
+// What report.json holds.
+data SavedReport { checksum: Checksum, units: Map<Text, Entry> }
+
+SavedReport is Json {
+  is_saved = true
+  version = 2
+
+  fn upgrade(take old: ReportV1) -> SavedReport {
+    SavedReport { checksum: :predates_checksums, units: old.units }
+  }
+}
+
+data ReportV1 { units: Map<Text, Entry> }
+
+ReportV1 is Json
+
+pub data Damaged { problem: Text }
+
+// This covers the values, and not the file's spacing. Saved reports depend on it, and so on how an
+// Entry is encoded.
+fn checksum_of(units: Map<Text, Entry>) -> u32 { crc.crc32c(0, json.encode(units)) }
+
+pub fn Report.encode(self) -> Text {
+  saved = SavedReport { checksum: :crc32c(checksum_of(@units)), units: @units }
+  json.pretty(json.encode(saved)) + "\n"
+}
+
+pub fn Report.decode(contents: [u8]) -> Report {
+  saved = json.decode_saved<SavedReport>(contents) catch e { fail Damaged { problem: "{e}" } }
+  if saved.checksum is :crc32c(checksum) and checksum != checksum_of(saved.units) {
+    fail Damaged { problem: "it doesn't match its checksum" }
+  }
+
+  Report { units: saved.units }
+}
 
 // A table for people, with the most aged unit first.
 pub fn Report.summary(self) -> Text {

@@ -1,7 +1,6 @@
 // Keeps the report in its folder. It's one file that's replaced whole, so a total and its resume
 // point are always saved together.
 import io
-import json
 import ./report { Entry, Report }
 
 pub type SaveEvery = Int where it >= 1
@@ -35,7 +34,7 @@ pub fn Store.open(folder: Path, save_every: SaveEvery) -> Store {
 
 fn load(file: Path) -> Report {
   saved = io.read(file) catch io.Error { reason: :missing, .. } { return Report { units: Map() } }
-  json.decode_saved<Report>(saved) catch e { fail CantOpen { message: "{file} is damaged: {e}" } }
+  Report.decode(saved) catch e { fail CantOpen { message: "{file} is damaged: {e.problem}" } }
 }
 
 pub fn Store.intervals_until_save(self) -> Int { @save_every - @unsaved }
@@ -49,6 +48,6 @@ pub fn Store.put(edit self, unit_name: Str, take entry: Entry) {
 }
 
 pub fn Store.save(edit self) {
-  io.save(@file, json.pretty(json.encode(@report)) + "\n")
+  io.save(@file, @report.encode())
   @unsaved = 0
 }
