@@ -85,6 +85,30 @@ pub fn replay(
       == not (unit.min_load <= readings[tally.resume_at - 1].load <= unit.max_load)
   }
 
+  // A new peak has the time, the load and the temperatures of the interval that it names.
+  claim identical(tally.hottest, old tally.hottest)
+    or tally.hottest is some(peak)
+      and old tally.resume_at <= peak.interval < tally.resume_at
+      and peak.time == readings[peak.interval - 1].time
+      and identical(peak.load, readings[peak.interval - 1].load)
+      and any work_out(_, _, _, _, so_far) returned outcome {
+        so_far.resume_at == peak.interval and identical(outcome.temperatures, peak.temperatures)
+      }
+
+  // No interval is hotter than the peak, and none that comes before a new peak is as hot.
+  claim every work_out(_, _, _, _, so_far) returned outcome {
+    tally.hottest is some(peak)
+      and outcome.temperatures.hot_spot <= peak.temperatures.hot_spot
+      and (outcome.temperatures.hot_spot < peak.temperatures.hot_spot
+        or so_far.resume_at >= peak.interval
+        or identical(tally.hottest, old tally.hottest))
+  }
+
+  claim if old tally.hottest is some(earlier) {
+    identical(tally.hottest, old tally.hottest)
+      or tally.hottest is some(peak) and peak.temperatures.hot_spot > earlier.temperatures.hot_spot
+  }
+
   while tally.counted() < readings.size {
     reading = readings[tally.counted()]
     tally.count(reading, work_out(model, unit, interval, reading, tally))

@@ -52,17 +52,23 @@ pub fn Tally.count(edit self, reading: Reading, outcome: Outcome) {
   claim @aging_hours == old @aging_hours + outcome.aging
   claim @latest is some(last) and identical(last, outcome.temperatures)
 
-  // The peak never falls or misses a hotter interval, and its two temperatures come from one
-  // interval.
+  // Only a hotter interval replaces the peak, and it replaces all of it.
+  claim if old @hottest is some(earlier)
+      and earlier.temperatures.hot_spot >= outcome.temperatures.hot_spot {
+    identical(@hottest, old @hottest)
+  } else {
+    @hottest is some(peak)
+      and peak.interval == old @resume_at
+      and peak.time == reading.time
+      and identical(peak.load, reading.load)
+      and identical(peak.temperatures, outcome.temperatures)
+  }
+
+  // The peak never falls or misses a hotter interval.
   claim @hottest is some(peak) and peak.temperatures.hot_spot >= outcome.temperatures.hot_spot
   claim if old @hottest is some(earlier) {
     @hottest is some(peak) and peak.temperatures.hot_spot >= earlier.temperatures.hot_spot
   }
-
-  claim identical(@hottest, old @hottest)
-    or @hottest is some(peak)
-      and peak.interval == old @resume_at
-      and identical(peak.temperatures, outcome.temperatures)
 
   temperatures = outcome.temperatures
   if @hottest is not some(peak) or temperatures.hot_spot > peak.temperatures.hot_spot {

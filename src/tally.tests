@@ -2,6 +2,9 @@ import ./stream { test_readings }
 import ./thermal { Celsius }
 
 fn tally_of(readings: [Reading], hot_spots: [Celsius]) -> Tally {
+  require hot_spots.size <= readings.size
+  require every at, hot_spot in hot_spots { hot_spot >= 60.0 + F64(at) }
+
   var tally = Tally.new()
   for at, hot_spot in hot_spots {
     temperatures = Temperatures { top_oil: 60.0 + F64(at), hot_spot }
