@@ -18,7 +18,7 @@
 - A reading's time is when its interval starts. The interval's temperatures are those at its end, and its aging is at that hot spot, rounded to a billionth of an hour.
 - Of equally hot intervals, the report has the first.
 - Both ends of a unit's range are allowed. A range may include negative loads, for reverse flow, which heat the unit as positive ones do.
-- When a stream stops at an interval, every later load that's out of range is listed too, as far as the first damaged line.
+- When a stream stops at an interval, every later load that's out of range is listed too, as far as the first damaged line. The same goes for a unit whose range no longer covers a counted load.
 - A damaged line, or a repeated, missing or out-of-order time, stops its stream there. If the first two readings aren't one `--interval` apart, neither is counted.
 - A call of the library is tried three times, and then its stream stops. The library aborts on a load so large that the temperatures overflow.
 - A stream also stops if a hot spot is below its top oil, if its total would pass about 9 billion hours, or if a rebuilt library finds other constants for its unit.

@@ -51,6 +51,45 @@ test "each load out of range is rejected with its stream and position, and other
   })
 }
 
+type Row = in_range | too_high | too_low | blank | with_a_two_line_note
+
+test "each rejection has its own line and interval, wherever the report was saved" (
+  rows: List<Row>,
+  is_saved_often: Bool,
+) with scenarios {
+  var text = "time,load,ambient,note\n", interval = 1, expected = List<Text>()
+  for kind in rows {
+    if kind is :blank {
+      text.add("\n")
+      continue
+    }
+
+    load = match kind {
+      :too_high => "2.01"
+      :too_low => "-0.01"
+      else => "1"
+    }
+
+    if load != "1" {
+      expected.push(
+        "thermal: T1.csv: line {text.count("\n") + 1}, interval {interval}: "
+          + "the load is outside the unit's range ({load} isn't in 0 to 2)"
+      )
+    }
+
+    note = if kind is :with_a_two_line_note { "\"a\nb\"" } else { "" }
+    text.add("{Moment.epoch() + 15m * interval},{load},30,{note}\n")
+    interval += 1
+  }
+
+  with_tool(() => {
+    write_file("T1.csv", text)
+    result = thermal(if is_saved_often { "--save-every 2 T1.csv" } else { "T1.csv" })
+    expect result.stderr.lines().map(line => copy line) == expected
+    expect result.exit_code == if expected.is_empty() { 0 } else { 1 }
+  })
+}
+
 test "a damaged line stops its stream there" with scenarios {
   with_tool(() => {
     write_file("T1.csv", stream_text([1.0, 1.0]) + "\n2026-07-14T00:30:00Z,?,30\n")
@@ -186,6 +225,20 @@ test "a range may be widened, but not narrowed past a load that was counted" wit
     expect row(widened, "T2").starts_with("complete 4")
     expect thermal("T2.csv").stderr
       .starts_with("thermal: T2.csv: can't resume: line 3, interval 2: the load is outside")
+  })
+}
+
+test "a range that was narrowed rejects every load outside it, counted or not" with scenarios {
+  with_tool(() => {
+    write_file("T2.csv", stream_text([1.0, 1.8, 1.9]))
+    _ = run_command("--constants testdata/refitted.txt --report out T2.csv")
+    write_file("T2.csv", stream_text([1.0, 1.8, 1.9, 1.0, 1.7]))
+    outside = "the load is outside the unit's range"
+    expect thermal("T2.csv").stderr.lines() == [
+      "thermal: T2.csv: can't resume: line 3, interval 2: {outside} (1.8 isn't in 0.1 to 1.5)",
+      "thermal: T2.csv: line 4, interval 3: {outside} (1.9 isn't in 0.1 to 1.5)",
+      "thermal: T2.csv: line 6, interval 5: {outside} (1.7 isn't in 0.1 to 1.5)",
+    ]
   })
 }
 
