@@ -74,6 +74,9 @@ pub fn replay(
     tally.resume_at <= readings.size
   }
 
+  // The checksum keeps up with the total, so the same stream can always be resumed.
+  claim if (old tally).matches(readings) { tally.matches(readings) }
+
   // No load outside the range is counted or stepped, and a rejection points at such a load.
   claim every at in old tally.resume_at - 1..tally.resume_at - 1 {
     unit.min_load <= readings[at].load <= unit.max_load

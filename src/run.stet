@@ -4,7 +4,7 @@ import ./replay
 import ./report { Basis, Entry, Status }
 import ./stop { Stopped }
 import ./store { Store }
-import ./stream { Interval, Stream }
+import ./stream { Interval, Reading, Stream }
 import ./tally { Tally }
 import ./thermal { Model, Unit }
 
@@ -67,8 +67,21 @@ fn replay_stream(model: Model, job: Job, edit entry: Entry, edit store: Store) {
   if recorded.damage is some(damage) { fail stop.at_damage(damage, recorded) }
 }
 
-// A total may only be continued if a new replay would have reached the same one.
+// A new replay with this basis, range and stream would reach the entry's total.
+spec fn is_total_of(entry: Entry, basis: Basis, unit: Unit, readings: [Reading]) -> Bool {
+  entry.basis is some(saved)
+    and saved.constants_checksum == basis.constants_checksum
+    and saved.interval_seconds == basis.interval_seconds
+    and entry.tally.matches(readings)
+    and every at in 0..entry.tally.resume_at - 1 {
+      unit.min_load <= readings[at].load <= unit.max_load
+    }
+}
+
 fn obstacle_to_resuming(entry: Entry, basis: Basis, unit: Unit, recorded: Stream) -> Stopped? {
+  claim (result is none)
+    == (entry.tally.resume_at == 1 or is_total_of(entry, basis, unit, recorded.readings))
+
   counted = entry.tally.counted()
   if counted == 0 { return none }
   if entry.basis?.constants_checksum != basis.constants_checksum {

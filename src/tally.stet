@@ -33,6 +33,7 @@ pub Tally is Json
 
 pub fn Tally.new() -> Tally {
   claim result.resume_at == 1 and result.aging_hours == 0
+  claim every readings: List<Reading> { result.matches(readings) }
 
   Tally { resume_at: 1, aging_hours: 0, latest: none, hottest: none, readings_checksum: 0 }
 }
@@ -51,6 +52,7 @@ pub fn Tally.count(edit self, reading: Reading, outcome: Outcome) {
   claim @resume_at == old @resume_at + 1
   claim @aging_hours == old @aging_hours + outcome.aging
   claim @latest is some(last) and identical(last, outcome.temperatures)
+  claim @readings_checksum == with_reading(old @readings_checksum, reading)
 
   // Only a hotter interval replaces the peak, and it replaces all of it.
   claim if old @hottest is some(earlier)
@@ -81,9 +83,19 @@ pub fn Tally.count(edit self, reading: Reading, outcome: Outcome) {
   @resume_at += 1
 }
 
+spec fn checksum_of(readings: [Reading]) -> u32 {
+  last = readings.last() else return 0
+  with_reading(checksum_of(readings[..readings.size - 1]), last)
+}
+
+// The stream begins with the readings that were counted, as far as a checksum can tell.
+pub spec fn Tally.matches(self, readings: [Reading]) -> Bool {
+  @resume_at - 1 <= readings.size and @readings_checksum == checksum_of(readings[..@resume_at - 1])
+}
+
 // Whether the stream still begins with the readings that were counted.
 pub fn Tally.is_from(self, readings: [Reading]) -> Bool {
-  claim if result { @counted() <= readings.size }
+  claim result == @matches(readings)
 
   if readings.size < @counted() { return false }
   var checksum: u32 = 0

@@ -22,6 +22,21 @@ accepted 'T1 55 25 5 0.8 0.8 180 5 0 2'
 accepted '\357\273\277T1\t55 25 5 0.8 0.8 180 5 1 1\r\n\r\n# caf\351\r\n'
 accepted "#%9000s\nT1 55 25 5 0.8 0.8 180 5 0 2# after a long line\n"
 
+# The report now has T1's total, and the smallest change to any one constant stops it from resuming.
+for constants in \
+  '55.00000000000001 25 5 0.8 0.8 180 5' \
+  '55 25.000000000000004 5 0.8 0.8 180 5' \
+  '55 25 5.000000000000001 0.8 0.8 180 5' \
+  '55 25 5 0.8000000000000002 0.8 180 5' \
+  '55 25 5 0.8 0.8000000000000002 180 5' \
+  '55 25 5 0.8 0.8 180.00000000000003 5' \
+  '55 25 5 0.8 0.8 180 5.000000000000001' \
+  '25 55 5 0.8 0.8 180 5'
+do
+  check "T1 $constants 0 2" 1 "thermal: T1.csv: can't resume: the report's total is from other constants"
+done
+accepted 'T1 55.0 2.5e1 5 0.80 .8 180 5 0 2'
+
 refused '' 'it declares no units'
 refused '# nothing\n' 'it declares no units'
 refused 'T1 55 25 5 0.8 0.8 180 5 0 2\0005\n' "it has a zero byte, so it isn't text"
