@@ -45,11 +45,26 @@ pub data Damaged { problem: Text }
 fn checksum_of(units: Map<Text, Entry>) -> u32 { crc.crc32c(0, json.encode(units)) }
 
 pub fn Report.encode(self) -> Text {
+  claim any json.encode<SavedReport>(saved) returned text {
+    identical(saved.units, @units)
+      and saved.checksum == :crc32c(checksum_of(@units))
+      and result == json.pretty(text) + "\n"
+  }
+
   saved = SavedReport { checksum: :crc32c(checksum_of(@units)), units: @units }
   json.pretty(json.encode(saved)) + "\n"
 }
 
 pub fn Report.decode(contents: [u8]) -> Report {
+  claim if succeeds {
+    any json.decode_saved<SavedReport>(source) returned saved {
+      source == contents
+        and identical(result.units, saved.units)
+        and (saved.checksum is :predates_checksums
+          or saved.checksum == :crc32c(checksum_of(result.units)))
+    }
+  }
+
   saved = json.decode_saved<SavedReport>(contents) catch e { fail Damaged { problem: "{e}" } }
   if saved.checksum is :crc32c(checksum) and checksum != checksum_of(saved.units) {
     fail Damaged { problem: "it doesn't match its checksum" }

@@ -17,6 +17,11 @@ pub type Store {
 pub data CantOpen { message: Text }
 
 pub fn Store.open(folder: Path, save_every: SaveEvery) -> Store {
+  claim before load(_) { io.lock returned _ }
+  claim if succeeds {
+    last load(from) returned loaded and from == result.file and identical(result.report, loaded)
+  }
+
   file: Path = "{folder}/report.json"
   {
     io.make_folders(folder)
@@ -33,6 +38,17 @@ pub fn Store.open(folder: Path, save_every: SaveEvery) -> Store {
 }
 
 fn load(file: Path) -> Report {
+  // Only a missing file starts the totals again.
+  claim if succeeds {
+    (io.read failed io.Error { reason: :missing, .. } and result.units.is_empty())
+      or any io.read(path, _) returned contents {
+        path == file
+          and any Report.decode(source) returned decoded {
+            source == contents and identical(result, decoded)
+          }
+      }
+  }
+
   saved = io.read(file) catch io.Error { reason: :missing, .. } { return Report { units: Map() } }
   Report.decode(saved) catch e { fail CantOpen { message: "{file} is damaged: {e.problem}" } }
 }
@@ -41,6 +57,11 @@ pub fn Store.intervals_until_save(self) -> Int { @save_every - @unsaved }
 
 // Replaces a unit's entry with a later one, and saves the report if that's due.
 pub fn Store.put(edit self, unit_name: Str, take entry: Entry) {
+  claim @report.units.get(unit_name) is some(kept) and identical(kept, old entry)
+  claim every other: Text {
+    other == unit_name or identical(@report.units.get(other), (old @report.units).get(other))
+  }
+
   earlier = if @report.units.get(unit_name) is some(had) { had.tally.counted() } else { 0 }
   @unsaved += entry.tally.counted() - earlier
   @report.units[unit_name] = entry
@@ -48,6 +69,17 @@ pub fn Store.put(edit self, unit_name: Str, take entry: Entry) {
 }
 
 pub fn Store.save(edit self) {
+  claim identical(@report, old @report)
+  claim before io.save(path, contents, is_durable) {
+    path == old @file
+      and is_durable
+      and last Report.encode(encoded) returned text
+      and identical(encoded, old @report)
+      and contents == text
+  }
+
+  claim if succeeds { io.save returned _ }
+
   io.save(@file, @report.encode())
   @unsaved = 0
 }
