@@ -25,6 +25,13 @@ pub fn accepts(unit: Unit, load: F64) -> Bool {
   load >= unit.min_load and load <= unit.max_load
 }
 
+// How many intervals have been worked out so far, and their aging in billionths of an hour.
+pub spec fn intervals_worked_out() -> Int { work_out.calls.count(call => call.result is not none) }
+
+pub spec fn aging_worked_out() -> Int {
+  work_out.calls.sum(call => if call.result is some(outcome) { outcome.aging.units } else { 0 })
+}
+
 // Counts the readings from the tally's resume point on. If it fails, the tally has every interval
 // before the one that's at fault.
 pub fn replay(
@@ -38,19 +45,15 @@ pub fn replay(
 
   // The total grows by the aging of each interval that was worked out, and the resume point moves
   // past just those intervals.
-  claim tally.aging_hours.units
-    == old tally.aging_hours.units + work_out.calls.sum(call => if call.result is some(outcome) {
-      outcome.aging.units
-    } else {
-      0
-    })
+  claim tally.aging_hours.units == old tally.aging_hours.units + aging_worked_out()
+  claim tally.resume_at == old tally.resume_at + intervals_worked_out()
 
-  claim tally.resume_at
-    == old tally.resume_at + work_out.calls.count(call => call.result is not none)
+  claim before work_out(_, asked, length, _, _) { identical(asked, unit) and length == interval }
 
   // The readings are worked out in order, each from the temperatures of the one before.
   claim before work_out(_, _, _, reading, so_far) {
-    so_far.resume_at == old tally.resume_at + work_out.calls.count(call => call.result is not none)
+    so_far.resume_at == old tally.resume_at + intervals_worked_out()
+      and so_far.resume_at <= readings.size
       and identical(reading, readings[so_far.resume_at - 1])
   }
 
