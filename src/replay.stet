@@ -17,7 +17,13 @@ pub type Halt =
 // A crash that comes back this often is caused by the input, and more tries wouldn't get past it.
 pub const max_tries = 3
 
-pub fn find_unit(model: Model, name: Str) -> Unit? { despite_crashes(() => model.find(name)) }
+pub fn find_unit(model: Model, name: Str) -> Unit? {
+  claim if succeeds {
+    any Thermal.find(_, asked) returned found { asked == name and identical(found, result) }
+  }
+
+  despite_crashes(() => model.find(name))
+}
 
 pub fn accepts(unit: Unit, load: F64) -> Bool {
   claim result == (unit.min_load <= load <= unit.max_load)

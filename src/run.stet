@@ -6,7 +6,9 @@ import ./stop { Stopped }
 import ./store { Store }
 import ./stream { Interval, Reading, Stream }
 import ./tally { Tally }
-import ./thermal { Model, Unit }
+import ./thermal { Model, Thermal, Unit }
+
+part run_terms
 
 // A unit's stream. `label` is the file's name as the user gave it.
 pub data Job { unit_name: Text, path: Path, label: Text, interval: Interval }
@@ -22,42 +24,9 @@ pub fn run_jobs(model: Model, jobs: [Job], edit store: Store) -> Bool {
   is_complete
 }
 
-// A unit that the report doesn't have yet has counted nothing.
-spec fn tally_in(report: Report, unit_name: Text) -> Tally {
-  if report.units.get(unit_name) is some(entry) { entry.tally } else { Tally.new() }
-}
-
-// The later tally is the earlier one, plus just the intervals that have been worked out.
-spec fn has_grown(earlier: Tally, later: Tally) -> Bool {
-  later.resume_at == earlier.resume_at + intervals_worked_out()
-    and later.aging_hours.units == earlier.aging_hours.units + aging_worked_out()
-}
-
-// The reading is the stream's first that isn't in the total, and the tally has all those before it.
-spec fn is_next(job: Job, start: Tally, reading: Reading, so_far: Tally) -> Bool {
-  so_far.resume_at == start.resume_at + intervals_worked_out()
-    and last read_stream(asked) returned recorded
-    and identical(asked, job)
-    and so_far.resume_at <= recorded.readings.size
-    and identical(reading, recorded.readings[so_far.resume_at - 1])
-}
-
-// The stream was read to its end, the total could be resumed, and no reading is missing from it.
-spec fn has_whole_stream(tally: Tally) -> Bool {
-  last read_stream(_) returned recorded
-    and recorded.damage is none
-    and obstacle_to_resuming returned none
-    and tally.resume_at == recorded.readings.size + 1
-}
-
-spec fn keeps_others(earlier: Report, later: Report, unit_name: Text) -> Bool {
-  every other: Text {
-    other == unit_name or identical(later.units.get(other), earlier.units.get(other))
-  }
-}
-
 // Replays as much as it can of what the report lacks, and returns whether the stream is complete.
 fn run_job(model: Model, job: Job, edit store: Store) -> Bool {
+  spec had = (old store.report).units.get(job.unit_name)
   spec start = tally_in(old store.report, job.unit_name)
 
   // The intervals are worked out in order from the report's resume point.
@@ -85,6 +54,30 @@ fn run_job(model: Model, job: Job, edit store: Store) -> Bool {
       and if result { kept.status is :complete } else { kept.status is :stopped(_) }
   }
 
+  // A total is resumed exactly when it's from this unit's constants, this interval and this stream.
+  // It grows only then, and only with those, and the report records them for the next run.
+  claim was_resumed() == is_resumable(job, had)
+  claim before replay.work_out(_, unit, interval, _, _) {
+    is_resumable(job, had) and is_for(job, unit, interval)
+  }
+
+  claim before Store.save(saving) {
+    saving.report.units.get(job.unit_name) is some(saved) and has_right_basis(job, had, saved)
+  }
+
+  claim if succeeds {
+    store.report.units.get(job.unit_name) is some(kept) and has_right_basis(job, had, kept)
+  }
+
+  claim if succeeds { has_own_peak(start, tally_in(store.report, job.unit_name)) }
+
+  // Every load that's out of range is rejected, under the stream's name.
+  claim before Stopped.log(_, label) { label == job.label }
+  claim if succeeds {
+    not needs_rejections()
+      or any Stopped.log(stopped, _) returned _ { rejects_each_bad_load(stopped) }
+  }
+
   var entry = copy store.report.units.get(job.unit_name)
     else Entry { status: :unfinished, basis: none, tally: Tally.new() }
   entry.status = :unfinished
@@ -108,23 +101,28 @@ fn replay_stream(model: Model, job: Job, edit entry: Entry, edit store: Store) {
     saving.report.units.get(job.unit_name) is some(saved)
       and saved.status == old entry.status
       and has_grown(old entry.tally, saved.tally)
+      and has_right_basis(job, old entry, saved)
       and keeps_others(old store.report, saving.report, job.unit_name)
   }
 
-  claim before replay.work_out(_, _, _, reading, so_far) {
+  claim before replay.work_out(_, unit, interval, reading, so_far) {
     is_next(job, old entry.tally, reading, so_far)
+      and is_resumable(job, old entry)
+      and is_for(job, unit, interval)
   }
 
+  claim was_resumed() == is_resumable(job, old entry)
+  claim has_right_basis(job, old entry, entry)
+  claim has_own_peak(old entry.tally, entry.tally)
+  claim fails io.Error(_)
+    or not needs_rejections()
+    or fails Stopped(stopped) and rejects_each_bad_load(stopped)
   claim not fails io.Error(_) or Store.save failed _
   claim if not fails io.Error(_) { succeeds == has_whole_stream(entry.tally) }
 
   unit = find_unit(model, job.unit_name)
   recorded = read_stream(job)
-  basis = Basis {
-    constants_checksum: unit.constants_checksum,
-    interval_seconds: job.interval.float_seconds(),
-  }
-
+  basis = basis_of(unit, job.interval)
   if obstacle_to_resuming(entry, basis, unit, recorded) is some(obstacle) {
     fail Stopped { ..obstacle, reason: "can't resume: {obstacle.reason}" }
   }
@@ -134,10 +132,18 @@ fn replay_stream(model: Model, job: Job, edit entry: Entry, edit store: Store) {
   while entry.tally.counted() < readings.size {
     invariant has_grown(old entry.tally, entry.tally)
     invariant keeps_others(old store.report, store.report, job.unit_name)
+    invariant has_own_peak(old entry.tally, entry.tally)
+    invariant entry.tally.resume_at <= readings.size + 1
+    invariant every at in 0..entry.tally.resume_at - 1 {
+      unit.min_load <= readings[at].load <= unit.max_load
+    }
 
     counted = entry.tally.counted()
     end = counted + min(readings.size - counted, store.intervals_until_save())
+    spec earlier = entry.tally
     replay.replay(model, unit, job.interval, readings[..end], edit entry.tally) catch halt {
+      prove has_own_peak(earlier, entry.tally)
+      prove has_own_peak(old entry.tally, entry.tally)
       fail stop.at_interval(halt, unit, readings, entry.tally.counted())
     }
 
@@ -147,17 +153,14 @@ fn replay_stream(model: Model, job: Job, edit entry: Entry, edit store: Store) {
   if recorded.damage is some(damage) { fail stop.at_damage(damage, recorded) }
 }
 
-// A new replay with this basis, range and stream would reach the entry's total.
-spec fn is_total_of(entry: Entry, basis: Basis, unit: Unit, readings: [Reading]) -> Bool {
-  entry.basis is some(saved)
-    and saved.constants_checksum == basis.constants_checksum
-    and saved.interval_seconds == basis.interval_seconds
-    and entry.tally.matches(readings)
-    and every at in 0..entry.tally.resume_at - 1 {
-      unit.min_load <= readings[at].load <= unit.max_load
-    }
+fn basis_of(unit: Unit, interval: Interval) -> Basis {
+  claim result.constants_checksum == unit.constants_checksum
+  claim identical(result.interval_seconds, interval.float_seconds())
+
+  Basis { constants_checksum: unit.constants_checksum, interval_seconds: interval.float_seconds() }
 }
 
+// A total may only be continued if a new replay would have reached the same one.
 fn obstacle_to_resuming(entry: Entry, basis: Basis, unit: Unit, recorded: Stream) -> Stopped? {
   claim (result is none)
     == (entry.tally.resume_at == 1 or is_total_of(entry, basis, unit, recorded.readings))
@@ -186,6 +189,10 @@ fn obstacle_to_resuming(entry: Entry, basis: Basis, unit: Unit, recorded: Stream
 }
 
 fn find_unit(model: Model, name: Str) -> Unit {
+  claim if succeeds {
+    any Thermal.find(_, asked) returned found { asked == name and identical(found, some(result)) }
+  }
+
   found = replay.find_unit(model, name) catch halt { fail Stopped { reason: stop.explain(halt) } }
   found else fail Stopped { reason: "the constants file has no unit named {name}" }
 }

@@ -13,6 +13,10 @@ pub spec fn rejects(message: Text, readings: [Reading], at: Int) -> Bool {
     and message.starts_with("line {readings[at].line}, interval {at + 1}: the load is outside")
 }
 
+pub spec fn Stopped.lists(self, readings: [Reading], at: Int) -> Bool {
+  rejects(@reason, readings, at) or any other in @others { rejects(other, readings, at) }
+}
+
 // The stream stopped at this index. It lists each later load that's out of range too, so that they
 // can all be mended at once.
 pub fn at_interval(halt: Halt, unit: Unit, readings: [Reading], index: Int) -> Stopped {
@@ -25,6 +29,9 @@ pub fn at_interval(halt: Halt, unit: Unit, readings: [Reading], index: Int) -> S
     .filter(at => not (unit.min_load <= readings[at].load <= unit.max_load))
   claim result.others.size == bad.size
   claim every number, at in bad { rejects(result.others[number], readings, at) }
+  claim every at in index + 1..readings.size {
+    unit.min_load <= readings[at].load <= unit.max_load or result.lists(readings, at)
+  }
 
   reason = if halt is :out_of_range {
     rejection(unit, readings, index)

@@ -1,0 +1,100 @@
+// The terms that run.stet's claims use. Those that ask about calls are about one job.
+part of run
+
+// A unit that the report doesn't have yet has counted nothing.
+spec fn tally_in(report: Report, unit_name: Text) -> Tally {
+  if report.units.get(unit_name) is some(entry) { entry.tally } else { Tally.new() }
+}
+
+spec fn keeps_others(earlier: Report, later: Report, unit_name: Text) -> Bool {
+  every other: Text {
+    other == unit_name or identical(later.units.get(other), earlier.units.get(other))
+  }
+}
+
+// The later tally is the earlier one, plus just the intervals that have been worked out.
+spec fn has_grown(earlier: Tally, later: Tally) -> Bool {
+  later.resume_at == earlier.resume_at + intervals_worked_out()
+    and later.aging_hours.units == earlier.aging_hours.units + aging_worked_out()
+}
+
+// The reading is the stream's first that isn't in the total, and the tally has all those before it.
+spec fn is_next(job: Job, start: Tally, reading: Reading, so_far: Tally) -> Bool {
+  so_far.resume_at == start.resume_at + intervals_worked_out()
+    and last read_stream(asked) returned recorded
+    and identical(asked, job)
+    and so_far.resume_at <= recorded.readings.size
+    and identical(reading, recorded.readings[so_far.resume_at - 1])
+}
+
+// The stream was read to its end, the total could be resumed, and no reading is missing from it.
+spec fn has_whole_stream(tally: Tally) -> Bool {
+  last read_stream(_) returned recorded
+    and recorded.damage is none
+    and was_resumed()
+    and tally.resume_at == recorded.readings.size + 1
+}
+
+// The entry's total is from this basis and these readings, and the unit's range covers its loads.
+spec fn is_total_of(entry: Entry, basis: Basis, unit: Unit, readings: [Reading]) -> Bool {
+  entry.basis is some(saved)
+    and saved.constants_checksum == basis.constants_checksum
+    and saved.interval_seconds == basis.interval_seconds
+    and entry.tally.matches(readings)
+    and every at in 0..entry.tally.resume_at - 1 {
+      unit.min_load <= readings[at].load <= unit.max_load
+    }
+}
+
+// The job's unit and stream were found, and any total that the report had is from them.
+spec fn is_resumable(job: Job, had: Entry?) -> Bool {
+  last find_unit(_, name) returned unit
+    and name == job.unit_name
+    and last read_stream(_) returned recorded
+    and (had is not some(entry)
+      or entry.tally.resume_at == 1
+      or is_total_of(entry, basis_of(unit, job.interval), unit, recorded.readings))
+}
+
+spec fn was_resumed() -> Bool { obstacle_to_resuming returned none }
+
+spec fn is_for(job: Job, unit: Unit, interval: Interval) -> Bool {
+  interval == job.interval and last find_unit(_, _) returned found and identical(found, unit)
+}
+
+// The entry records the job's constants and interval, or else nothing was resumed and it still has
+// the total and the basis that it had.
+spec fn has_right_basis(job: Job, had: Entry?, entry: Entry) -> Bool {
+  was_resumed()
+      and last find_unit(_, _) returned unit
+      and identical(entry.basis, some(basis_of(unit, job.interval)))
+    or not was_resumed()
+      and (had is not some(earlier)
+        or identical(entry.basis, earlier.basis) and identical(entry.tally, earlier.tally))
+}
+
+// The hottest interval is the earlier tally's, or has the time and the load of its own reading.
+spec fn has_own_peak(earlier: Tally, later: Tally) -> Bool {
+  identical(later.hottest, earlier.hottest)
+    or last read_stream(_) returned recorded
+      and later.hottest is some(peak)
+      and earlier.resume_at <= peak.interval < later.resume_at <= recorded.readings.size + 1
+      and peak.time == recorded.readings[peak.interval - 1].time
+      and identical(peak.load, recorded.readings[peak.interval - 1].load)
+}
+
+// The total was resumed, and the stream has a load that's out of range.
+spec fn needs_rejections() -> Bool {
+  was_resumed()
+    and last find_unit(_, _) returned unit
+    and last read_stream(_) returned recorded
+    and any reading in recorded.readings { not (unit.min_load <= reading.load <= unit.max_load) }
+}
+
+spec fn rejects_each_bad_load(stopped: Stopped) -> Bool {
+  last find_unit(_, _) returned unit
+    and last read_stream(_) returned recorded
+    and every at, reading in recorded.readings {
+      unit.min_load <= reading.load <= unit.max_load or stopped.lists(recorded.readings, at)
+    }
+}
