@@ -16,6 +16,12 @@ import ./thermal { Model, Thermal }
 // There's no other way to a total, or to the library's temperatures, than the one that's proved.
 claim never uses Tally.count except [replay.replay]
 claim never uses Thermal.step except [replay.replay]
+claim never uses replay.replay except [run.run_job]
+
+// Nor is there another way into the report, or to its file.
+claim never uses Store.put except [run.run_job]
+claim never uses run.run_job except [run.run_jobs]
+claim never uses files except [files.read, Store.open, Store.save]
 
 type Streams = List<cli.File> where it.size > 0
 
@@ -36,6 +42,15 @@ Options is cli.Cli {
 data Failure { exit_code: u8, message: Text }
 
 fn plan_jobs(options: Options) -> List<Job> {
+  claim if succeeds { result.size == options.streams.size }
+  claim if succeeds {
+    every at, job in result {
+      job.path == options.streams[at].path()
+        and job.label == options.streams[at].text()
+        and job.interval == options.interval
+    }
+  }
+
   var jobs = List<Job>(), names = Set<Text>()
   for file in options.streams {
     label = file.text()
@@ -53,6 +68,16 @@ fn plan_jobs(options: Options) -> List<Job> {
 
 // Returns whether every stream was replayed to its end.
 fn run_all(options: Options) -> Bool {
+  claim before run.run_jobs(_, jobs, store) {
+    last plan_jobs(_) returned planned
+      and identical(jobs, planned)
+      and any Store.open(_, _) returned opened { identical(store.report, opened.report) }
+  }
+
+  claim if succeeds {
+    last run.run_jobs returned is_complete and result == is_complete
+  }
+
   jobs = plan_jobs(options)
   model = reopen.after_crash(() => Model.load(grants.readable(options.constants.path()))) catch e {
     fail Failure { exit_code: 2, message: "{options.constants.text()}: {e.message}" }
@@ -74,6 +99,8 @@ fn run_all(options: Options) -> Bool {
 }
 
 fn main() -> u8 {
+  claim not run_all called or (result == 0) == (run_all returned true)
+
   options = cli.read<Options>("thermal") catch e { return cli.report(e) }
   is_complete = run_all(options) catch failure {
     return io.report(failure.exit_code, "thermal: {system.unquoted_line(failure.message)}")

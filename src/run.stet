@@ -15,6 +15,30 @@ pub data Job { unit_name: Text, path: Path, label: Text, interval: Interval }
 
 // Returns whether every stream is complete. It only fails if the report can't be saved.
 pub fn run_jobs(model: Model, jobs: [Job], edit store: Store) -> Bool {
+  // Each job is run once, in order, and the report that they leave is the one that's saved.
+  claim before run_job(_, job, _) {
+    run_job.calls.size < jobs.size and identical(job, jobs[run_job.calls.size])
+  }
+
+  claim if succeeds { run_job.calls.size == jobs.size }
+  claim if succeeds {
+    any Store.save(saved) returned _ { identical(saved.report, store.report) }
+  }
+
+  // The result is true only if the report has every stream as complete, and false only if one
+  // stopped.
+  claim if succeeds { result == not run_job returned false }
+  claim if succeeds and result {
+    every job in jobs {
+      store.report.units.get(job.unit_name) is some(entry) and entry.status is :complete
+    }
+  }
+
+  claim every other: Text {
+    jobs.any(job => job.unit_name == other)
+      or identical(store.report.units.get(other), (old store.report).units.get(other))
+  }
+
   var is_complete = true
   for job in jobs {
     if not run_job(model, job, edit store) { is_complete = false }
