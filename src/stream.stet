@@ -17,13 +17,26 @@ pub data Stream { readings: List<Reading>, damage: Damage? }
 
 const columns: List<Text> = ["time", "load", "ambient"]
 
+// No interval is repeated or left out.
+spec fn is_regular(readings: [Reading], interval: Interval) -> Bool {
+  every at in 1..readings.size { readings[at].time - readings[at - 1].time == interval }
+}
+
 pub fn parse(contents: [u8], interval: Interval) -> Stream {
+  claim is_regular(result.readings, interval)
+
+  // A row is never skipped in silence.
+  claim if result.damage is none { result.readings.size == read_row.calls.size }
+
   var readings = List<Reading>()
   read_rows(contents, interval, edit readings) catch damage { return Stream { readings, damage } }
   Stream { readings, damage: none }
 }
 
 fn read_rows(contents: [u8], interval: Interval, edit readings: List<Reading>) {
+  claim if is_regular(old readings, interval) { is_regular(readings, interval) }
+  claim if succeeds { readings.size == old readings.size + read_row.calls.size }
+
   var rows = csv.named_line_reader(',')
   for line in contents.split('\n') {
     match rows.add_line(line.strip_suffix("\r") else line) {
@@ -42,6 +55,14 @@ fn read_rows(contents: [u8], interval: Interval, edit readings: List<Reading>) {
 
 // A repeated row would count its interval twice, and a gap would leave one out.
 fn add_reading(edit readings: List<Reading>, reading: Reading, interval: Interval) {
+  claim succeeds
+    == ((old readings).last() is not some(previous) or reading.time - previous.time == interval)
+  claim if succeeds {
+    identical(readings, old readings + [reading])
+  } else {
+    readings.is_empty() or identical(readings, old readings)
+  }
+
   previous = readings.last() else return readings.push(reading)
   gap = reading.time - previous.time
   if gap == interval { return readings.push(reading) }
@@ -71,6 +92,13 @@ fn cell(rows: csv.LineReader, column: Str) -> Str {
 }
 
 fn read_row(rows: csv.LineReader) -> Reading {
+  // The load is the number in its cell, and is never clamped.
+  claim if succeeds {
+    result.line == rows.line
+      and rows.get("load") is some(text)
+      and identical(text.trim().to_float(), some(result.load))
+  }
+
   line = rows.line
   start = time.parse(cell(rows, "time"))
     else fail Damage { line, problem: "the time isn't written like 2026-07-14T15:00:00Z" }
