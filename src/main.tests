@@ -5,7 +5,7 @@ import server/scenarios {
 }
 import ./aging
 import ./report
-import ./stream { stream_text }
+import ./stream { stream_text, test_readings }
 
 const options = "--constants testdata/constants.txt --report out"
 
@@ -310,5 +310,129 @@ test "finished work isn't stepped again" with scenarios {
     _ = thermal("--save-every 3 T1.csv wave/T2.csv")
     _ = thermal("T1.csv wave/T2.csv")
     expect Thermal.step.calls.size == 8
+  })
+}
+
+// The rest of this file compares any series of edits and runs with a plain model of the report.
+
+// T1 is refitted in the second constants file, and T2's range is widened to take an overload.
+table Transformer | unit_name: Str {
+  t1              | "T1"
+  t2              | "T2"
+}
+
+table Level | load: F64 {
+  light     | 0.5
+  heavy     | 1.2
+  overload  | 1.8
+  absurd    | 2.5
+}
+
+type Action =
+  | append(Transformer, List<Level>)
+  | change(Transformer, u8, Level)
+  | cut(Transformer)
+  | swap_constants
+  | run_one(Transformer)
+  | run_both
+
+type Actions = List<Action> where it.size <= 12
+
+data PlainUnit {
+  in_file: List<F64> = [],
+  counted: List<F64> = [],
+  constants: List<F64> = [],
+  is_complete: Bool = false,
+}
+
+// Runs a unit as NOTES.md says.
+fn PlainUnit.run(edit self, transformer: Transformer, is_refitted: Bool) {
+  constants: List<F64> = match transformer {
+    :t1 => [if is_refitted { 56.0 } else { 55.0 }, 25.0, 5.0, 0.8, 0.8, 180.0, 5.0]
+    :t2 => [45.0, 35.0, 4.5, 0.9, 0.8, 150.0, 7.0]
+  }
+
+  max_load = if transformer is :t2 and not is_refitted { 1.5 } else { 2.0 }
+  good = @in_file[..@in_file.find_where(load => load > max_load) else @in_file.size]
+  can_resume =
+    @counted.is_empty() or @constants == constants and good.first_items(@counted.size) == @counted
+  @is_complete = can_resume and good.size == @in_file.size
+  if can_resume {
+    @counted = copy good
+    @constants = constants
+  }
+}
+
+// Each counted interval's hot spot, by the standard's equations.
+fn PlainUnit.hot_spots(self) -> List<F64> {
+  [oil_rise, winding_rise, ratio, n, m, oil_minutes, winding_minutes] = @constants else return []
+  var hot_spots = List<F64>(), oil = 0.0, winding = 0.0
+  for at, load in @counted {
+    final_oil = oil_rise * ((load * load * ratio + 1.0) / (ratio + 1.0)).pow(n)
+    final_winding = winding_rise * load.pow(2.0 * m)
+    if at == 0 { (oil, winding) = (final_oil, final_winding) }
+    oil += (final_oil - oil) * (1.0 - (-15.0 / oil_minutes).exp())
+    winding += (final_winding - winding) * (1.0 - (-15.0 / winding_minutes).exp())
+    hot_spots.push(30.0 + oil + winding)
+  }
+
+  hot_spots
+}
+
+fn expect_entry(entry: report.Entry, plain: PlainUnit) {
+  expect if plain.is_complete { entry.status is :complete } else { entry.status is :stopped(_) }
+  expect entry.tally.resume_at == plain.counted.size + 1
+
+  hot_spots = plain.hot_spots()
+  hours = hot_spots.sum(hot_spot => 0.25 * (15_000.0 / 383.0 - 15_000.0 / (hot_spot + 273.0)).exp())
+  found = F64(entry.tally.aging_hours.units) / 1e9
+  expect (found - hours).abs() <= 1e-9 * (F64(hot_spots.size) + hours)
+
+  expect (entry.tally.hottest is none) == hot_spots.is_empty()
+  peak = entry.tally.hottest else return
+  reading = test_readings(plain.counted)[peak.interval - 1]
+  expect peak.time == reading.time and peak.load == reading.load
+  expect (peak.temperatures.hot_spot - hot_spots[peak.interval - 1]).abs() < 1e-9
+  expect hot_spots.all(hot_spot => hot_spot < peak.temperatures.hot_spot + 1e-9)
+}
+
+type FewIntervals = Int where 1 <= it <= 5
+
+test "after any edits and runs, the report agrees with a plain model" (
+  actions: Actions,
+  save_every: FewIntervals,
+) with scenarios {
+  with_tool(() => {
+    var units = List.filled(2, PlainUnit { in_file: [0.5, 1.2] }), is_refitted = false
+    for action in [Action.run_both] + actions + [Action.run_both] {
+      var named = List<Transformer>()
+      match action {
+        :append(to, levels) => units[Int(to)].in_file += levels.map(level => level.load)
+        :change(which, at, level) => {
+          edit loads = units[Int(which)].in_file
+          if loads.size > 0 { loads[Int(at) % loads.size] = level.load }
+        }
+        :cut(which) => _ = units[Int(which)].in_file.pop()
+        :swap_constants => is_refitted = not is_refitted
+        :run_one(which) => named = [which]
+        :run_both => named = [:t1, :t2]
+      }
+
+      if named.is_empty() { continue }
+      constants = if is_refitted { "refitted" } else { "constants" }
+      var command = "--constants testdata/{constants}.txt --report out --save-every {save_every}"
+      for which in named {
+        write_file("{which.unit_name}.csv", stream_text(units[Int(which)].in_file))
+        command.add(" {which.unit_name}.csv")
+        units[Int(which)].run(which, is_refitted)
+      }
+
+      is_complete = named.all(which => units[Int(which)].is_complete)
+      expect run_command(command).exit_code == if is_complete { 0 } else { 1 }
+      saved = report.Report.decode(saved_report())
+      for which in Transformer.all {
+        expect_entry(saved.units[which.unit_name], units[Int(which)])
+      }
+    }
   })
 }
