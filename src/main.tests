@@ -305,6 +305,32 @@ test "after a kill, a power loss or a failing disk, the next run reaches the sam
   })
 }
 
+test "a report that can't be saved ends the run with 3, and the earlier one is kept"
+    with scenarios {
+  with_tool(() => {
+    _ = thermal("T1.csv")
+    earlier = saved_report()
+    scenarios.set_disk_fault(:full)
+    result = thermal("--save-every {each(1, 100)} wave/T2.csv")
+    expect result.exit_code == 3 and result.stdout == ""
+    expect result.stderr.starts_with("thermal: the report wasn't saved: ")
+    expect saved_report() == earlier
+  })
+}
+
+test "aging that's too large stops its stream there, and later bad loads are still rejected"
+    with scenarios {
+  with_tool(() => {
+    write_file("T1.csv", stream_text([1.0, 1.1, 2.5]).replace(",1.1,30", ",1.1,1e5"))
+    result = thermal("T1.csv")
+    expect result.stderr.lines() == [
+      "thermal: T1.csv: line 3, interval 2: the aging is too large to count",
+      "thermal: T1.csv: line 4, interval 3: the load is outside the unit's range (2.5 isn't in 0 to 2)",
+    ]
+    expect result.exit_code == 1 and row(result, "T1") == "stopped 2 0.250"
+  })
+}
+
 test "finished work isn't stepped again" with scenarios {
   with_tool(() => {
     _ = thermal("--save-every 3 T1.csv wave/T2.csv")

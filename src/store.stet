@@ -62,6 +62,14 @@ pub fn Store.put(edit self, unit_name: Str, take entry: Entry) {
     other == unit_name or identical(@report.units.get(other), (old @report.units).get(other))
   }
 
+  // A save is due once --save-every intervals have been counted, over all the units.
+  spec had_at = (old @report.units).get(unit_name)?.tally.resume_at else 1
+  spec counted = old @unsaved + old entry.tally.resume_at - had_at
+  claim (Store.save called) == (counted >= old @save_every)
+  claim if succeeds {
+    @unsaved == if counted >= old @save_every { 0 } else { counted }
+  }
+
   earlier = if @report.units.get(unit_name) is some(had) { had.tally.counted() } else { 0 }
   @unsaved += entry.tally.counted() - earlier
   @report.units[unit_name] = entry

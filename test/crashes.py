@@ -107,7 +107,38 @@ def a_rebuilt_model_has_to_have_the_same_constants():
         assert resume_point(folder, "A") == 1
 
 
+def a_crash_between_calls_changes_nothing():
+    Path("constants").write_text(CONSTANTS)
+    Path("A.csv").write_text(stream([1, 1.3]))
+    Path("B.csv").write_text(stream([1, 1.2]))
+    finish(start("quiet", "A.csv", "B.csv"), 0)
+
+    # A has nothing left to step. So the next call looks B up, or else closes the model.
+    for folder, others in [("before_lookup", ["B.csv"]), ("before_close", [])]:
+        finish(start(folder, "A.csv"), 0)
+        run = start(folder, "pipes/A.csv", *others)
+        with open("pipes/A.csv", "w") as pipe:
+            crash_library(run)
+            pipe.write(stream([1, 1.3]))
+        finish(run, 0)
+        assert units(folder) == {unit: units("quiet")[unit] for unit in "AB"[: 1 + len(others)]}
+
+
+# This is the one crash that ends a run. NOTES.md has it as an open question.
+def a_crash_in_the_first_load_leaves_the_report_alone():
+    earlier = Path("quiet/report.json").read_bytes()
+    os.remove("constants")
+    os.mkfifo("constants")
+    run = start("quiet", "A.csv")
+    with open("constants", "w"):
+        crash_library(run)
+        finish(run, 101)
+    assert Path("quiet/report.json").read_bytes() == earlier
+
+
 Path("constants").write_text(CONSTANTS)
 crashes_and_kills_change_nothing()
 input_that_always_crashes_stops_only_its_stream()
 a_rebuilt_model_has_to_have_the_same_constants()
+a_crash_between_calls_changes_nothing()
+a_crash_in_the_first_load_leaves_the_report_alone()
