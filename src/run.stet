@@ -86,11 +86,15 @@ fn run_job(model: Model, job: Job, edit store: Store) -> Bool {
   }
 
   claim before Store.save(saving) {
-    saving.report.units.get(job.unit_name) is some(saved) and has_right_basis(job, had, saved)
+    saving.report.units.get(job.unit_name) is some(saved)
+      and has_right_basis(job, had, saved)
+      and has_right_checksum(start, saved.tally)
   }
 
   claim if succeeds {
-    store.report.units.get(job.unit_name) is some(kept) and has_right_basis(job, had, kept)
+    store.report.units.get(job.unit_name) is some(kept)
+      and has_right_basis(job, had, kept)
+      and has_right_checksum(start, kept.tally)
   }
 
   claim if succeeds { has_own_peak(start, tally_in(store.report, job.unit_name)) }
@@ -126,6 +130,7 @@ fn replay_stream(model: Model, job: Job, edit entry: Entry, edit store: Store) {
       and saved.status == old entry.status
       and has_grown(old entry.tally, saved.tally)
       and has_right_basis(job, old entry, saved)
+      and has_right_checksum(old entry.tally, saved.tally)
       and keeps_others(old store.report, saving.report, job.unit_name)
   }
 
@@ -137,6 +142,7 @@ fn replay_stream(model: Model, job: Job, edit entry: Entry, edit store: Store) {
 
   claim was_resumed() == is_resumable(job, old entry)
   claim has_right_basis(job, old entry, entry)
+  claim has_right_checksum(old entry.tally, entry.tally)
   claim has_own_peak(old entry.tally, entry.tally)
   claim fails io.Error(_)
     or not needs_rejections()
@@ -156,6 +162,7 @@ fn replay_stream(model: Model, job: Job, edit entry: Entry, edit store: Store) {
   while entry.tally.counted() < readings.size {
     invariant has_grown(old entry.tally, entry.tally)
     invariant keeps_others(old store.report, store.report, job.unit_name)
+    invariant has_right_checksum(old entry.tally, entry.tally)
     invariant has_own_peak(old entry.tally, entry.tally)
     invariant entry.tally.resume_at <= readings.size + 1
     invariant every at in 0..entry.tally.resume_at - 1 {

@@ -73,6 +73,13 @@ spec fn has_right_basis(job: Job, had: Entry?, entry: Entry) -> Bool {
         or identical(entry.basis, earlier.basis) and identical(entry.tally, earlier.tally))
 }
 
+// The later tally's checksum is that of the readings in its total, if the earlier one's was.
+spec fn has_right_checksum(earlier: Tally, later: Tally) -> Bool {
+  not was_resumed()
+    or last read_stream(_) returned recorded
+      and (not earlier.matches(recorded.readings) or later.matches(recorded.readings))
+}
+
 // The hottest interval is the earlier tally's, or has the time and the load of its own reading.
 spec fn has_own_peak(earlier: Tally, later: Tally) -> Bool {
   identical(later.hottest, earlier.hottest)
