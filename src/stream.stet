@@ -22,10 +22,16 @@ spec fn is_regular(readings: [Reading], interval: Interval) -> Bool {
   every at in 1..readings.size { readings[at].time - readings[at - 1].time == interval }
 }
 
+spec fn are_first_rows(readings: [Reading]) -> Bool {
+  readings.size <= read_row.calls.size
+    and every at, reading in readings { identical(read_row.calls[at].result, some(reading)) }
+}
+
 pub fn parse(contents: [u8], interval: Interval) -> Stream {
   claim is_regular(result.readings, interval)
 
-  // A row is never skipped in silence.
+  // The readings are the rows as they were read, in order, and none is skipped in silence.
+  claim are_first_rows(result.readings)
   claim if result.damage is none { result.readings.size == read_row.calls.size }
 
   var readings = List<Reading>()
@@ -34,8 +40,9 @@ pub fn parse(contents: [u8], interval: Interval) -> Stream {
 }
 
 fn read_rows(contents: [u8], interval: Interval, edit readings: List<Reading>) {
-  claim if is_regular(old readings, interval) { is_regular(readings, interval) }
-  claim if succeeds { readings.size == old readings.size + read_row.calls.size }
+  proved require readings.is_empty()
+  claim is_regular(readings, interval) and are_first_rows(readings)
+  claim if succeeds { readings.size == read_row.calls.size }
 
   var rows = csv.named_line_reader(',')
   for line in contents.split('\n') {
