@@ -185,6 +185,21 @@ test "a stream that's mended or has grown ends as if it had been replayed at onc
   })
 }
 
+test "a line that's still being written isn't counted, and its stream goes on once it's whole"
+    with scenarios {
+  whole = stream_text([1.0, 1.0, 1.0, 1.0])
+  with_tool(() => {
+    write_file("T1.csv", whole.trim_suffix("0\n"))  // The last ambient, 30, is 3 so far.
+    result = thermal("T1.csv")
+    expect result.exit_code == 1 and row(result, "T1") == "stopped 4 0.750"
+    expect result.stderr
+      == "thermal: T1.csv: line 5, interval 4: it has no line break, so it may be cut short\n"
+
+    write_file("T1.csv", whole)
+    expect row(thermal("T1.csv"), "T1") == "complete 5 1.000"
+  })
+}
+
 test "a unit that isn't named keeps its entry" with scenarios {
   with_tool(() => {
     _ = thermal("T1.csv")
