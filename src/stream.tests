@@ -69,3 +69,38 @@ test "whatever byte is damaged, the readings are one interval apart" (position: 
   readings = parse(contents, 15m).readings
   for at in 1..readings.size { expect readings[at].time - readings[at - 1].time == 15m }
 }
+
+type Column = time | load | ambient | note
+
+test "wherever a stream is cut, it has just the readings whose lines are whole" (
+  numbers: List<(u16, u8)>,
+  last_column: Column,
+  has_cr: Bool,
+  cut: u16,
+) {
+  order = Column.all.filter(column => column != last_column) + [last_column]
+  ending = if has_cr { "\r\n" } else { "\n" }
+  var text = order.map(column => column.name).join(",") + ending
+  var written = List<(Reading, Int)>()
+  for at, (percent, degrees) in numbers {
+    reading = Reading {
+      line: at + 2,
+      time: Moment.epoch() + 15m * at,
+      load: F64(percent) / 100.0,
+      ambient: F64(degrees) / 4.0,
+    }
+
+    cells = ["{reading.time}", "{reading.load}", "{reading.ambient}", "ok"]
+    text.add(order.map(column => cells[Int(column)]).join(",") + ending)
+    written.push((reading, text.size))
+  }
+
+  size = Int(cut) % (text.size + 1)
+  stream = parse(text[..size], 15m)
+  expect stream.readings == written.filter(((_, end)) => end <= size).map(((reading, _)) => reading)
+
+  // A row that's begun but not ended is reported, and not left out in silence.
+  if text[..size].contains("\n") {
+    expect (stream.damage is none) == text[..size].ends_with("\n")
+  }
+}
