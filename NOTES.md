@@ -2,6 +2,7 @@
 
 ## Open questions
 - **May a crash end the run while the constants are first loaded?** It does today, with exit code 101, which falls short of rule 5. Nothing has been counted by then, and the report is untouched. Only main's own task can make a model that's rebuilt after a crash, and it can't catch a crash of its own. Closing this would mean having the C glue put off loading until the first call.
+- **Does any of your software leave out a file's last line break?** CSV allows that, but such a row looks just like one that was cut in the middle of a number. So the stream stops there until the line break is added. If that's a nuisance, an option could vouch that the files are finished.
 - **Should a stream go on past a rejected reading?** It stops there, and the other streams go on. Skipping it would leave a hole before the resume point, and the next interval would have no starting temperature. So an outage in a recording has to be filled in by hand.
 - **Is there a plausible range for the ambient temperature?** The spec declares a range only for load, so any ambient above -273 °C is taken. A logger's code for "no data", such as 999, would be counted as weather.
 - **Which insulation?** Aging is that of thermally upgraded paper in IEEE C57.91, whose normal rate is at 110 °C. Plain kraft paper ages faster.

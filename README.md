@@ -16,7 +16,7 @@ It exits with 0 if every stream that you named is complete, 1 if any stopped, 2 
 
 ## Files
 - **The constants file** has a line for each unit, as in [example/constants.txt](example/constants.txt). Temperatures are in °C, time constants are in minutes, and a load is a multiple of the rated load.
-- **A stream** is a file named UNIT.csv, with the columns `time`, `load` and `ambient`. Its readings are one `--interval` apart, which is 15m by default. Intervals are numbered from 1.
+- **A stream** is a file named UNIT.csv, with the columns `time`, `load` and `ambient`. Its readings are one `--interval` apart, which is 15m by default. Intervals are numbered from 1. Every row has to end with a line break, so that one that's still being written isn't counted.
 - **report.json,** in the report folder, has each unit's status, resume point (`resume_at`), aging and hottest interval. Aging is in hours of life at a hot spot of 110 °C. The file is saved every 100,000 intervals (`--save-every`), and at the end. Don't edit it: it has a checksum, and a run refuses a report in which a value has changed.
 
 The C library is in thm/, and follows the exponential model of IEEE C57.91. src/replay.stet is where intervals are stepped and counted, and src/run.stet has the claims that follow a total from one saved report to the next. [NOTES.md](NOTES.md) has the open questions and the finer rules.

@@ -101,7 +101,10 @@ test "a damaged line stops its stream there" with scenarios {
 
 test "the interval sets how long each reading lasts" with scenarios {
   with_tool(() => {
-    write_file("T1.csv", "time,load,ambient\n2026-07-14T00:00:00Z,1,30\n2026-07-14T02:00:00Z,1,30")
+    write_file(
+      "T1.csv",
+      "time,load,ambient\n2026-07-14T00:00:00Z,1,30\n2026-07-14T02:00:00Z,1,30\n",
+    )
     expect row(thermal("--interval 2h T1.csv"), "T1") == "complete 3 4.000"
   })
 }

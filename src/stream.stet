@@ -45,8 +45,13 @@ fn read_rows(contents: [u8], interval: Interval, edit readings: List<Reading>) {
   claim if succeeds { readings.size == read_row.calls.size }
 
   var rows = csv.named_line_reader(',')
-  for line in contents.split('\n') {
+  whole_lines = contents.count(byte => byte == '\n')
+  for index, line in contents.split('\n') {
     match rows.add_line(line.strip_suffix("\r") else line) {
+      // A number that has lost its last digits is still a number, so nothing else would show it.
+      :row if index == whole_lines => {
+        fail Damage { line: rows.line, problem: "it has no line break, so it may be cut short" }
+      }
       :row => add_reading(edit readings, read_row(rows), interval)
       :need_input => {}
       :invalid(reason) => fail Damage { line: rows.line, problem: "{reason.message()}" }

@@ -18,7 +18,7 @@ test "each load is read exactly as it was written" (loads: List<F64>) {
 }
 
 test "a spreadsheet's export is read, with its columns in any order" {
-  text = "\u{feff}ambient,note,time,load\r\n\r\n-3,\"a, b\",2026-07-14T02:00:00+02:00, 1.25"
+  text = "\u{feff}ambient,note,time,load\r\n\r\n-3,\"a, b\",2026-07-14T02:00:00+02:00, 1.25\r\n"
   stream = parse(text, 15m)
   expect stream.damage is none
   expect stream.readings
