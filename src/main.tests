@@ -119,6 +119,20 @@ test "a run with the wrong interval counts nothing, so it can be run again" with
   })
 }
 
+test "a run with the wrong interval counts nothing, even if the second row is damaged"
+    with scenarios {
+  whole = stream_text([1.0, 1.0, 1.0, 1.0])
+  with_tool(() => {
+    write_file("T1.csv", whole.replace("00:15:00.000Z,1,", "00:15:00.000Z,,"))
+    result = thermal("--interval 1m T1.csv")
+    expect result.stderr == "thermal: T1.csv: line 3, interval 2: the load isn't a number\n"
+    expect result.exit_code == 1 and row(result, "T1") == "stopped 1 0.000"
+
+    write_file("T1.csv", whole)
+    expect row(thermal("T1.csv"), "T1") == "complete 5 1.000"
+  })
+}
+
 test "a stream with no file or no unit is shown as stopped" with scenarios {
   with_tool(() => {
     write_file("T9.csv", stream_text([1.0]))
