@@ -56,6 +56,9 @@ fn run_job(model: Model, job: Job, edit store: Store) -> Bool {
   // The intervals are worked out in order from the report's resume point.
   claim before replay.work_out(_, _, _, reading, so_far) { is_next(job, start, reading, so_far) }
 
+  // None is worked out at a length that the stream might show to be wrong.
+  claim before replay.work_out(_, _, length, _, _) { fits_stream(length) }
+
   // Each report that's saved on the way, and the one that's left, has just those intervals added.
   claim before Store.save(saving) {
     has_grown(start, tally_in(saving.report, job.unit_name))
@@ -138,6 +141,7 @@ fn replay_stream(model: Model, job: Job, edit entry: Entry, edit store: Store) {
     is_next(job, old entry.tally, reading, so_far)
       and is_resumable(job, old entry)
       and is_for(job, unit, interval)
+      and fits_stream(interval)
   }
 
   claim was_resumed() == is_resumable(job, old entry)

@@ -27,6 +27,16 @@ spec fn is_next(job: Job, start: Tally, reading: Reading, so_far: Tally) -> Bool
     and identical(reading, recorded.readings[so_far.resume_at - 1])
 }
 
+// The stream's first two readings are this far apart, or else one reading is all that it has.
+spec fn fits_stream(length: Interval) -> Bool {
+  last read_stream(_) returned recorded
+    and if recorded.readings.size >= 2 {
+      recorded.readings[1].time - recorded.readings[0].time == length
+    } else {
+      recorded.damage is none
+    }
+}
+
 // The stream was read to its end, the total could be resumed, and no reading is missing from it.
 spec fn has_whole_stream(tally: Tally) -> Bool {
   last read_stream(_) returned recorded
