@@ -21,7 +21,7 @@
 - Of equally hot intervals, the report has the first.
 - Both ends of a unit's range are allowed. A range may include negative loads, for reverse flow, which heat the unit as positive ones do.
 - When a stream stops at an interval, every later load that's out of range is listed too, as far as the first damaged line. The same goes for a unit whose range no longer covers a counted load.
-- A damaged line, or a repeated, missing or out-of-order time, stops its stream there. If the first two readings aren't one `--interval` apart, neither is counted.
+- A damaged line, or a repeated, missing or out-of-order time, stops its stream there. If that's at the second reading, the first isn't counted either, since nothing shows that `--interval` is right.
 - A call of the library is tried three times, and then its stream stops. The library aborts on a load so large that the temperatures overflow.
 - A stream also stops if a hot spot is below its top oil, if its total would pass about 9 billion hours, or if a rebuilt library finds other constants for its unit.
 - A unit isn't resumed if its constants, the interval or a counted reading has changed, or if its range no longer covers a counted load. Its total is kept. Widening its range is allowed.

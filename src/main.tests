@@ -114,7 +114,7 @@ test "a run with the wrong interval counts nothing, so it can be run again" with
     result = thermal("--interval 1m T1.csv")
     expect result.exit_code == 1 and row(result, "T1") == "stopped 1 0.000"
     expect result.stderr
-      == "thermal: T1.csv: line 2, interval 1: the next reading is 900s later, but --interval is 60s\n"
+      == "thermal: T1.csv: line 3, interval 2: this reading is 900s after the first, but --interval is 60s\n"
     expect row(thermal("T1.csv"), "T1") == "complete 5 1.000"
   })
 }
@@ -130,6 +130,16 @@ test "a run with the wrong interval counts nothing, even if the second row is da
 
     write_file("T1.csv", whole)
     expect row(thermal("T1.csv"), "T1") == "complete 5 1.000"
+  })
+}
+
+test "a first load that's out of range is rejected, whatever is wrong with the second row"
+    with scenarios {
+  (second_load, interval) = each((F64.infinity(), "15m"), (1.0, "1m"))
+  with_tool(() => {
+    write_file("T1.csv", stream_text([2.5, second_load]))
+    expect thermal("--interval {interval} T1.csv").stderr
+      .starts_with("thermal: T1.csv: line 2, interval 1: the load is outside")
   })
 }
 

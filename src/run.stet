@@ -163,6 +163,14 @@ fn replay_stream(model: Model, job: Job, edit entry: Entry, edit store: Store) {
 
   entry.basis = basis
   readings = recorded.readings
+
+  // It takes a second reading to show that --interval is right. A first one that was counted at the
+  // wrong length would block a run with the right one.
+  if readings.size == 1 and recorded.damage is some(damage) {
+    if replay.accepts(unit, readings[0].load) { fail stop.at_damage(damage, recorded) }
+    fail stop.at_interval(:out_of_range, unit, readings, 0)
+  }
+
   while entry.tally.counted() < readings.size {
     invariant has_grown(old entry.tally, entry.tally)
     invariant keeps_others(old store.report, store.report, job.unit_name)
@@ -233,6 +241,7 @@ fn find_unit(model: Model, name: Str) -> Unit {
 }
 
 fn read_stream(job: Job) -> Stream {
+  claim if succeeds { stream.is_regular(result.readings, job.interval) }
   claim if succeeds {
     any io.read(path, _) returned contents {
       path == job.path and identical(result, stream.parse(contents, job.interval))

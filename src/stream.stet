@@ -18,7 +18,7 @@ pub data Stream { readings: List<Reading>, damage: Damage? }
 const columns: List<Text> = ["time", "load", "ambient"]
 
 // No interval is repeated or left out.
-spec fn is_regular(readings: [Reading], interval: Interval) -> Bool {
+pub spec fn is_regular(readings: [Reading], interval: Interval) -> Bool {
   every at in 1..readings.size { readings[at].time - readings[at - 1].time == interval }
 }
 
@@ -72,27 +72,21 @@ fn add_reading(edit readings: List<Reading>, reading: Reading, interval: Interva
   claim if succeeds {
     identical(readings, old readings + [reading])
   } else {
-    readings.is_empty() or identical(readings, old readings)
+    identical(readings, old readings)
   }
 
   previous = readings.last() else return readings.push(reading)
   gap = reading.time - previous.time
   if gap == interval { return readings.push(reading) }
 
-  // The interval is likelier to be wrong than the stream. So the first reading is dropped too, or
-  // it would be counted at the wrong length, and block a run with the right one.
-  if readings.size == 1 {
-    readings.clear()
-    fail Damage {
-      line: previous.line,
-      problem: "the next reading is {gap} later, but --interval is {interval}",
-    }
+  // At the second reading, the interval is likelier to be wrong than the stream.
+  problem = if readings.size == 1 {
+    "this reading is {gap} after the first, but --interval is {interval}"
+  } else {
+    "expected the reading for {previous.time + interval}, {interval} after the one before"
   }
 
-  fail Damage {
-    line: reading.line,
-    problem: "expected the reading for {previous.time + interval}, {interval} after the one before",
-  }
+  fail Damage { line: reading.line, problem }
 }
 
 fn bad_header() -> Damage {
