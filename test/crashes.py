@@ -124,6 +124,26 @@ def a_crash_between_calls_changes_nothing():
         assert units(folder) == {unit: units("quiet")[unit] for unit in "AB"[: 1 + len(others)]}
 
 
+def run_while_editing(folder, edited, crashes):
+    """Replays A and then B, and edits the constants before A is stepped. Returns the messages."""
+    Path("constants").write_text(CONSTANTS)
+    run = start(folder, "pipes/A.csv", "B.csv")
+    with open("pipes/A.csv", "w") as pipe:
+        Path("constants").write_text(edited)
+        if crashes:
+            crash_library(run)
+        pipe.write(stream([1, 1.3]))
+    assert run.wait(120) in (0, 1)
+    return Path("errors").read_text()
+
+
+def a_later_unit_isnt_counted_with_constants_from_a_rebuild():
+    Path("B.csv").write_text(stream([1, 1.8]))
+    errors = run_while_editing("later", CONSTANTS.replace("B 45", "B 65"), crashes=True)
+    assert resume_point("later", "B") == 1, units("later")["B"]
+    assert "B.csv: line 2, interval 1: the unit's constants changed during the run" in errors
+
+
 # This is the one crash that ends a run. NOTES.md has it as an open question.
 def a_crash_in_the_first_load_leaves_the_report_alone():
     earlier = Path("quiet/report.json").read_bytes()
@@ -141,4 +161,5 @@ crashes_and_kills_change_nothing()
 input_that_always_crashes_stops_only_its_stream()
 a_rebuilt_model_has_to_have_the_same_constants()
 a_crash_between_calls_changes_nothing()
+a_later_unit_isnt_counted_with_constants_from_a_rebuild()
 a_crash_in_the_first_load_leaves_the_report_alone()
