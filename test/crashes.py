@@ -125,16 +125,16 @@ def a_crash_between_calls_changes_nothing():
 
 
 def run_while_editing(folder, edited, crashes):
-    """Replays A and then B, and edits the constants before A is stepped. Returns the messages."""
+    """Replays A, B and C, and edits the constants before A is stepped. Returns the messages."""
     Path("constants").write_text(CONSTANTS)
-    run = start(folder, "pipes/A.csv", "B.csv")
+    Path("C.csv").write_text(stream([1, 1]))
+    run = start(folder, "pipes/A.csv", "B.csv", "C.csv")
     with open("pipes/A.csv", "w") as pipe:
         Path("constants").write_text(edited)
         if crashes:
             crash_library(run)
         pipe.write(stream([1, 1.3]))
-    assert run.wait(120) in (0, 1)
-    return Path("errors").read_text()
+    return finish(run, 1)  # C wasn't declared when the run began.
 
 
 def a_later_unit_isnt_counted_with_constants_from_a_rebuild():
@@ -142,6 +142,26 @@ def a_later_unit_isnt_counted_with_constants_from_a_rebuild():
     errors = run_while_editing("later", CONSTANTS.replace("B 45", "B 65"), crashes=True)
     assert resume_point("later", "B") == 1, units("later")["B"]
     assert "B.csv: line 2, interval 1: the unit's constants changed during the run" in errors
+
+
+def whatever_is_edited_a_crash_gives_the_same_entry_or_says_why_not():
+    Path("B.csv").write_text(stream([1, 1.8, 2.05]))
+    lines = [line.split() for line in CONSTANTS.splitlines()]
+    edits = [lines + [["C"] + lines[0][1:]], lines[:1], lines[1:]]
+    for row, words in enumerate(lines):
+        for column in range(1, len(words)):
+            for change in (-0.25, 0.25):
+                edits.append([list(line) for line in lines])
+                edits[-1][row][column] = str(float(words[column]) + change)
+
+    run_while_editing("unedited", CONSTANTS, crashes=False)
+    for number, edit in enumerate(edits):
+        folder = f"edit{number}"
+        run_while_editing(folder, "".join(" ".join(line) + "\n" for line in edit), crashes=True)
+        for unit, calm in units("unedited").items():
+            entry = units(folder)[unit]
+            is_refused = "constants changed" in str(entry["status"]) and resume_point(folder, unit) == 1
+            assert entry == calm or is_refused, (edit, unit, entry["status"])
 
 
 # This is the one crash that ends a run. NOTES.md has it as an open question.
@@ -162,4 +182,5 @@ input_that_always_crashes_stops_only_its_stream()
 a_rebuilt_model_has_to_have_the_same_constants()
 a_crash_between_calls_changes_nothing()
 a_later_unit_isnt_counted_with_constants_from_a_rebuild()
+whatever_is_edited_a_crash_gives_the_same_entry_or_says_why_not()
 a_crash_in_the_first_load_leaves_the_report_alone()
