@@ -12,7 +12,7 @@
 2. A reported hot-spot temperature is never below the same interval's top-oil temperature.
 3. A load outside the unit's declared range is rejected with its stream and position. It's never clamped.
 4. The resume point is always the first interval whose aging is missing from the total.
-5. A crash of the library doesn't end the run, or change its results.
+5. A crash of the library doesn't end the run, or change its results. Where a step can't be repeated with the same constants, its stream stops and says so.
 6. A total never mixes two sets of constants, or two versions of a stream.
 
 ## Other rules
@@ -24,6 +24,7 @@
 - A damaged line, or a repeated, missing or out-of-order time, stops its stream there. If that's at the second reading, the first isn't counted either, since nothing shows that `--interval` is right.
 - A call of the library is tried three times, and then its stream stops. The library aborts on a load so large that the temperatures overflow.
 - A stream also stops if a hot spot is below its top oil, if its total would pass about 9 billion hours, or if a rebuilt library finds other constants for its unit.
+- A run uses the units, constants and ranges that the file had when the run began, even if the file is edited and the library is then rebuilt.
 - A unit isn't resumed if its constants, the interval or a counted reading has changed, or if its range no longer covers a counted load. Its total is kept. Widening its range is allowed.
 - A run takes one stream for each unit. Units that it doesn't name keep their entries, and are shown in the summary.
 - A report is damaged if any value in it has changed since it was saved, which its checksum shows. Its spacing may change. A report from before there were checksums is taken on trust, and gets one when it's next saved.

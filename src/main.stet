@@ -8,6 +8,7 @@ import reopen
 import system
 import ./replay
 import ./run { Job }
+import ./stop
 import ./store { SaveEvery, Store }
 import ./stream { Interval }
 import ./tally { Tally }
@@ -68,9 +69,11 @@ fn plan_jobs(options: Options) -> List<Job> {
 
 // Returns whether every stream was replayed to its end.
 fn run_all(options: Options) -> Bool {
-  claim before run.run_jobs(_, jobs, store) {
+  claim before run.run_jobs(_, units, jobs, store) {
     last plan_jobs(_) returned planned
       and identical(jobs, planned)
+      and last replay.find_units(_, _) returned found
+      and identical(units, found)
       and any Store.open(_, _) returned opened { identical(store.report, opened.report) }
   }
 
@@ -83,11 +86,15 @@ fn run_all(options: Options) -> Bool {
     fail Failure { exit_code: 2, message: "{options.constants.text()}: {e.message}" }
   }
 
+  units = replay.find_units(model, jobs.map(job => job.unit_name)) catch halt {
+    fail Failure { exit_code: 2, message: "{options.constants.text()}: {stop.explain(halt)}" }
+  }
+
   var store = Store.open(options.report.path(), options.save_every) catch e {
     fail Failure { exit_code: 2, message: e.message }
   }
 
-  is_complete = run.run_jobs(model, jobs, edit store) catch e {
+  is_complete = run.run_jobs(model, units, jobs, edit store) catch e {
     fail Failure { exit_code: 3, message: "the report wasn't saved: {e.unquoted()}" }
   }
 

@@ -17,12 +17,14 @@ pub type Halt =
 // A crash that comes back this often is caused by the input, and more tries wouldn't get past it.
 pub const max_tries = 3
 
-pub fn find_unit(model: Model, name: Str) -> Unit? {
+// Looks up all of a run's units in one call. If one were looked up later, it might come from a
+// model that a crash had rebuilt from an edited file.
+pub fn find_units(model: Model, names: [Text]) -> Map<Text, Unit> {
   claim if succeeds {
-    any Thermal.find(_, asked) returned found { asked == name and identical(found, result) }
+    any Thermal.find(_, asked) returned found { asked == names and identical(found, result) }
   }
 
-  despite_crashes(() => model.find(name))
+  despite_crashes(() => model.find(names))
 }
 
 pub fn accepts(unit: Unit, load: F64) -> Bool {

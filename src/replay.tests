@@ -85,9 +85,9 @@ type FaultyLibrary {}
 FaultyLibrary is Thermal {
   forward load
 
-  fn find(self, model: Model, name: Str) -> Unit? {
+  fn find(self, model: Model, names: [Text]) -> Map<Text, Unit> {
     if Faults.next() is :crashes_first { panic("the library crashed") }
-    model.find(name)
+    model.find(names)
   }
 
   fn step(
@@ -148,6 +148,6 @@ test "a hot spot below its top oil is refused as it arrives" {
 test "looking a unit up survives a crash too" {
   sim.allow_panics(1)
   with Faults = FaultList { faults: [:crashes_first] }, Thermal = FaultyLibrary {} {
-    expect find_unit(test_model(), "T2") == test_unit("T2")
+    expect find_units(test_model(), ["T2"])["T2"] == test_unit("T2")
   }
 }

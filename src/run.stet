@@ -6,7 +6,7 @@ import ./stop { Stopped }
 import ./store { Store }
 import ./stream { Interval, Reading, Stream }
 import ./tally { Tally }
-import ./thermal { Model, Thermal, Unit }
+import ./thermal { Model, Unit }
 
 part run_terms
 
@@ -14,10 +14,12 @@ part run_terms
 pub data Job { unit_name: Text, path: Path, label: Text, interval: Interval }
 
 // Returns whether every stream is complete. It only fails if the report can't be saved.
-pub fn run_jobs(model: Model, jobs: [Job], edit store: Store) -> Bool {
+pub fn run_jobs(model: Model, units: Map<Text, Unit>, jobs: [Job], edit store: Store) -> Bool {
   // Each job is run once, in order, and the report that they leave is the one that's saved.
-  claim before run_job(_, job, _) {
-    run_job.calls.size < jobs.size and identical(job, jobs[run_job.calls.size])
+  claim before run_job(_, given, job, _) {
+    run_job.calls.size < jobs.size
+      and identical(job, jobs[run_job.calls.size])
+      and identical(given, units)
   }
 
   claim if succeeds { run_job.calls.size == jobs.size }
@@ -41,7 +43,7 @@ pub fn run_jobs(model: Model, jobs: [Job], edit store: Store) -> Bool {
 
   var is_complete = true
   for job in jobs {
-    if not run_job(model, job, edit store) { is_complete = false }
+    if not run_job(model, units, job, edit store) { is_complete = false }
   }
 
   store.save()
@@ -49,7 +51,7 @@ pub fn run_jobs(model: Model, jobs: [Job], edit store: Store) -> Bool {
 }
 
 // Replays as much as it can of what the report lacks, and returns whether the stream is complete.
-fn run_job(model: Model, job: Job, edit store: Store) -> Bool {
+fn run_job(model: Model, units: Map<Text, Unit>, job: Job, edit store: Store) -> Bool {
   spec had = (old store.report).units.get(job.unit_name)
   spec start = tally_in(old store.report, job.unit_name)
 
@@ -83,6 +85,7 @@ fn run_job(model: Model, job: Job, edit store: Store) -> Bool {
 
   // A total is resumed exactly when it's from this unit's constants, this interval and this stream.
   // It grows only then, and only with those, and the report records them for the next run.
+  claim before find_unit(among, _) { identical(among, units) }
   claim was_resumed() == is_resumable(job, had)
   claim before replay.work_out(_, unit, interval, _, _) {
     is_resumable(job, had) and is_for(job, unit, interval)
@@ -113,7 +116,7 @@ fn run_job(model: Model, job: Job, edit store: Store) -> Bool {
     else Entry { status: :unfinished, basis: none, tally: Tally.new() }
   entry.status = :unfinished
   status: Status = {
-    replay_stream(model, job, edit entry, edit store)
+    replay_stream(model, units, job, edit entry, edit store)
     :complete
   } catch Stopped(stopped) {
     stopped.log(job.label)
@@ -125,7 +128,13 @@ fn run_job(model: Model, job: Job, edit store: Store) -> Bool {
 }
 
 // Counts the stream's remaining intervals in slices, and gives the store the entry after each.
-fn replay_stream(model: Model, job: Job, edit entry: Entry, edit store: Store) {
+fn replay_stream(
+  model: Model,
+  units: Map<Text, Unit>,
+  job: Job,
+  edit entry: Entry,
+  edit store: Store,
+) {
   claim has_grown(old entry.tally, entry.tally)
   claim keeps_others(old store.report, store.report, job.unit_name)
   claim before Store.save(saving) {
@@ -144,6 +153,7 @@ fn replay_stream(model: Model, job: Job, edit entry: Entry, edit store: Store) {
       and fits_stream(interval)
   }
 
+  claim before find_unit(among, _) { identical(among, units) }
   claim was_resumed() == is_resumable(job, old entry)
   claim has_right_basis(job, old entry, entry)
   claim has_right_checksum(old entry.tally, entry.tally)
@@ -154,7 +164,7 @@ fn replay_stream(model: Model, job: Job, edit entry: Entry, edit store: Store) {
   claim not fails io.Error(_) or Store.save failed _
   claim if not fails io.Error(_) { succeeds == has_whole_stream(entry.tally) }
 
-  unit = find_unit(model, job.unit_name)
+  unit = find_unit(units, job.unit_name)
   recorded = read_stream(job)
   basis = basis_of(unit, job.interval)
   if obstacle_to_resuming(entry, basis, unit, recorded) is some(obstacle) {
@@ -231,13 +241,11 @@ fn obstacle_to_resuming(entry: Entry, basis: Basis, unit: Unit, recorded: Stream
   stop.at_interval(:out_of_range, unit, recorded.readings, index)
 }
 
-fn find_unit(model: Model, name: Str) -> Unit {
-  claim if succeeds {
-    any Thermal.find(_, asked) returned found { asked == name and identical(found, some(result)) }
-  }
+fn find_unit(units: Map<Text, Unit>, name: Str) -> Unit {
+  claim succeeds == units.has(name)
+  claim if succeeds { identical(result, units[name]) }
 
-  found = replay.find_unit(model, name) catch halt { fail Stopped { reason: stop.explain(halt) } }
-  found else fail Stopped { reason: "the constants file has no unit named {name}" }
+  units.get(name) else fail Stopped { reason: "the constants file has no unit named {name}" }
 }
 
 fn read_stream(job: Job) -> Stream {

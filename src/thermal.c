@@ -21,15 +21,20 @@ static const thm_unit *find_unit(Model *self, Text name) {
   return strlen(name.data) == name.size ? thm_find((thm_model *)self, name.data) : NULL;
 }
 
-static UnitOrNone thermal_Model_find(Model *self, Text name) {
-  const thm_unit *unit = find_unit(self, name);
-  if (!unit) return (UnitOrNone){.is_some = false};
-  return (UnitOrNone){.is_some = true, .value = {
-    .name = name,
-    .min_load = unit->min_load,
-    .max_load = unit->max_load,
-    .constants_checksum = thm_checksum(unit),
-  }};
+static TextUnitMap thermal_Model_find(Model *self, TextList names) {
+  TextUnitMap found = {0};
+  for (size_t at = 0; at < names.size; at++) {
+    Text name = names.data[at];
+    const thm_unit *unit = find_unit(self, name);
+    if (!unit) continue;
+    stet_push(&found, (TextUnitTuple){name, {
+      .name = name,
+      .min_load = unit->min_load,
+      .max_load = unit->max_load,
+      .constants_checksum = thm_checksum(unit),
+    }});
+  }
+  return found;
 }
 
 static StetOutcome thermal_Model_step(Model *self, Unit unit, TemperaturesOrNone start,

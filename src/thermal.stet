@@ -18,7 +18,9 @@ pub data ConstantsChanged {}
 
 pub port Thermal {
   Model.load(constants: grants.Readable) readonly -> Model fails glue.LibraryError
-  Model.find(self, name: Str) readonly -> Unit?
+
+  // Returns those that are declared, by name.
+  Model.find(self, names: [Text]) readonly -> Map<Text, Unit>
 
   // Returns the temperatures at the end of an interval. With no `start`, the unit has already
   // settled at this load and ambient. The library keeps nothing from one step to the next.

@@ -2,13 +2,13 @@
 
 pub fn test_model() -> Model { Model.load(grants.readable("testdata/constants.txt")) }
 
-pub fn test_unit(name: Str) -> Unit { test_model().find(name) else panic("it's in the test data") }
+pub fn test_unit(name: Str) -> Unit { test_model().find([name])[name] }
 
 test "a unit is found by its whole name" {
-  model = test_model()
-  expect model.find("T2") is some(unit) and unit.min_load == 0.1 and unit.max_load == 1.5
-  expect model.find("T1")?.name == "T1"
-  expect model.find(each("", "T", "t1", "T1\0x", "#")) is none
+  found = test_model().find(["T2", "", "T", "t1", "T1\0x", "#", "T1"])
+  expect found.keys() == ["T2", "T1"]
+  expect found["T2"].min_load == 0.1 and found["T2"].max_load == 1.5
+  expect found["T1"].name == "T1"
 }
 
 test "the checksum covers the constants, and not the name or the range" {

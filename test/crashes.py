@@ -98,7 +98,7 @@ def a_rebuilt_model_has_to_have_the_same_constants():
         Path("constants").write_text(CONSTANTS)
         run = start(folder, "pipes/A.csv")
 
-        # The run has looked its unit up by the time that it opens the pipe.
+        # The run has looked its units up by the time that it opens the pipe.
         with open("pipes/A.csv", "w") as pipe:
             Path("constants").write_text(edited)
             crash_library(run)
@@ -113,8 +113,8 @@ def a_crash_between_calls_changes_nothing():
     Path("B.csv").write_text(stream([1, 1.2]))
     finish(start("quiet", "A.csv", "B.csv"), 0)
 
-    # A has nothing left to step. So the next call looks B up, or else closes the model.
-    for folder, others in [("before_lookup", ["B.csv"]), ("before_close", [])]:
+    # A has nothing left to step. So the next call steps B, or else closes the model.
+    for folder, others in [("before_step", ["B.csv"]), ("before_close", [])]:
         finish(start(folder, "A.csv"), 0)
         run = start(folder, "pipes/A.csv", *others)
         with open("pipes/A.csv", "w") as pipe:
