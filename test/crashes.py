@@ -1,6 +1,6 @@
 #!/usr/bin/env python3
 # Crashes the real C library under the built program, $PROGRAM. It runs in an empty folder.
-import datetime, json, os, signal, subprocess, time
+import datetime, json, os, select, signal, subprocess, time
 from pathlib import Path
 
 CONSTANTS = "A 55 25 5 0.8 0.8 180 5 0 1e300\nB 45 35 4.5 0.9 0.8 150 7 0 2\n"
@@ -164,15 +164,43 @@ def whatever_is_edited_a_crash_gives_the_same_entry_or_says_why_not():
             assert entry == calm or is_refused, (edit, unit, entry["status"])
 
 
-# This is the one crash that ends a run. NOTES.md has it as an open question.
-def a_crash_in_the_first_load_leaves_the_report_alone():
-    earlier = Path("quiet/report.json").read_bytes()
+def open_once_read(run, pipe):
+    """Opens a pipe for writing, once the run has opened it to read."""
+    while True:
+        assert run.poll() is None, f"the run ended with {run.returncode}"
+        try:
+            return os.fdopen(os.open(pipe, os.O_WRONLY | os.O_NONBLOCK), "w")
+        except OSError:
+            time.sleep(0.001)
+
+
+def crash_while_loading(run):
+    with open_once_read(run, "constants") as pipe:
+        crash_library(run)
+        closed = select.poll()
+        closed.register(pipe, select.POLLERR)
+        assert closed.poll(120_000), "the library still has the pipe open"
+
+
+def a_crash_in_the_first_load_changes_nothing():
     os.remove("constants")
     os.mkfifo("constants")
+    for crashes in (1, 2):
+        run = start(f"load{crashes}", "A.csv")
+        for _ in range(crashes):
+            crash_while_loading(run)
+        with open_once_read(run, "constants") as pipe:
+            pipe.write(CONSTANTS)
+        finish(run, 0)
+        assert units(f"load{crashes}")["A"] == units("quiet")["A"]
+
+
+def a_first_load_that_always_crashes_leaves_the_report_alone():
+    earlier = Path("quiet/report.json").read_bytes()
     run = start("quiet", "A.csv")
-    with open("constants", "w"):
-        crash_library(run)
-        finish(run, 101)
+    for _ in range(3):
+        crash_while_loading(run)
+    assert "thermal: constants: the library failed on each of 3 tries" in finish(run, 2)
     assert Path("quiet/report.json").read_bytes() == earlier
 
 
@@ -183,4 +211,5 @@ a_rebuilt_model_has_to_have_the_same_constants()
 a_crash_between_calls_changes_nothing()
 a_later_unit_isnt_counted_with_constants_from_a_rebuild()
 whatever_is_edited_a_crash_gives_the_same_entry_or_says_why_not()
-a_crash_in_the_first_load_leaves_the_report_alone()
+a_crash_in_the_first_load_changes_nothing()
+a_first_load_that_always_crashes_leaves_the_report_alone()
