@@ -19,6 +19,11 @@ claim never uses Tally.count except [replay.replay]
 claim never uses Thermal.step except [replay.replay]
 claim never uses replay.replay except [run.run_job]
 
+// The library may crash whenever it runs, so it only runs where a crash is caught and retried.
+claim before Thermal.load(_) inside replay.despite_crashes { true }
+claim before Thermal.find(_, _) inside replay.despite_crashes { true }
+claim before Thermal.step(_, _, _, _, _, _) inside replay.despite_crashes { true }
+
 // Nor is there another way into the report, or to its file.
 claim never uses Store.put except [run.run_job]
 claim never uses run.run_job except [run.run_jobs]

@@ -174,7 +174,7 @@ fn work_out(
 
 // Repeats a call of the library that crashed. The model has to come from `reopen.after_crash`,
 // which rebuilds it from its file for the next try.
-fn despite_crashes<R: Copy + Owned>(call: concurrent fn() -> R fails Halt) -> R {
+pub fn despite_crashes<R: Copy + Owned>(call: concurrent fn() -> R fails Halt) -> R {
   for _ in 0..max_tries {
     return tasks.isolated(call) catch tasks.StopReport(report) {
       if report.reason is not :panic { panic("nothing limits or cancels a call of the library") }
