@@ -1,7 +1,6 @@
 # Notes
 
 ## Open questions
-- **May a crash end the run while the constants are first loaded?** It does today, with exit code 101, which falls short of rule 5. Nothing has been counted by then, and the report is untouched. Only main's own task can make a model that's rebuilt after a crash, and it can't catch a crash of its own. Closing this would mean having the C glue put off loading until the first call.
 - **Does any of your software leave out a file's last line break?** CSV allows that, but such a row looks just like one that was cut in the middle of a number. So the stream stops there until the line break is added. If that's a nuisance, an option could vouch that the files are finished.
 - **Should a stream go on past a rejected reading?** It stops there, and the other streams go on. Skipping it would leave a hole before the resume point, and the next interval would have no starting temperature. So an outage in a recording has to be filled in by hand.
 - **Is there a plausible range for the ambient temperature?** The spec declares a range only for load, so any ambient above -273 °C is taken. A logger's code for "no data", such as 999, would be counted as weather.
@@ -28,4 +27,4 @@
 - A unit isn't resumed if its constants, the interval or a counted reading has changed, or if its range no longer covers a counted load. Its total is kept. Widening its range is allowed.
 - A run takes one stream for each unit. Units that it doesn't name keep their entries, and are shown in the summary.
 - A report is damaged if any value in it has changed since it was saved, which its checksum shows. Its spacing may change. A report from before there were checksums is taken on trust, and gets one when it's next saved.
-- A mistake anywhere in the constants file, a damaged report, or another run in the same report folder ends the run before it counts anything.
+- A mistake anywhere in the constants file, a first load that crashes on all three tries, a damaged report, or another run in the same report folder ends the run before it counts anything.

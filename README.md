@@ -34,7 +34,7 @@ The C library is in thm/, and follows the exponential model of IEEE C57.91. src/
 **Where the proofs stop:**
 - Each is about one run. That a saved report reads back with the same values, and survives a kill or a power cut, is only tested.
 - They say that checksums are compared, and not that a change alters one. That's only tested. The checksums have 32 bits, so they catch accidents and not forgery.
-- They let a step fail, which stops its stream. That a crashed step is tried again and gives the same answer is only tested. A crash while the constants are first loaded ends the run (see [NOTES.md](NOTES.md)).
+- They let a step fail, which stops its stream. That a crashed step is tried again and gives the same answer is only tested.
 - They take a row's cells and line number from the CSV reader, and follow a rejection until it's handed to the log with its stream's name. The printed line is only tested, and so are the rejections for a range that was narrowed past a counted load.
 
 **Checked at run time:** each hot spot is compared with its top oil as it arrives from C, which the proof about hot spots relies on, and again when a saved report is loaded. Each step checks that the library still has the unit's constants.

@@ -2,6 +2,7 @@
 //
 // Replays load streams through the C thermal model, and totals each unit's insulation aging.
 import cli
+import glue
 import grants
 import io
 import reopen
@@ -20,8 +21,7 @@ claim never uses Thermal.step except [replay.replay]
 claim never uses replay.replay except [run.run_job]
 
 // The library may crash whenever it runs, so it only runs where a crash is caught and retried.
-claim before Thermal.load(_) inside replay.despite_crashes { true }
-claim before Thermal.find(_, _) inside replay.despite_crashes { true }
+claim before Thermal.load(_, _) inside replay.despite_crashes { true }
 claim before Thermal.step(_, _, _, _, _, _) inside replay.despite_crashes { true }
 
 // Nor is there another way into the report, or to its file.
@@ -77,7 +77,7 @@ fn run_all(options: Options) -> Bool {
   claim before run.run_jobs(_, units, jobs, store) {
     last plan_jobs(_) returned planned
       and identical(jobs, planned)
-      and last replay.find_units(_, _) returned found
+      and last replay.load_units(_, _) returned found
       and identical(units, found)
       and any Store.open(_, _) returned opened { identical(store.report, opened.report) }
   }
@@ -87,12 +87,14 @@ fn run_all(options: Options) -> Bool {
   }
 
   jobs = plan_jobs(options)
-  model = reopen.after_crash(() => Model.load(grants.readable(options.constants.path()))) catch e {
-    fail Failure { exit_code: 2, message: "{options.constants.text()}: {e.message}" }
-  }
+  model = reopen.after_crash(() => Model.open(grants.readable(options.constants.path())))
+  units = replay.load_units(model, jobs.map(job => job.unit_name)) catch e {
+    problem = match e {
+      glue.LibraryError(mistake) => mistake.message
+      replay.Halt(halt) => stop.explain(halt)
+    }
 
-  units = replay.find_units(model, jobs.map(job => job.unit_name)) catch halt {
-    fail Failure { exit_code: 2, message: "{options.constants.text()}: {stop.explain(halt)}" }
+    fail Failure { exit_code: 2, message: "{options.constants.text()}: {problem}" }
   }
 
   var store = Store.open(options.report.path(), options.save_every) catch e {

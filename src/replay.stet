@@ -19,12 +19,12 @@ pub const max_tries = 3
 
 // Looks up all of a run's units in one call. If one were looked up later, it might come from a
 // model that a crash had rebuilt from an edited file.
-pub fn find_units(model: Model, names: [Text]) -> Map<Text, Unit> {
+pub fn load_units(model: Model, names: [Text]) -> Map<Text, Unit> {
   claim if succeeds {
-    any Thermal.find(_, asked) returned found { asked == names and identical(found, result) }
+    any Thermal.load(_, asked) returned found { asked == names and identical(found, result) }
   }
 
-  despite_crashes(() => model.find(names))
+  despite_crashes(() => model.load(names))
 }
 
 pub fn accepts(unit: Unit, load: F64) -> Bool {
@@ -174,7 +174,7 @@ fn work_out(
 
 // Repeats a call of the library that crashed. The model has to come from `reopen.after_crash`,
 // which rebuilds it from its file for the next try.
-pub fn despite_crashes<R: Copy + Owned>(call: concurrent fn() -> R fails Halt) -> R {
+pub fn despite_crashes<R: Copy + Owned, E: Copy>(call: concurrent fn() -> R fails E) -> R {
   for _ in 0..max_tries {
     return tasks.isolated(call) catch tasks.StopReport(report) {
       if report.reason is not :panic { panic("nothing limits or cancels a call of the library") }

@@ -83,11 +83,11 @@ FaultList is Faults {
 type FaultyLibrary {}
 
 FaultyLibrary is Thermal {
-  forward load
+  forward open
 
-  fn find(self, model: Model, names: [Text]) -> Map<Text, Unit> {
+  fn load(self, model: Model, names: [Text]) -> Map<Text, Unit> {
     if Faults.next() is :crashes_first { panic("the library crashed") }
-    model.find(names)
+    model.load(names)
   }
 
   fn step(
@@ -145,9 +145,9 @@ test "a hot spot below its top oil is refused as it arrives" {
     == (replayed(readings[..1]), :hot_spot_below_top_oil)
 }
 
-test "looking a unit up survives a crash too" {
+test "loading the units survives a crash too" {
   sim.allow_panics(1)
   with Faults = FaultList { faults: [:crashes_first] }, Thermal = FaultyLibrary {} {
-    expect find_units(test_model(), ["T2"])["T2"] == test_unit("T2")
+    expect load_units(test_model(), ["T2"])["T2"] == test_unit("T2")
   }
 }

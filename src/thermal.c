@@ -1,31 +1,61 @@
 // The C side of thermal.stet.
 // files: thm
-// cc: -Ithm thm/load.c thm/step.c -lm
+// cc: -Ithm thm/load.c thm/step.c -lm -pthread
+#include <pthread.h>
+#include <stdlib.h>
 #include <string.h>
 
 #include "stet.h"
 #include "thm.h"
 
-static StetOutcome thermal_Model_load(Text constants, StetOutcome ok(Model *result)) {
-  thm_error error;
-  thm_model *model = thm_load(constants.data, &error);
-  if (model) return ok((Model *)model);
+struct Model {
+  char *path;
+  thm_model *loaded;  // NULL until it's first needed
+};
+
+static pthread_mutex_t loading = PTHREAD_MUTEX_INITIALIZER;
+
+static Model *thermal_Model_open(Text constants) {
+  Model *self = calloc(1, sizeof *self);
+  if (!self || !(self->path = strdup(constants.data))) abort();
+  return self;
+}
+
+static void thermal_free_Model(Model *self) {
+  thm_free(self->loaded);
+  free(self->path);
+  free(self);
+}
+
+// Returns NULL if the file can't be loaded, and then the next call tries again.
+static const thm_model *loaded_model(Model *self, thm_error *error) {
+  pthread_mutex_lock(&loading);
+  if (!self->loaded) self->loaded = thm_load(self->path, error);
+  const thm_model *model = self->loaded;
+  pthread_mutex_unlock(&loading);
+  return model;
+}
+
+static StetOutcome fail_to_load(thm_error error) {
   if (error.line == 0) return stet_fail("%s", error.message);
   return stet_fail("line %ld: %s", error.line, error.message);
 }
 
-static void thermal_free_Model(Model *self) { thm_free((thm_model *)self); }
-
-static const thm_unit *find_unit(Model *self, Text name) {
+static const thm_unit *find_unit(const thm_model *model, Text name) {
   // C would stop at a zero byte, and find a unit with a shorter name.
-  return strlen(name.data) == name.size ? thm_find((thm_model *)self, name.data) : NULL;
+  return strlen(name.data) == name.size ? thm_find(model, name.data) : NULL;
 }
 
-static TextUnitMap thermal_Model_find(Model *self, TextList names) {
+static StetOutcome thermal_Model_load(Model *self, TextList names,
+                                      StetOutcome ok(TextUnitMap result)) {
+  thm_error error;
+  const thm_model *model = loaded_model(self, &error);
+  if (!model) return fail_to_load(error);
+
   TextUnitMap found = {0};
   for (size_t at = 0; at < names.size; at++) {
     Text name = names.data[at];
-    const thm_unit *unit = find_unit(self, name);
+    const thm_unit *unit = find_unit(model, name);
     if (!unit) continue;
     stet_push(&found, (TextUnitTuple){name, {
       .name = name,
@@ -34,13 +64,18 @@ static TextUnitMap thermal_Model_find(Model *self, TextList names) {
       .constants_checksum = thm_checksum(unit),
     }});
   }
-  return found;
+  return ok(found);
 }
 
 static StetOutcome thermal_Model_step(Model *self, Unit unit, TemperaturesOrNone start,
                                       double load, double ambient, Duration length,
                                       StetOutcome ok(Temperatures result)) {
-  const thm_unit *fitted = find_unit(self, unit.name);
+  // A failure here is a panic in Stet, so the step is tried again, as it is after a crash.
+  thm_error error;
+  const thm_model *model = loaded_model(self, &error);
+  if (!model) return fail_to_load(error);
+
+  const thm_unit *fitted = find_unit(model, unit.name);
   if (!fitted || thm_checksum(fitted) != unit.constants_checksum) {
     return fail_with_ConstantsChanged((ConstantsChanged){0});
   }

@@ -17,10 +17,13 @@ pub data Temperatures { top_oil: Celsius, hot_spot: Celsius }
 pub data ConstantsChanged {}
 
 pub port Thermal {
-  Model.load(constants: grants.Readable) readonly -> Model fails glue.LibraryError
+  // Only notes where the file is, and runs none of the library. `reopen` needs a Model to be made
+  // by main's own task, which can't catch a crash. The next call loads it, as it does after a
+  // crash.
+  Model.open(constants: grants.Readable) readonly -> Model
 
-  // Returns those that are declared, by name.
-  Model.find(self, names: [Text]) readonly -> Map<Text, Unit>
+  // Loads the file, and returns each of these units that it declares.
+  Model.load(self, names: [Text]) readonly -> Map<Text, Unit> fails glue.LibraryError
 
   // Returns the temperatures at the end of an interval. With no `start`, the unit has already
   // settled at this load and ambient. The library keeps nothing from one step to the next.

@@ -1,11 +1,11 @@
 // These tests call the real C library, in its sandbox.
 
-pub fn test_model() -> Model { Model.load(grants.readable("testdata/constants.txt")) }
+pub fn test_model() -> Model { Model.open(grants.readable("testdata/constants.txt")) }
 
-pub fn test_unit(name: Str) -> Unit { test_model().find([name])[name] }
+pub fn test_unit(name: Str) -> Unit { test_model().load([name])[name] }
 
 test "a unit is found by its whole name" {
-  found = test_model().find(["T2", "", "T", "t1", "T1\0x", "#", "T1"])
+  found = test_model().load(["T2", "", "T", "t1", "T1\0x", "#", "T1"])
   expect found.keys() == ["T2", "T1"]
   expect found["T2"].min_load == 0.1 and found["T2"].max_load == 1.5
   expect found["T1"].name == "T1"
@@ -17,9 +17,8 @@ test "the checksum covers the constants, and not the name or the range" {
 }
 
 test "a mistake in the file is reported with its line" {
-  expect Model.load(grants.readable("testdata/duplicate.txt")) fails glue.LibraryError {
-    message: "line 3: this unit is already declared",
-  }
+  expect Model.open(grants.readable("testdata/duplicate.txt"))
+    .load(["T2"]) fails glue.LibraryError { message: "line 3: this unit is already declared" }
 }
 
 fn is_near(found: Temperatures, top_oil: F64, hot_spot: F64) -> Bool {
