@@ -27,12 +27,17 @@ spec fn are_first_rows(readings: [Reading]) -> Bool {
     and every at, reading in readings { identical(read_row.calls[at].result, some(reading)) }
 }
 
+// How many rows the CSV reader has given.
+spec fn rows_given() -> Int {
+  csv.LineReader.add_line.calls.count(call => call.result is some(:row))
+}
+
 pub fn parse(contents: [u8], interval: Interval) -> Stream {
   claim is_regular(result.readings, interval)
 
   // The readings are the rows as they were read, in order, and none is skipped in silence.
   claim are_first_rows(result.readings)
-  claim if result.damage is none { result.readings.size == read_row.calls.size }
+  claim if result.damage is none { result.readings.size == rows_given() }
 
   var readings = List<Reading>()
   read_rows(contents, interval, edit readings) catch damage { return Stream { readings, damage } }
@@ -42,11 +47,14 @@ pub fn parse(contents: [u8], interval: Interval) -> Stream {
 fn read_rows(contents: [u8], interval: Interval, edit readings: List<Reading>) {
   proved require readings.is_empty()
   claim is_regular(readings, interval) and are_first_rows(readings)
-  claim if succeeds { readings.size == read_row.calls.size }
+  claim if succeeds { readings.size == rows_given() }
 
   var rows = csv.named_line_reader(',')
   whole_lines = contents.count(byte => byte == '\n')
   for index, line in contents.split('\n') {
+    invariant readings.size == read_row.calls.size and readings.size == rows_given()
+    invariant is_regular(readings, interval) and are_first_rows(readings)
+
     match rows.add_line(line.strip_suffix("\r") else line) {
       // A number that has lost its last digits is still a number, so nothing else would show it.
       :row if index == whole_lines => {
