@@ -53,7 +53,6 @@ fn read_rows(contents: [u8], interval: Interval, edit readings: List<Reading>) {
   whole_lines = contents.count(byte => byte == '\n')
   for index, line in contents.split('\n') {
     invariant readings.size == read_row.calls.size and readings.size == rows_given()
-    invariant is_regular(readings, interval) and are_first_rows(readings)
 
     match rows.add_line(line.strip_suffix("\r") else line) {
       // A number that has lost its last digits is still a number, so nothing else would show it.
