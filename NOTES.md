@@ -5,7 +5,7 @@
 - **Should a stream go on past a rejected reading?** It stops there, and the other streams go on. Skipping it would leave a hole before the resume point, and the next interval would have no starting temperature. So an outage in a recording has to be filled in by hand.
 - **Is there a plausible range for the ambient temperature?** The spec declares a range only for load, so any ambient above -273 °C is taken. A logger's code for "no data" is counted as weather, with no warning: one 999 in two hours at rated load turned 3.3 hours of aging into 684. A range, in the constants file or fixed, would stop the stream there instead.
 - **Should one unit's entry be removable?** Today the only way to start a unit over is a new report folder, for all the units. That's needed after a counted reading is corrected, or after a stream of just one reading was counted with the wrong `--interval`. And a stream with a mistyped name stays in the summary, as stopped, for good.
-- **Is it enough that a crash is survived while the library is at work?** If something outside kills its process just as it starts or ends, or kills the helper process that restarts it, Stet's runtime ends the run with 2 or 101. What was saved is kept, and another run goes on from there. A library that hangs is waited for without limit.
+- **Is it enough that a crash is survived while the library is at work?** If its process dies before it has begun to load or as the run ends, or the helper process that restarts it is killed, Stet's runtime ends the run with 2 or 101. What was saved is kept, and another run goes on from there. A library that hangs is waited for without limit.
 - **Which insulation?** Aging is that of thermally upgraded paper in IEEE C57.91, whose normal rate is at 110 °C. Plain kraft paper ages faster.
 
 ## Rules that must always hold

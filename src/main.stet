@@ -20,7 +20,7 @@ claim never uses Tally.count except [replay.replay]
 claim never uses Thermal.step except [replay.replay]
 claim never uses replay.replay except [run.run_job]
 
-// The library may crash whenever it runs, so it only runs where a crash is caught and retried.
+// The library only loads or steps where a crash is caught, and the call is tried again.
 claim before Thermal.load(_, _) inside replay.despite_crashes { true }
 claim before Thermal.step(_, _, _, _, _, _) inside replay.despite_crashes { true }
 
