@@ -5,7 +5,7 @@ import server/scenarios {
 }
 import ./aging
 import ./report
-import ./stream { stream_text, test_readings }
+import ./stream { stream_text, test_readings, weather_text }
 
 const options = "--constants testdata/constants.txt --report out"
 
@@ -48,6 +48,28 @@ test "each load out of range is rejected with its stream and position, and other
         "thermal: T1.csv: line 5, interval 4: the load is outside the unit's range (-0.1 isn't in 0 to 2)",
       ]
     expect row(result, "T1") == "stopped 2 0.250" and row(result, "T2").starts_with("complete 5")
+  })
+}
+
+test "a logger's code for no data stops its stream, until the reading is mended" with scenarios {
+  with_tool(() => {
+    write_file("T1.csv", weather_text([(1.0, 30.0), (1.0, 999.0), (1.0, 30.0)]))
+    result = thermal("T1.csv")
+    expect row(result, "T1") == "stopped 2 0.250" and result.exit_code == 1
+    expect result.stderr
+      == "thermal: T1.csv: line 3, interval 2: the ambient is outside the allowed range (999 isn't in -60 to 60)\n"
+
+    write_file("T1.csv", stream_text([1.0, 1.0, 1.0]))
+    mended = thermal("T1.csv")
+    expect row(mended, "T1") == "complete 4 0.750" and mended.exit_code == 0
+  })
+}
+
+test "a stream in Fahrenheit counts nothing" with scenarios {
+  with_tool(() => {
+    write_file("T1.csv", weather_text(List.filled(3, (1.0, 86.0))))
+    result = thermal("T1.csv")
+    expect row(result, "T1") == "stopped 1 0.000" and result.exit_code == 1
   })
 }
 
