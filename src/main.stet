@@ -29,6 +29,10 @@ claim never uses Store.put except [run.run_job]
 claim never uses run.run_job except [run.run_jobs]
 claim never uses files except [files.read, Store.open, Store.save]
 
+// An ambient that can't be weather never reaches the library or a total.
+claim before Thermal.step(_, _, _, _, ambient, _) { -60.0 <= ambient <= 60.0 }
+claim before Tally.count(_, reading, _) { -60.0 <= reading.ambient <= 60.0 }
+
 type Streams = List<cli.File> where it.size > 0
 
 // Replays load streams through each transformer's thermal model, and totals its insulation aging.

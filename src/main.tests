@@ -73,6 +73,48 @@ test "a stream in Fahrenheit counts nothing" with scenarios {
   })
 }
 
+test "whatever the ambients, each that's out of range is listed, and none is counted" (
+  rows: List<(Bool, i8, F64?)>,
+) with scenarios {
+  weather = rows.map(
+    ((is_overloaded, degrees, any_number)) => (
+      if is_overloaded { 2.5 } else { 1.0 },
+      if any_number is some(number) and number.is_finite() { number } else { F64(degrees) / 2.0 },
+    )
+  )
+
+  var expected = List<Text>(), good_rows = 0
+  for at, (load, ambient) in weather {
+    place = "thermal: T1.csv: line {at + 2}, interval {at + 1}"
+    if load > 2.0 {
+      expected.push("{place}: the load is outside the unit's range (2.5 isn't in 0 to 2)")
+    }
+
+    if ambient.abs() > 60.0 {
+      expected.push(
+        "{place}: the ambient is outside the allowed range ({ambient} isn't in -60 to 60)"
+      )
+    }
+
+    if expected.is_empty() { good_rows += 1 }
+  }
+
+  with_tool(() => {
+    write_file("T1.csv", weather_text(weather))
+    result = thermal("T1.csv")
+    expect result.stderr.lines().map(line => copy line) == expected
+    expect result.exit_code == if expected.is_empty() { 0 } else { 1 }
+
+    // The total is that of the rows before the first rejection, and it goes on from there.
+    stopped = saved_units("out")["T1"]
+    write_file("T1.csv", weather_text(weather[..good_rows]))
+    expect run_command("--constants testdata/constants.txt --report new T1.csv").exit_code == 0
+    expect stopped.tally == saved_units("new")["T1"].tally
+    write_file("T1.csv", weather_text(weather[..good_rows] + [(1.0, 30.0)]))
+    expect row(thermal("T1.csv"), "T1").starts_with("complete {good_rows + 2} ")
+  })
+}
+
 type Row = in_range | too_high | too_low | blank | with_a_two_line_note
 
 test "each rejection has its own line and interval, wherever the report was saved" (
@@ -199,6 +241,10 @@ test "a reader that goes away ends the tool with 141" with scenarios {
 }
 
 fn saved_report() -> Text { read_file("out/report.json") else "no report" }
+
+fn saved_units(folder: Str) -> Map<Text, report.Entry> {
+  report.Report.decode(read_file("{folder}/report.json") else "no report").units
+}
 
 test "the report has the total, the resume point and why a stream stopped" with scenarios {
   with_tool(() => {

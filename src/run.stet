@@ -83,6 +83,12 @@ fn run_job(model: Model, units: Map<Text, Unit>, job: Job, edit store: Store) ->
       and if result { kept.status is :complete } else { kept.status is :stopped(_) }
   }
 
+  // No unit is complete with an ambient that can't be weather, even if an earlier run counted it.
+  claim if succeeds and result {
+    last read_stream(_) returned recorded
+      and every reading in recorded.readings { -60.0 <= reading.ambient <= 60.0 }
+  }
+
   // A total is resumed exactly when it's from this unit's constants, this interval and this stream.
   // It grows only then, and only with those, and the report records them for the next run.
   claim before find_unit(among, _) { identical(among, units) }
