@@ -3,7 +3,6 @@
 ## Open questions
 - **Does any of your software leave out a file's last line break?** CSV allows that, but such a row looks just like one that was cut in the middle of a number. So the stream stops there until the line break is added. If that's a nuisance, an option could vouch that the files are finished.
 - **Should a stream go on past a rejected reading?** It stops there, and the other streams go on. Skipping it would leave a hole before the resume point, and the next interval would have no starting temperature. So an outage in a recording has to be filled in by hand.
-- **Is there a plausible range for the ambient temperature?** The spec declares a range only for load, so any ambient above -273 °C is taken. A logger's code for "no data" is counted as weather, with no warning: one 999 in two hours at rated load turned 3.3 hours of aging into 684. A range, in the constants file or fixed, would stop the stream there instead.
 - **Should one unit's entry be removable?** Today the only way to start a unit over is a new report folder, for all the units. That's needed after a counted reading is corrected, or after a stream of just one reading was counted with the wrong `--interval`. And a stream with a mistyped name stays in the summary, as stopped, for good.
 - **Is it enough that a crash is survived while the library is at work?** If its process dies before it has begun to load or as the run ends, or the helper process that restarts it is killed, Stet's runtime ends the run with 2 or 101. What was saved is kept, and another run goes on from there. A library that hangs is waited for without limit.
 - **Which insulation?** Aging is that of thermally upgraded paper in IEEE C57.91, whose normal rate is at 110 °C. Plain kraft paper ages faster.
@@ -15,18 +14,20 @@
 4. The resume point is always the first interval whose aging is missing from the total.
 5. A crash of the library doesn't end the run, or change its results. Where a step can't be repeated with the same constants, its stream stops and says so.
 6. A total never mixes two sets of constants, or two versions of a stream.
+7. An ambient outside -60 to 60 °C is rejected with its stream and position. It's never clamped or counted.
 
 ## Other rules
 - A stream's first interval starts with the unit already settled at that reading's load and ambient.
 - A reading's time is when its interval starts. The interval's temperatures are those at its end, and its aging is at that hot spot, rounded to a billionth of an hour.
 - Of equally hot intervals, the report has the first.
 - Both ends of a unit's range are allowed. A range may include negative loads, for reverse flow, which heat the unit as positive ones do.
-- When a stream stops at an interval, every later load that's out of range is listed too, as far as the first damaged line. The same goes for a unit whose range no longer covers a counted load.
+- When a stream stops at an interval, every later load or ambient that's out of range is listed too, in the file's order, as far as the first damaged line. A row with both gets two lines, the load's first. The same goes for a unit that isn't resumed because a counted reading is out of range.
+- A load or an ambient that isn't a finite number, such as `nan` or `1e999`, makes a damaged line.
 - A damaged line, or a repeated, missing or out-of-order time, stops its stream there. If that's at the second reading, the first isn't counted either, since nothing shows that `--interval` is right.
 - A call of the library is tried three times, and then its stream stops. The library aborts on a load so large that the temperatures overflow.
 - A stream also stops if a hot spot is below its top oil, if its total would pass about 9 billion hours, or if a rebuilt library finds other constants for its unit.
 - A run uses the units, constants and ranges that the file had when the run began, even if the file is edited and the library is then rebuilt.
-- A unit isn't resumed if its constants, the interval or a counted reading has changed, or if its range no longer covers a counted load. Its total is kept. Widening its range is allowed.
+- A unit isn't resumed if its constants, the interval or a counted reading has changed, if its range no longer covers a counted load, or if an earlier build counted an ambient that's out of range. Its total is kept. Widening its range is allowed.
 - A run takes one stream for each unit. Units that it doesn't name keep their entries, and are shown in the summary.
 - A report is damaged if any value in it has changed since it was saved, which its checksum shows. Its spacing may change. A report from before there were checksums is taken on trust, and gets one when it's next saved.
 - A mistake anywhere in the constants file, a first load that crashes on all three tries, a damaged report, or another run in the same report folder ends the run before it counts anything.

@@ -16,7 +16,7 @@ It exits with 0 if every stream that you named is complete, 1 if any stopped, 2 
 
 ## Files
 - **The constants file** has a line for each unit, as in [example/constants.txt](example/constants.txt). Temperatures are in °C, time constants are in minutes, and a load is a multiple of the rated load.
-- **A stream** is a file named UNIT.csv, with the columns `time`, `load` and `ambient`. Its readings are one `--interval` apart, which is 15m by default. Intervals are numbered from 1. Every row has to end with a line break, so that one that's still being written isn't counted.
+- **A stream** is a file named UNIT.csv, with the columns `time`, `load` and `ambient`. Its readings are one `--interval` apart, which is 15m by default. Intervals are numbered from 1. An ambient has to be from -60 to 60 °C, both ends allowed, or it's rejected like a load that's out of range. A wrong value within the range can't be told from weather, and is counted. Every row has to end with a line break, so that one that's still being written isn't counted.
 - **report.json,** in the report folder, has each unit's status, resume point (`resume_at`), aging and hottest interval. Aging is in hours of life at a hot spot of 110 °C. The file is saved every 100,000 intervals (`--save-every`), and at the end. Don't edit it: it has a checksum, and a run refuses a report in which a value has changed.
 
 The C library is in thm/, and follows the exponential model of IEEE C57.91. src/replay.stet is where intervals are stepped and counted, and src/run.stet has the claims that follow a total from one saved report to the next. [NOTES.md](NOTES.md) has the open questions and the finer rules.
@@ -25,8 +25,8 @@ The C library is in thm/, and follows the exponential model of IEEE C57.91. src/
 **Proved,** for any stream, any earlier report and whatever the library answers:
 - **Each interval is counted once.** A unit's readings are stepped in order from the report's resume point. Each report that's saved, partway or at the end, has the earlier total plus the aging of just those intervals, however often a step was tried. Its resume point is the first interval that's missing, and other units' entries are unchanged.
 - **Complete means complete.** A run marks a unit complete exactly when its total could be resumed, its stream has no damaged line, and every reading is in the total. The readings are one `--interval` apart, a first one isn't counted if the second row is damaged, and no row that the CSV reader gives is skipped in silence. A replay only exits with 0 once every stream that you named is complete and the report has been saved.
-- **A total is resumed exactly when** it has counted nothing, or its interval and its checksums of the constants and the counted readings match, and the unit's range covers those readings. Otherwise it's kept as it was. Each save records these for the next run.
-- **No load is clamped.** The library is given the number in the load's cell. A load outside the unit's range is never stepped or counted, and one that's in range is never rejected. If the total could be resumed, every such load before the first damaged line gets a rejection with its own line and interval.
+- **A total is resumed exactly when** it has counted nothing, or its interval and its checksums of the constants and the counted readings match, and those readings' loads and ambients are in range. Otherwise it's kept as it was. Each save records these for the next run.
+- **No load or ambient is clamped.** The library is given the numbers in their cells. A load outside the unit's range, or an ambient outside -60 to 60 °C, is never stepped or counted, and one that's in range is never rejected. If the total could be resumed, every such value before the first damaged line gets a rejection with its own line and interval.
 - **A tally's hot spots are never below the top oil** of the same interval.
 - **The hottest interval** has its own time, load and temperatures. Only a hotter one replaces it, and every hotter one does.
 - **A run starts from the report that's in the file,** and from an empty one only if the file is missing. A report that has a checksum is only loaded if that matches.
@@ -36,8 +36,8 @@ The C library is in thm/, and follows the exponential model of IEEE C57.91. src/
 - They say that checksums are compared, and not that a change alters one. That's only tested. The checksums have 32 bits, so they catch accidents and not forgery.
 - They let a step fail, which stops its stream. That a crashed load or step is tried again, with the same constants and the same answer, is only tested.
 - They take a unit's range from the library, and let any line be called damaged. Telling a good line from one that's damaged or cut short is only tested.
-- They start from the rows, cells and line numbers that the CSV reader gives, and follow a rejection until it's handed to the log with its stream's name. The printed line is only tested, and so are the rejections for a range that was narrowed past a counted load.
+- They start from the rows, cells and line numbers that the CSV reader gives, and follow a rejection until it's handed to the log with its stream's name. The printed line is only tested, and so are the rejections for a load or an ambient that an earlier run counted.
 
 **Checked at run time:** each hot spot is compared with its top oil as it arrives from C, which the proof about hot spots relies on, and again when a saved report is loaded. Each step checks that the library still has the unit's constants.
 
-**Only tested,** besides the above: the C library, the aging formula, reading times and ambients, finding a unit's name from its file's, the other messages and the summary. The tests kill the real library as it loads and as it steps, edit the constants under it, cut a stream anywhere, simulate power cuts and failing disks, damage each byte of a report, and compare any series of edits and runs with a plain model.
+**Only tested,** besides the above: the C library, the aging formula, reading times, finding a unit's name from its file's, the other messages and the summary. The tests kill the real library as it loads and as it steps, edit the constants under it, cut a stream anywhere, simulate power cuts and failing disks, damage each byte of a report, and compare any series of edits and runs with a plain model.

@@ -73,6 +73,53 @@ test "a stream in Fahrenheit counts nothing" with scenarios {
   })
 }
 
+// Runs on the units A and B, which have the same constants.
+fn twins(arguments: Str) -> CommandResult {
+  run_command("--constants testdata/twins.txt --report out {arguments}")
+}
+
+test "ambients are listed among the loads, and -999 is rejected like any other" with scenarios {
+  with_tool(() => {
+    write_file("A.csv", weather_text([(1.0, -60.0), (1.2, 60.0), (1.0, 60.1), (9.6, -60.1)]))
+    write_file("B.csv", weather_text([(1.0, 30.0), (1.0, -999.0), (1.0, 30.0)]))
+    expect twins("A.csv B.csv") == CommandResult {
+      exit_code: 1,
+      stdout: """
+        unit  status   resume at  aging (h)  hottest interval          load  top oil  hot spot
+        B     stopped          2      0.250  2026-07-14T00:00:00.000Z     1     85.0     110.0
+        A     stopped          3      0.000  2026-07-14T00:15:00.000Z   1.2      5.8      38.9
+
+        """,
+      stderr: """
+        thermal: A.csv: line 4, interval 3: the ambient is outside the allowed range (60.1 isn't in -60 to 60)
+        thermal: A.csv: line 5, interval 4: the load is outside the unit's range (9.6 isn't in 0 to 1.5)
+        thermal: A.csv: line 5, interval 4: the ambient is outside the allowed range (-60.1 isn't in -60 to 60)
+        thermal: B.csv: line 3, interval 2: the ambient is outside the allowed range (-999 isn't in -60 to 60)
+
+        """,
+    }
+  })
+}
+
+// An earlier build saved this. A's total counts an ambient of 999, and AA is a mistyped name.
+const report_with_999: [u8] = embed "../testdata/report-with-999.json"
+
+test "a total that already counts an impossible ambient is kept, and its unit stops"
+    with scenarios {
+  with_tool(() => {
+    write_file("out/report.json", report_with_999)
+    earlier = saved_units("out")["A"]
+    write_file("A.csv", weather_text([(1.0, 30.0), (1.0, 999.0), (1.0, 30.0), (1.0, 86.0)]))
+    result = twins("A.csv")
+    expect result.exit_code == 1 and row(result, "A") == "stopped 4 298.755"
+    expect result.stderr.lines() == [
+      "thermal: A.csv: can't resume: line 3, interval 2: the ambient is outside the allowed range (999 isn't in -60 to 60)",
+      "thermal: A.csv: line 5, interval 4: the ambient is outside the allowed range (86 isn't in -60 to 60)",
+    ]
+    expect saved_units("out")["A"].tally == earlier.tally
+  })
+}
+
 test "whatever the ambients, each that's out of range is listed, and none is counted" (
   rows: List<(Bool, i8, F64?)>,
 ) with scenarios {
@@ -204,6 +251,15 @@ test "a first load that's out of range is rejected, whatever is wrong with the s
     write_file("T1.csv", stream_text([2.5, second_load]))
     expect thermal("--interval {interval} T1.csv").stderr
       .starts_with("thermal: T1.csv: line 2, interval 1: the load is outside")
+  })
+}
+
+test "so is a first ambient that's out of range" with scenarios {
+  (second_load, interval) = each((F64.infinity(), "15m"), (1.0, "1m"))
+  with_tool(() => {
+    write_file("T1.csv", weather_text([(1.0, -999.0), (second_load, 30.0)]))
+    expect thermal("--interval {interval} T1.csv").stderr
+      .starts_with("thermal: T1.csv: line 2, interval 1: the ambient is outside")
   })
 }
 
@@ -428,16 +484,17 @@ test "a report that can't be saved ends the run with 3, and the earlier one is k
   })
 }
 
-test "aging that's too large stops its stream there, and later bad loads are still rejected"
+test "aging that's too large stops its stream there, and later bad readings are still rejected"
     with scenarios {
   with_tool(() => {
-    write_file("T1.csv", stream_text([1.0, 1.1, 2.5]).replace(",1.1,30", ",1.1,1e5"))
-    result = thermal("T1.csv")
+    write_file("HUGE.csv", weather_text([(1.0, 30.0), (50.0, 30.0), (250.0, 30.0), (1.0, 1e5)]))
+    result = thermal("HUGE.csv")
     expect result.stderr.lines() == [
-      "thermal: T1.csv: line 3, interval 2: the aging is too large to count",
-      "thermal: T1.csv: line 4, interval 3: the load is outside the unit's range (2.5 isn't in 0 to 2)",
+      "thermal: HUGE.csv: line 3, interval 2: the aging is too large to count",
+      "thermal: HUGE.csv: line 4, interval 3: the load is outside the unit's range (250 isn't in 0 to 100)",
+      "thermal: HUGE.csv: line 5, interval 4: the ambient is outside the allowed range (100000 isn't in -60 to 60)",
     ]
-    expect result.exit_code == 1 and row(result, "T1") == "stopped 2 0.250"
+    expect result.exit_code == 1 and row(result, "HUGE") == "stopped 2 0.250"
   })
 }
 

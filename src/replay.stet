@@ -8,7 +8,7 @@ import ./thermal { Model, Temperatures, Thermal, Unit }
 
 // Why the interval at the resume point wasn't counted.
 pub type Halt =
-  | out_of_range
+  | out_of_range  // its load, its ambient or both
   | constants_changed
   | too_much_aging
   | library_failed
@@ -16,6 +16,10 @@ pub type Halt =
 
 // A crash that comes back this often is caused by the input, and more tries wouldn't get past it.
 pub const max_tries = 3
+
+// In °C. Anything beyond these is a logger's code or another scale, and not weather.
+pub const min_ambient = -60.0
+pub const max_ambient = 60.0
 
 // Looks up all of a run's units in one call. If one were looked up later, it might come from a
 // model that a crash had rebuilt from an edited file.
@@ -27,11 +31,23 @@ pub fn load_units(model: Model, names: [Text]) -> Map<Text, Unit> {
   despite_crashes(() => model.load(names))
 }
 
-pub fn accepts(unit: Unit, load: F64) -> Bool {
+pub spec fn is_in_range(unit: Unit, reading: Reading) -> Bool {
+  unit.min_load <= reading.load <= unit.max_load and -60.0 <= reading.ambient <= 60.0
+}
+
+pub fn accepts(unit: Unit, reading: Reading) -> Bool {
+  claim result == is_in_range(unit, reading)
+
+  accepts_load(unit, reading.load) and accepts_ambient(reading.ambient)
+}
+
+pub fn accepts_load(unit: Unit, load: F64) -> Bool {
   claim result == (unit.min_load <= load <= unit.max_load)
 
   load >= unit.min_load and load <= unit.max_load
 }
+
+pub fn accepts_ambient(ambient: F64) -> Bool { ambient >= min_ambient and ambient <= max_ambient }
 
 // How many intervals have been worked out so far, and their aging in billionths of an hour.
 pub spec fn intervals_worked_out() -> Int { work_out.calls.count(call => call.result is not none) }
@@ -88,15 +104,14 @@ pub fn replay(
   // The checksum keeps up with the total, so the same stream can always be resumed.
   claim if (old tally).matches(readings) { tally.matches(readings) }
 
-  // No load outside the range is counted or stepped, and a rejection points at such a load.
-  claim every at in old tally.resume_at - 1..tally.resume_at - 1 {
-    unit.min_load <= readings[at].load <= unit.max_load
-  }
+  // No reading that's out of range is counted or stepped, and a rejection points at such a one.
+  claim every at in old tally.resume_at - 1..tally.resume_at - 1 { is_in_range(unit, readings[at]) }
 
   claim before Thermal.step(_, _, _, load, _, _) { unit.min_load <= load <= unit.max_load }
+  claim before Thermal.step(_, _, _, _, ambient, _) { -60.0 <= ambient <= 60.0 }
+  claim before Tally.count(_, reading, _) { is_in_range(unit, reading) }
   claim if fails {
-    (fails Halt.out_of_range)
-      == not (unit.min_load <= readings[tally.resume_at - 1].load <= unit.max_load)
+    (fails Halt.out_of_range) == not is_in_range(unit, readings[tally.resume_at - 1])
   }
 
   // A new peak has the time, the load and the temperatures of the interval that it names.
@@ -156,9 +171,9 @@ fn work_out(
   }
 
   claim if succeeds { result.temperatures.hot_spot >= result.temperatures.top_oil }
-  claim (fails Halt.out_of_range) == not (unit.min_load <= reading.load <= unit.max_load)
+  claim (fails Halt.out_of_range) == not is_in_range(unit, reading)
 
-  if not accepts(unit, reading.load) { fail Halt.out_of_range }
+  if not accepts(unit, reading) { fail Halt.out_of_range }
   temperatures = despite_crashes(() => {
     model.step(
       unit, tally.latest, reading.load, reading.ambient, interval,

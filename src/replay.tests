@@ -1,12 +1,12 @@
 import sim
-import ./stream { test_readings }
+import ./stream { test_readings, weather_text }
 import ./thermal { test_model, test_unit }
 
 type Percent = Int where 0 <= it <= 200
 
-fn replayed(readings: [Reading]) -> Tally {
+fn replayed(readings: [Reading], unit_name: Str = "T1") -> Tally {
   var tally = Tally.new()
-  replay(test_model(), test_unit("T1"), 15m, readings, edit tally)
+  replay(test_model(), test_unit(unit_name), 15m, readings, edit tally)
   tally
 }
 
@@ -54,12 +54,21 @@ test "both ends of the range are accepted, and a load just beyond either isn't" 
   expect tally == replayed(readings[..2])
 }
 
-test "aging that doesn't fit, alone or in the total, is refused" {
-  (ambient, counted) = each((2000.0, 0), (630.0, 1))
-  readings = test_readings([1.0, 1.0]).map(reading => Reading { ..reading, ambient })
+test "ambients of -60 and 60 are accepted, and one just beyond either isn't" {
+  beyond = each(-60.00000000000001, 60.00000000000001, -273.0, -999.0, 1e300)
+  text = weather_text([(1.0, -60.0), (1.0, 60.0), (1.0, beyond), (1.0, 30.0)])
+  readings = stream.parse(text, 15m).readings
   var tally = Tally.new()
-  expect replay(test_model(), test_unit("T1"), 15m, readings, edit tally) fails :too_much_aging
-  expect tally == replayed(readings[..counted])
+  expect replay(test_model(), test_unit("T1"), 15m, readings, edit tally) fails :out_of_range
+  expect tally == replayed(readings[..2])
+}
+
+test "aging that doesn't fit, alone or in the total, is refused" {
+  (load, counted) = each((10.0, 0), (4.08, 1))
+  readings = test_readings([load, load])
+  var tally = Tally.new()
+  expect replay(test_model(), test_unit("HUGE"), 15m, readings, edit tally) fails :too_much_aging
+  expect tally == replayed(readings[..counted], "HUGE")
 }
 
 // What the next call of a faulty library does.

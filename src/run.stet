@@ -1,6 +1,6 @@
 // Takes each stream from its file to its entry in the report.
 import io
-import ./replay { aging_worked_out, intervals_worked_out }
+import ./replay { aging_worked_out, intervals_worked_out, is_in_range }
 import ./report { Basis, Entry, Report, Status }
 import ./stop { Stopped }
 import ./store { Store }
@@ -111,11 +111,11 @@ fn run_job(model: Model, units: Map<Text, Unit>, job: Job, edit store: Store) ->
 
   claim if succeeds { has_own_peak(start, tally_in(store.report, job.unit_name)) }
 
-  // Every load that's out of range is rejected, under the stream's name.
+  // Every load or ambient that's out of range is rejected, under the stream's name.
   claim before Stopped.log(_, label) { label == job.label }
   claim if succeeds {
     not needs_rejections()
-      or any Stopped.log(stopped, _) returned _ { rejects_each_bad_load(stopped) }
+      or any Stopped.log(stopped, _) returned _ { rejects_each_bad_value(stopped) }
   }
 
   var entry = copy store.report.units.get(job.unit_name)
@@ -166,7 +166,7 @@ fn replay_stream(
   claim has_own_peak(old entry.tally, entry.tally)
   claim fails io.Error(_)
     or not needs_rejections()
-    or fails Stopped(stopped) and rejects_each_bad_load(stopped)
+    or fails Stopped(stopped) and rejects_each_bad_value(stopped)
   claim not fails io.Error(_) or Store.save failed _
   claim if not fails io.Error(_) { succeeds == has_whole_stream(entry.tally) }
 
@@ -183,7 +183,7 @@ fn replay_stream(
   // It takes a second reading to show that --interval is right. A first one that was counted at the
   // wrong length would block a run with the right one.
   if readings.size == 1 and recorded.damage is some(damage) {
-    if replay.accepts(unit, readings[0].load) { fail stop.at_damage(damage, recorded) }
+    if replay.accepts(unit, readings[0]) { fail stop.at_damage(damage, recorded) }
     fail stop.at_interval(:out_of_range, unit, readings, 0)
   }
 
@@ -193,9 +193,7 @@ fn replay_stream(
     invariant has_right_checksum(old entry.tally, entry.tally)
     invariant has_own_peak(old entry.tally, entry.tally)
     invariant entry.tally.resume_at <= readings.size + 1
-    invariant every at in 0..entry.tally.resume_at - 1 {
-      unit.min_load <= readings[at].load <= unit.max_load
-    }
+    invariant every at in 0..entry.tally.resume_at - 1 { is_in_range(unit, readings[at]) }
 
     counted = entry.tally.counted()
     end = counted + min(readings.size - counted, store.intervals_until_save())
@@ -242,8 +240,7 @@ fn obstacle_to_resuming(entry: Entry, basis: Basis, unit: Unit, recorded: Stream
     return Stopped { reason: "the report's total is from other readings" }
   }
 
-  index =
-    try recorded.readings[..counted].find_where(reading => not replay.accepts(unit, reading.load))
+  index = try recorded.readings[..counted].find_where(reading => not replay.accepts(unit, reading))
   stop.at_interval(:out_of_range, unit, recorded.readings, index)
 }
 

@@ -45,15 +45,13 @@ spec fn has_whole_stream(tally: Tally) -> Bool {
     and tally.resume_at == recorded.readings.size + 1
 }
 
-// The entry's total is from this basis and these readings, and the unit's range covers its loads.
+// The entry's total is from this basis and these readings, and all that it counts are in range.
 spec fn is_total_of(entry: Entry, basis: Basis, unit: Unit, readings: [Reading]) -> Bool {
   entry.basis is some(saved)
     and saved.constants_checksum == basis.constants_checksum
     and saved.interval_seconds == basis.interval_seconds
     and entry.tally.matches(readings)
-    and every at in 0..entry.tally.resume_at - 1 {
-      unit.min_load <= readings[at].load <= unit.max_load
-    }
+    and every at in 0..entry.tally.resume_at - 1 { is_in_range(unit, readings[at]) }
 }
 
 // The job's unit and stream were found, and any total that the report had is from them.
@@ -100,18 +98,16 @@ spec fn has_own_peak(earlier: Tally, later: Tally) -> Bool {
       and identical(peak.load, recorded.readings[peak.interval - 1].load)
 }
 
-// The total was resumed, and the stream has a load that's out of range.
+// The total was resumed, and the stream has a reading that's out of range.
 spec fn needs_rejections() -> Bool {
   was_resumed()
     and last find_unit(_, _) returned unit
     and last read_stream(_) returned recorded
-    and any reading in recorded.readings { not (unit.min_load <= reading.load <= unit.max_load) }
+    and any reading in recorded.readings { not is_in_range(unit, reading) }
 }
 
-spec fn rejects_each_bad_load(stopped: Stopped) -> Bool {
+spec fn rejects_each_bad_value(stopped: Stopped) -> Bool {
   last find_unit(_, _) returned unit
     and last read_stream(_) returned recorded
-    and every at, reading in recorded.readings {
-      unit.min_load <= reading.load <= unit.max_load or stopped.lists(recorded.readings, at)
-    }
+    and stopped.lists_each_bad_value(unit, recorded.readings, 0)
 }

@@ -7,43 +7,57 @@ import ./thermal { Unit }
 // `others` are faults that lie further on.
 pub data Stopped { reason: Text, others: List<Text> = [] }
 
-// The message rejects the load at this index, by its own line and interval.
-pub spec fn rejects(message: Text, readings: [Reading], at: Int) -> Bool {
-  0 <= at < readings.size
-    and message.starts_with("line {readings[at].line}, interval {at + 1}: the load is outside")
+// A reading's values, in the order of their rejections.
+type Column = load | ambient
+
+spec fn is_bad(unit: Unit, reading: Reading, column: Column) -> Bool {
+  match column {
+    :load => not (unit.min_load <= reading.load <= unit.max_load)
+    :ambient => not (-60.0 <= reading.ambient <= 60.0)
+  }
 }
 
-pub spec fn Stopped.lists(self, readings: [Reading], at: Int) -> Bool {
-  rejects(@reason, readings, at) or any other in @others { rejects(other, readings, at) }
+spec fn bad_values(unit: Unit, readings: [Reading]) -> Int {
+  readings.count(reading => is_bad(unit, reading, :load))
+    + readings.count(reading => is_bad(unit, reading, :ambient))
 }
 
-// The stream stopped at this index. It lists each later load that's out of range too, so that they
-// can all be mended at once.
+// The message rejects this value of the reading at this index, by its own line and interval.
+spec fn rejects(message: Text, readings: [Reading], at: Int, column: Column) -> Bool {
+  0 <= at < readings.size and match column {
+    :load => message.starts_with("line {readings[at].line}, interval {at + 1}: the load is outside")
+    :ambient =>
+      message.starts_with("line {readings[at].line}, interval {at + 1}: the ambient is outside")
+  }
+}
+
+spec fn Stopped.lists(self, readings: [Reading], at: Int, column: Column) -> Bool {
+  rejects(@reason, readings, at, column)
+    or any other in @others { rejects(other, readings, at, column) }
+}
+
+pub spec fn Stopped.lists_each_bad_value(self, unit: Unit, readings: [Reading], from: Int) -> Bool {
+  0 <= from and every at in from..readings.size {
+    (not is_bad(unit, readings[at], :load) or @lists(readings, at, :load))
+      and (not is_bad(unit, readings[at], :ambient) or @lists(readings, at, :ambient))
+  }
+}
+
+// The stream stopped at this index. It lists each later load or ambient that's out of range too, so
+// that they can all be mended at once.
 pub fn at_interval(halt: Halt, unit: Unit, readings: [Reading], index: Int) -> Stopped {
   require 0 <= index < readings.size
+  proved require (halt is :out_of_range) == not replay.is_in_range(unit, readings[index])
   claim result.reason.starts_with("line {readings[index].line}, interval {index + 1}: ")
-  claim if halt is :out_of_range { rejects(result.reason, readings, index) }
+  claim result.lists_each_bad_value(unit, readings, index)
+  claim rejections(unit, readings, index)
+    == if halt is :out_of_range { [result.reason] + result.others } else { result.others }
 
-  // Each later load that's out of range is listed once, in order, and nothing else is.
-  spec bad = range_list(index + 1, readings.size)
-    .filter(at => not (unit.min_load <= readings[at].load <= unit.max_load))
-  claim result.others.size == bad.size
-  claim every number, at in bad { rejects(result.others[number], readings, at) }
-  claim every at in index + 1..readings.size {
-    unit.min_load <= readings[at].load <= unit.max_load or result.lists(readings, at)
-  }
-
+  var others = rejections(unit, readings, index)
   reason = if halt is :out_of_range {
-    rejection(unit, readings, index)
+    others.remove(0)
   } else {
     "{place(readings[index].line, index)}: {explain(halt)}"
-  }
-
-  var others = List<Text>()
-  for later in index + 1..readings.size {
-    if not replay.accepts(unit, readings[later].load) {
-      others.push(rejection(unit, readings, later))
-    }
   }
 
   Stopped { reason, others }
@@ -67,19 +81,58 @@ fn log_problem(label: Str, problem: Str) {
   Log.line("thermal: {system.unquoted_line("{label}: {problem}")}")
 }
 
-fn rejection(unit: Unit, readings: [Reading], index: Int) -> Text {
-  claim rejects(result, readings, index)
+fn rejections(unit: Unit, readings: [Reading], from: Int) -> List<Text> {
+  require 0 <= from <= readings.size
+
+  // Each value that's out of range is listed once, in order, and nothing else is.
+  claim result.size == bad_values(unit, readings[from..])
+  claim every at in from..readings.size {
+    if is_bad(unit, readings[at], :load) {
+      rejects(result[bad_values(unit, readings[from..at])], readings, at, :load)
+    }
+  }
+
+  claim every at in from..readings.size {
+    if is_bad(unit, readings[at], :ambient) {
+      rejects(result[bad_values(unit, readings[from..at + 1]) - 1], readings, at, :ambient)
+    }
+  }
+
+  var messages = List<Text>()
+  for at in from..readings.size {
+    if not replay.accepts_load(unit, readings[at].load) {
+      messages.push(load_rejection(unit, readings, at))
+    }
+
+    if not replay.accepts_ambient(readings[at].ambient) {
+      messages.push(ambient_rejection(readings, at))
+    }
+  }
+
+  messages
+}
+
+fn load_rejection(unit: Unit, readings: [Reading], index: Int) -> Text {
+  claim rejects(result, readings, index, :load)
 
   reading = readings[index]
-  range = "{unit.min_load} to {unit.max_load}"
-  "{place(reading.line, index)}: {explain(:out_of_range)} ({reading.load} isn't in {range})"
+  detail = "{reading.load} isn't in {unit.min_load} to {unit.max_load}"
+  "{place(reading.line, index)}: the load is outside the unit's range ({detail})"
+}
+
+fn ambient_rejection(readings: [Reading], index: Int) -> Text {
+  claim rejects(result, readings, index, :ambient)
+
+  reading = readings[index]
+  detail = "{reading.ambient} isn't in {replay.min_ambient} to {replay.max_ambient}"
+  "{place(reading.line, index)}: the ambient is outside the allowed range ({detail})"
 }
 
 fn place(line: Int, index: Int) -> Text { "line {line}, interval {index + 1}" }
 
 pub fn explain(halt: Halt) -> Text {
   match halt {
-    :out_of_range => "the load is outside the unit's range"
+    :out_of_range => "the reading is out of range"
     :constants_changed => "the unit's constants changed during the run"
     :too_much_aging => "the aging is too large to count"
     :library_failed => "the library failed on each of {replay.max_tries} tries"

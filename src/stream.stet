@@ -1,12 +1,12 @@
 // Reads a recorded load stream, which is CSV with one reading for each interval.
 import csv
 import time
-import ./thermal { Celsius }
 
 pub type Interval = Duration where it > 0s, "has to be longer than 0s"
 
-// `time` is when the interval starts, and `line` is where the file has it.
-pub data Reading { line: Int, time: Moment, load: F64, ambient: Celsius }
+// `time` is when the interval starts, and `line` is where the file has it. The load and the ambient
+// are as they were recorded, so they may be out of range.
+pub data Reading { line: Int, time: Moment, load: F64, ambient: F64 }
 
 // A line that isn't the next interval's reading.
 pub data Damage { line: Int, problem: Text }
@@ -105,11 +105,15 @@ fn cell(rows: csv.LineReader, column: Str) -> Str {
 }
 
 fn read_row(rows: csv.LineReader) -> Reading {
-  // The load is the number in its cell, and is never clamped.
+  // The load and the ambient are the numbers in their cells, and are never clamped.
   claim if succeeds {
     result.line == rows.line
       and rows.get("load") is some(text)
       and identical(text.trim().to_float(), some(result.load))
+  }
+
+  claim if succeeds {
+    rows.get("ambient") is some(text) and identical(text.trim().to_float(), some(result.ambient))
   }
 
   line = rows.line
@@ -118,10 +122,8 @@ fn read_row(rows: csv.LineReader) -> Reading {
 
   load = finite_number(cell(rows, "load"))
     else fail Damage { line, problem: "the load isn't a number" }
-  degrees = finite_number(cell(rows, "ambient"))
+  ambient = finite_number(cell(rows, "ambient"))
     else fail Damage { line, problem: "the ambient isn't a number" }
-  ambient = Celsius.of(degrees)
-    else fail Damage { line, problem: "the ambient isn't above absolute zero" }
   Reading { line, time: start, load, ambient }
 }
 

@@ -51,9 +51,10 @@ test "a damaged row ends the stream" {
   at = "2026-07-14T00:15:00Z"
   expect problem_with("{at},1,30") == "nothing"
   expect problem_with("noon,1,30") == "the time isn't written like 2026-07-14T15:00:00Z"
-  expect problem_with("{at},{each("", "x", "nan", "inf", "1e999")},30") == "the load isn't a number"
-  expect problem_with("{at},1,") == "the ambient isn't a number"
-  expect problem_with("{at},1,-273") == "the ambient isn't above absolute zero"
+  not_a_number = each("", "x", "nan", "inf", "1e999")
+  expect problem_with("{at},{not_a_number},30") == "the load isn't a number"
+  expect problem_with("{at},1,{not_a_number}") == "the ambient isn't a number"
+  expect problem_with("{at},1,-273") == "nothing"  // It's rejected when it's replayed.
   expect problem_with("{at},1") == "{csv.ErrorKind.wrong_cell_count.message()}"
   expect problem_with("{at},1,\"30") == "{csv.ErrorKind.unclosed_quote.message()}"
   expect problem_with([0xff]) == "{csv.ErrorKind.invalid_utf8.message()}"
