@@ -1,18 +1,14 @@
 # Notes
 
 ## Open questions
-- **Does any of your software leave out a file's last line break?** CSV allows that, but such a row looks just like one that was cut in the middle of a number. So the stream stops there until the line break is added. If that's a nuisance, an option could vouch that the files are finished.
-- **Should a stream go on past a rejected reading?** It stops there, and the other streams go on. Skipping it would leave a hole before the resume point, and the next interval would have no starting temperature. So an outage in a recording has to be filled in by hand.
 - **Should one unit's entry be removable?** Today the only way to start a unit over is a new report folder, for all the units. That's needed after a counted reading is corrected, or after a stream of just one reading was counted with the wrong `--interval`. And a stream with a mistyped name stays in the summary, as stopped, for good.
-- **Is it enough that a crash is survived while the library is at work?** If its process dies before it has begun to load or as the run ends, or the helper process that restarts it is killed, Stet's runtime ends the run with 2 or 101. What was saved is kept, and another run goes on from there. A library that hangs is waited for without limit.
-- **Which insulation?** Aging is that of thermally upgraded paper in IEEE C57.91, whose normal rate is at 110 °C. Plain kraft paper ages faster.
 
 ## Rules that must always hold
 1. Each interval's aging is counted exactly once in its unit's total, even if the library crashed partway through it and the step was repeated.
 2. A reported hot-spot temperature is never below the same interval's top-oil temperature.
 3. A load outside the unit's declared range is rejected with its stream and position. It's never clamped.
 4. The resume point is always the first interval whose aging is missing from the total.
-5. A crash of the library doesn't end the run, or change its results. Where a step can't be repeated with the same constants, its stream stops and says so.
+5. A crash of the library during a call doesn't end the run, or change its results. Where a step can't be repeated with the same constants, its stream stops and says so.
 6. A total never mixes two sets of constants, or two versions of a stream.
 7. An ambient outside -60 to 60 °C is rejected with its stream and position. It's never clamped or counted.
 

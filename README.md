@@ -19,7 +19,14 @@ It exits with 0 if every stream that you named is complete, 1 if any stopped, 2 
 - **A stream** is a file named UNIT.csv, with the columns `time`, `load` and `ambient`. Its readings are one `--interval` apart, which is 15m by default. Intervals are numbered from 1. An ambient has to be from -60 to 60 °C, both ends allowed, or it's rejected like a load that's out of range. A wrong value within the range can't be told from weather, and is counted. Every row has to end with a line break, so that one that's still being written isn't counted.
 - **report.json,** in the report folder, has each unit's status, resume point (`resume_at`), aging and hottest interval. Aging is in hours of life at a hot spot of 110 °C. The file is saved every 100,000 intervals (`--save-every`), and at the end. Don't edit it: it has a checksum, and a run refuses a report in which a value has changed.
 
-The C library is in thm/, and follows the exponential model of IEEE C57.91. src/replay.stet is where intervals are stepped and counted, and src/run.stet has the claims that follow a total from one saved report to the next. [NOTES.md](NOTES.md) has the open questions and the finer rules.
+The C library is in thm/, and follows the exponential model of IEEE C57.91. src/replay.stet is where intervals are stepped and counted, and src/run.stet has the claims that follow a total from one saved report to the next. [NOTES.md](NOTES.md) has the finer rules.
+
+## Limits
+- A file's last row needs its line break too, even if the file is finished. Its stream stops there until the break is added.
+- A rejected reading stops its stream, and the other streams go on. So an outage in a recording has to be filled in by hand.
+- Aging is that of thermally upgraded paper in IEEE C57.91. Plain kraft paper ages faster.
+- A library that hangs is waited for without limit.
+- If the library is killed outside its calls, the run may end with 2 or 101, and so it does if the helper process that restarts the library is killed. What was saved is kept, and another run goes on from there.
 
 ## How far you can trust it
 **Proved,** for any stream, any earlier report and whatever the library answers:
