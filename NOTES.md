@@ -1,8 +1,5 @@
 # Notes
 
-## Open questions
-- **Should one unit's entry be removable?** Today the only way to start a unit over is a new report folder, for all the units. That's needed after a counted reading is corrected, or after a stream of just one reading was counted with the wrong `--interval`. And a stream with a mistyped name stays in the summary, as stopped, for good.
-
 ## Rules that must always hold
 1. Each interval's aging is counted exactly once in its unit's total, even if the library crashed partway through it and the step was repeated.
 2. A reported hot-spot temperature is never below the same interval's top-oil temperature.
@@ -11,6 +8,8 @@
 5. A crash of the library during a call doesn't end the run, or change its results. Where a step can't be repeated with the same constants, its stream stops and says so.
 6. A total never mixes two sets of constants, or two versions of a stream.
 7. An ambient outside -60 to 60 °C is rejected with its stream and position. It's never clamped or counted.
+8. A forgotten unit that's replayed gets just the entry that a new report would give it. No saved report mixes its old and new totals, even if the run is killed.
+9. Forgetting a unit changes no other unit's entry.
 
 ## Other rules
 - A stream's first interval starts with the unit already settled at that reading's load and ambient.
@@ -25,5 +24,8 @@
 - A run uses the units, constants and ranges that the file had when the run began, even if the file is edited and the library is then rebuilt.
 - A unit isn't resumed if its constants, the interval or a counted reading has changed, if its range no longer covers a counted load, or if an earlier build counted an ambient that's out of range. Its total is kept. Widening its range is allowed.
 - A run takes one stream for each unit. Units that it doesn't name keep their entries, and are shown in the summary.
+- `--forget` takes a unit's name as the report has it, whether or not the constants file does. Naming a unit twice is the same as once.
+- The report is saved without the forgotten units before any stream is replayed. Their old totals are gone even if their streams then stop, or the run is killed.
+- A run needs a stream or a `--forget`. With no stream, it still needs a good constants file.
 - A report is damaged if any value in it has changed since it was saved, which its checksum shows. Its spacing may change. A report from before there were checksums is taken on trust, and gets one when it's next saved.
-- A mistake anywhere in the constants file, a first load that crashes on all three tries, a damaged report, or another run in the same report folder ends the run before it counts anything.
+- A mistake anywhere in the constants file, a first load that crashes on all three tries, a damaged report, another run in the same report folder, or a `--forget` of a unit with neither an entry nor a stream ends the run with 2, before it forgets or counts anything.
