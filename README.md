@@ -10,7 +10,9 @@ Build it with `stet build`, which needs a C compiler. That writes tmp/main, and 
     HARBOR  complete         25     63.817  2026-07-14T17:00:00.000Z  1.19    103.4     136.4
     MILL    stopped          19      5.594  2026-07-14T17:00:00.000Z  0.99     81.5     115.9
 
-Change that 9.6 to 0.96 and run it again, and MILL goes on from interval 19. The same goes for a stream that has grown, or a run that was killed. To start over, use a new report folder.
+Change that 9.6 to 0.96 and run it again, and MILL goes on from interval 19. The same goes for a stream that has grown, or a run that was killed.
+
+To start one unit over, as you have to after correcting a counted reading or refitting its constants, add `--forget UNIT`, which may be given several times. It removes that unit's entry from the report before any stream is replayed. If the run has the unit's stream, that's replayed from interval 1, with this run's constants and `--interval`. Otherwise the unit is gone from the report and the summary, which is how to remove a mistyped name. A run with `--forget` needs no stream.
 
 It exits with 0 if every stream that you named is complete, 1 if any stopped, 2 if it couldn't start, and 3 if the report or the summary couldn't be written.
 

@@ -1,4 +1,4 @@
-// thermal --constants FILE --report FOLDER STREAM...
+// thermal --constants FILE --report FOLDER [--forget UNIT]... [STREAM...]
 //
 // Replays load streams through the C thermal model, and totals each unit's insulation aging.
 import cli
@@ -8,6 +8,7 @@ import io
 import reopen
 import system
 import ./replay
+import ./report { Report }
 import ./run { Job }
 import ./stop
 import ./store { SaveEvery, Store }
@@ -33,19 +34,21 @@ claim never uses files except [files.read, Store.open, Store.save]
 claim before Thermal.step(_, _, _, _, ambient, _) { -60.0 <= ambient <= 60.0 }
 claim before Tally.count(_, reading, _) { -60.0 <= reading.ambient <= 60.0 }
 
-type Streams = List<cli.File> where it.size > 0
-
 // Replays load streams through each transformer's thermal model, and totals its insulation aging.
 data Options {
   constants: cli.File,  // each unit's fitted constants and range of load
   report: cli.File,  // where report.json is kept, and resumed from
   interval: Interval = 15m,  // the time from one reading to the next
   save_every: SaveEvery = 100_000,  // save the report after every N intervals
-  streams: Streams,  // a file named UNIT.csv, with the columns time, load and ambient
-}
+  forget: List<Text>,  // first remove this unit's entry from the report
+  streams: List<cli.File>,  // a file named UNIT.csv, with the columns time, load and ambient
+} where streams.size > 0 or forget.size > 0, "expected a STREAM or --forget"
 
 Options is cli.Cli {
-  constants as "--constants FILE", report as "--report FOLDER", streams as "STREAM"
+  constants as "--constants FILE",
+  report as "--report FOLDER",
+  forget as "--forget UNIT",
+  streams as "STREAM"
 }
 
 // What ends the whole run, and not just one stream.
@@ -74,6 +77,17 @@ fn plan_jobs(options: Options) -> List<Job> {
   }
 
   jobs
+}
+
+// A name that's in neither the report nor the run is probably mistyped, so nothing is forgotten.
+fn check_forgettable(names: [Text], report: Report, jobs: [Job]) {
+  replayed = Set.of(jobs.map(job => job.unit_name))
+  unknown = Set.of(names.filter(name => not report.units.has(name) and not replayed.has(name)))
+  if unknown.is_empty() { return }
+
+  message =
+    "can't forget {unknown.keys().join(", ")}: no entry in the report, and no stream in this run"
+  fail Failure { exit_code: 2, message }
 }
 
 // Returns whether every stream was replayed to its end.
@@ -105,7 +119,11 @@ fn run_all(options: Options) -> Bool {
     fail Failure { exit_code: 2, message: e.message }
   }
 
-  is_complete = run.run_jobs(model, units, jobs, edit store) catch e {
+  check_forgettable(options.forget, store.report, jobs)
+  is_complete = {
+    if options.forget.size > 0 { store.forget(options.forget) }
+    run.run_jobs(model, units, jobs, edit store)
+  } catch e {
     fail Failure { exit_code: 3, message: "the report wasn't saved: {e.unquoted()}" }
   }
 

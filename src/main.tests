@@ -506,6 +506,93 @@ test "finished work isn't stepped again" with scenarios {
   })
 }
 
+test "a corrected unit is started over, and a mistyped one is removed" with scenarios {
+  header =
+    "unit  status    resume at  aging (h)  hottest interval          load  top oil  hot spot\n"
+  b = "B     complete          2      3.870  2026-07-14T00:00:00.000Z   1.2    105.3     138.8\n"
+  a = "A     complete          4      0.750  2026-07-14T00:00:00.000Z     1     85.0     110.0\n"
+  aa = "AA    stopped           1      0.000\n"
+  hourly_b =
+    "B     complete          4     54.399  2026-07-14T01:00:00.000Z   1.3    108.0     146.0\n"
+  with_tool(() => {
+    write_file("out/report.json", report_with_999)
+    write_file("A.csv", stream_text([1.0, 1.0, 1.0]))
+    expect twins("A.csv").stderr.contains("the report's total is from other readings")
+    expect twins("--forget A A.csv") == CommandResult { stdout: header + b + a + aa }
+
+    expect twins("--forget B --forget NOPE") == CommandResult {
+      exit_code: 2,
+      stderr: "thermal: can't forget NOPE: no entry in the report, and no stream in this run\n",
+    }
+
+    expect twins("--forget AA") == CommandResult { stdout: header + b + a }
+    expect saved_units("out").keys() == ["B", "A"]
+
+    write_file(
+      "B.csv",
+      """
+        time,load,ambient
+        2026-07-14T00:00:00Z,1.2,35
+        2026-07-14T01:00:00Z,1.3,36
+        2026-07-14T02:00:00Z,1.1,34
+
+        """,
+    )
+    expect twins("--forget B --interval 1h B.csv")
+      == CommandResult { stdout: header + hourly_b + a }
+  })
+}
+
+test "a forgotten unit gets the entry that a new report would, even if its stream stops"
+    with scenarios {
+  arguments = each(
+    "--constants testdata/refitted.txt T1.csv",
+    "--constants testdata/twins.txt T1.csv",
+    "--constants testdata/constants.txt --interval 1h T1.csv",
+    "--constants testdata/constants.txt missing/T1.csv",
+  )
+  with_tool(() => {
+    _ = thermal("T1.csv")
+    expect run_command("--report out --forget T1 --forget T1 {arguments}")
+      == run_command("--report new {arguments}")
+    expect saved_report() == read_file("new/report.json")
+  })
+}
+
+test "a unit may be forgotten if it has just a stream, or just an entry" with scenarios {
+  with_tool(() => {
+    expect row(thermal("--forget T1 T1.csv"), "T1") == "complete 5 1.000"
+    expect thermal("--forget T1 --forget T1").exit_code == 0 and saved_units("out").is_empty()
+    expect thermal("--forget T1").exit_code == 2
+  })
+}
+
+test "a run that can't start forgets nothing" with scenarios {
+  (arguments, problem) = each(
+    ("{options} --forget T8 --forget T2 --forget T9 --forget T8 T1.csv", "forget T8, T2, T9: "),
+    ("{options} T1.csv wave/T1.csv", "more than one stream"),
+    ("{options} --interval 0s", "longer than 0s"),
+    ("--constants testdata/duplicate.txt --report out", "already declared"),
+  )
+  with_tool(() => {
+    _ = thermal("T1.csv")
+    earlier = saved_report()
+    result = run_command("--forget T1 {arguments}")
+    expect result.exit_code == 2 and result.stdout == "" and result.stderr.contains(problem)
+    expect saved_report() == earlier
+  })
+}
+
+test "a unit isn't forgotten if the report can't be saved, and the run ends with 3" with scenarios {
+  with_tool(() => {
+    _ = thermal("T1.csv")
+    earlier = saved_report()
+    scenarios.set_disk_fault(:full)
+    result = thermal(each("--forget T1", "--forget T1 T1.csv"))
+    expect result.exit_code == 3 and result.stdout == "" and saved_report() == earlier
+  })
+}
+
 // The rest of this file compares any series of edits and runs with a plain model of the report.
 
 // T1 is refitted in the second constants file, and T2's range is widened to take an overload.

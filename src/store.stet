@@ -76,6 +76,13 @@ pub fn Store.put(edit self, unit_name: Str, take entry: Entry) {
   if @unsaved >= @save_every { @save() }
 }
 
+// Removes these units' entries, and saves the report without them.
+pub fn Store.forget(edit self, unit_names: [Text]) {
+  forgotten = Set.of(unit_names)
+  @report.units.retain((name, _) => not forgotten.has(name))
+  @save()
+}
+
 pub fn Store.save(edit self) {
   claim identical(@report, old @report)
   claim before io.save(path, contents, is_durable) {
