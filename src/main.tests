@@ -593,6 +593,41 @@ test "a unit isn't forgotten if the report can't be saved, and the run ends with
   })
 }
 
+test "a kill, a power loss or a failing disk never mixes a forgotten unit's totals" with scenarios {
+  corrected = [1.2, 0.9, 1.1]
+  with_tool(() => {
+    _ = thermal("T1.csv wave/T2.csv")
+    earlier = saved_units("out")
+
+    // The tallies that a new report has after each of the corrected stream's intervals.
+    new_tallies = List.filled_by(corrected.size + 1, count => {
+      write_file("T1.csv", stream_text(corrected[..count]))
+      _ = run_command("--constants testdata/constants.txt --report new T1.csv")
+      saved_units("new")["T1"].tally
+    })
+
+    exit_code = simulate(() => thermal("--forget T1 --save-every 1 T1.csv").exit_code)
+    later = saved_units("out")
+    expect later["T2"] == earlier["T2"]
+    if exit_code == 0 { expect later["T1"] == saved_units("new")["T1"] }
+    if later.get("T1") is some(entry) {
+      expect entry == earlier["T1"] or new_tallies.has(entry.tally)
+    }
+
+    // Once the old entry is gone, a plain run finishes the work.
+    again = if later.get("T1") == earlier["T1"] { "--forget T1 T1.csv" } else { "T1.csv" }
+    expect thermal(again).exit_code == 0 and saved_units("out")["T1"] == saved_units("new")["T1"]
+  })
+}
+
+test "a run that forgets a unit and another run act as if one ran after the other" with scenarios {
+  second = each("T1.csv", "wave/T2.csv", "--forget T1")
+  with_tool(() => {
+    _ = thermal("T1.csv")
+    check_concurrent("{options} --forget T1", "{options} {second}", busy: ["another run"])
+  })
+}
+
 // The rest of this file compares any series of edits and runs with a plain model of the report.
 
 // T1 is refitted in the second constants file, and T2's range is widened to take an overload.
@@ -615,6 +650,7 @@ type Action =
   | swap_constants
   | run_one(Transformer)
   | run_both
+  | forget(Transformer, and_run: Transformer?)
 
 type Actions = List<Action> where it.size <= 12
 
@@ -623,6 +659,7 @@ data PlainUnit {
   counted: List<F64> = [],
   constants: List<F64> = [],
   is_complete: Bool = false,
+  has_entry: Bool = false,
 }
 
 // Runs a unit as NOTES.md says.
@@ -636,6 +673,7 @@ fn PlainUnit.run(edit self, transformer: Transformer, is_refitted: Bool) {
   good = @in_file[..@in_file.find_where(load => load > max_load) else @in_file.size]
   can_resume =
     @counted.is_empty() or @constants == constants and good.first_items(@counted.size) == @counted
+  @has_entry = true
   @is_complete = can_resume and good.size == @in_file.size
   if can_resume {
     @counted = copy good
@@ -685,7 +723,7 @@ test "after any edits and runs, the report agrees with a plain model" (
   with_tool(() => {
     var units = List.filled(2, PlainUnit { in_file: [0.5, 1.2] }), is_refitted = false
     for action in [Action.run_both] + actions + [Action.run_both] {
-      var named = List<Transformer>()
+      var named = List<Transformer>(), forgotten: Transformer? = none
       match action {
         :append(to, levels) => units[Int(to)].in_file += levels.map(level => level.load)
         :change(which, at, level) => {
@@ -696,11 +734,27 @@ test "after any edits and runs, the report agrees with a plain model" (
         :swap_constants => is_refitted = not is_refitted
         :run_one(which) => named = [which]
         :run_both => named = [:t1, :t2]
+        :forget(which, and_run) => {
+          forgotten = which
+          if and_run is some(replayed) { named = [replayed] }
+        }
       }
 
-      if named.is_empty() { continue }
+      if named.is_empty() and forgotten is none { continue }
       constants = if is_refitted { "refitted" } else { "constants" }
       var command = "--constants testdata/{constants}.txt --report out --save-every {save_every}"
+      if forgotten is some(which) {
+        command.add(" --forget {which.unit_name}")
+        if not units[Int(which)].has_entry and not named.has(which) {
+          earlier = saved_report()
+          streams = named.map(other => " {other.unit_name}.csv").join("")
+          expect run_command(command + streams).exit_code == 2 and saved_report() == earlier
+          continue
+        }
+
+        units[Int(which)] = PlainUnit { in_file: units[Int(which)].in_file }
+      }
+
       for which in named {
         write_file("{which.unit_name}.csv", stream_text(units[Int(which)].in_file))
         command.add(" {which.unit_name}.csv")
@@ -711,7 +765,9 @@ test "after any edits and runs, the report agrees with a plain model" (
       expect run_command(command).exit_code == if is_complete { 0 } else { 1 }
       saved = report.Report.decode(saved_report())
       for which in Transformer.all {
-        expect_entry(saved.units[which.unit_name], units[Int(which)])
+        plain = units[Int(which)]
+        expect saved.units.has(which.unit_name) == plain.has_entry
+        if plain.has_entry { expect_entry(saved.units[which.unit_name], plain) }
       }
     }
   })

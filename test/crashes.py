@@ -164,6 +164,17 @@ def whatever_is_edited_a_crash_gives_the_same_entry_or_says_why_not():
             assert entry == calm or is_refused, (edit, unit, entry["status"])
 
 
+def a_forgotten_unit_is_gone_before_its_stream_is_read():
+    Path("constants").write_text(CONSTANTS)
+    finish(start("forgotten", "A.csv", "B.csv"), 1)
+    earlier = units("forgotten")
+    run = start("forgotten", "--forget", "A", "pipes/A.csv")
+    with open("pipes/A.csv", "w"):
+        run.kill()
+    finish(run, -signal.SIGKILL)
+    assert units("forgotten") == {"B": earlier["B"]}
+
+
 def open_once_read(run, pipe):
     """Opens a pipe for writing, once the run has opened it to read."""
     while True:
@@ -211,5 +222,6 @@ a_rebuilt_model_has_to_have_the_same_constants()
 a_crash_between_calls_changes_nothing()
 a_later_unit_isnt_counted_with_constants_from_a_rebuild()
 whatever_is_edited_a_crash_gives_the_same_entry_or_says_why_not()
+a_forgotten_unit_is_gone_before_its_stream_is_read()
 a_crash_in_the_first_load_changes_nothing()
 a_first_load_that_always_crashes_leaves_the_report_alone()
