@@ -38,10 +38,12 @@ The C library is in thm/, and follows the exponential model of IEEE C57.91. src/
 - **No load or ambient is clamped.** The library is given the numbers in their cells. A load outside the unit's range, or an ambient outside -60 to 60 °C, is never stepped or counted, and one that's in range is never rejected. If the total could be resumed, every such value before the first damaged line gets a rejection with its own line and interval.
 - **A tally's hot spots are never below the top oil** of the same interval.
 - **The hottest interval** has its own time, load and temperatures. Only a hotter one replaces it, and every hotter one does.
-- **A run starts from the report that's in the file,** and from an empty one only if the file is missing. A report that has a checksum is only loaded if that matches.
+- **A run starts from the report that's in the file,** less the units that it forgets, and from an empty one only if the file is missing. A report that has a checksum is only loaded if that matches.
+- **`--forget` removes just the units that it names.** The report is saved without them before any stream is replayed, so a forgotten unit's replay starts from no entry. Nothing is forgotten unless each name has an entry or a stream, and a run that couldn't start has saved nothing.
 
 **Where the proofs stop:**
 - Each is about one run. That a saved report reads back with the same values, and survives a kill or a power cut, is only tested.
+- They say that a forgotten unit starts from nothing. That its entry then equals a new report's in every detail is only tested.
 - They say that checksums are compared, and not that a change alters one. That's only tested. The checksums have 32 bits, so they catch accidents and not forgery.
 - They let a step fail, which stops its stream. That a crashed load or step is tried again, with the same constants and the same answer, is only tested.
 - They take a unit's range from the library, and let any line be called damaged. Telling a good line from one that's damaged or cut short is only tested.
@@ -49,4 +51,4 @@ The C library is in thm/, and follows the exponential model of IEEE C57.91. src/
 
 **Checked at run time:** each hot spot is compared with its top oil as it arrives from C, which the proof about hot spots relies on, and again when a saved report is loaded. Each step checks that the library still has the unit's constants.
 
-**Only tested,** besides the above: the C library, the aging formula, reading times, finding a unit's name from its file's, the other messages and the summary. The tests kill the real library as it loads and as it steps, edit the constants under it, cut a stream anywhere, simulate power cuts and failing disks, damage each byte of a report, and compare any series of edits and runs with a plain model.
+**Only tested,** besides the above: the C library, the aging formula, reading times, finding a unit's name from its file's, the other messages and the summary. The tests kill the real library as it loads and as it steps, edit the constants under it, cut a stream anywhere, simulate power cuts and failing disks, damage each byte of a report, and compare any series of edits, runs and `--forget`s with a plain model.

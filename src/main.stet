@@ -27,6 +27,7 @@ claim before Thermal.step(_, _, _, _, _, _) inside replay.despite_crashes { true
 
 // Nor is there another way into the report, or to its file.
 claim never uses Store.put except [run.run_job]
+claim never uses Store.forget except [run_all]
 claim never uses run.run_job except [run.run_jobs]
 claim never uses files except [files.read, Store.open, Store.save]
 
@@ -64,6 +65,12 @@ fn plan_jobs(options: Options) -> List<Job> {
     }
   }
 
+  claim if succeeds {
+    every at, job in result {
+      every earlier in result[..at] { earlier.unit_name != job.unit_name }
+    }
+  }
+
   var jobs = List<Job>(), names = Set<Text>()
   for file in options.streams {
     label = file.text()
@@ -81,6 +88,12 @@ fn plan_jobs(options: Options) -> List<Job> {
 
 // A name that's in neither the report nor the run is probably mistyped, so nothing is forgotten.
 fn check_forgettable(names: [Text], report: Report, jobs: [Job]) {
+  claim succeeds == every name in names {
+    report.units.has(name) or any job in jobs { job.unit_name == name }
+  }
+
+  claim if fails Failure(failure) { failure.exit_code == 2 }
+
   replayed = Set.of(jobs.map(job => job.unit_name))
   unknown = Set.of(names.filter(name => not report.units.has(name) and not replayed.has(name)))
   if unknown.is_empty() { return }
@@ -97,8 +110,25 @@ fn run_all(options: Options) -> Bool {
       and identical(jobs, planned)
       and last replay.load_units(_, _) returned found
       and identical(units, found)
-      and any Store.open(_, _) returned opened { identical(store.report, opened.report) }
+      and any Store.open(_, _) returned opened {
+        store.report.is_without(options.forget, opened.report)
+          and (options.forget.size > 0 or identical(store.report, opened.report))
+      }
   }
+
+  // Units are forgotten before any stream is replayed, and only once every name has been checked.
+  claim before run.run_jobs(_, _, _, _) { options.forget.is_empty() or Store.forget returned _ }
+  claim before Store.forget(store, names) {
+    names == options.forget
+      and not run.run_jobs called
+      and last plan_jobs(_) returned planned
+      and any check_forgettable(checked, report, jobs) returned _ {
+        checked == names and identical(report, store.report) and identical(jobs, planned)
+      }
+  }
+
+  // A run that couldn't start has saved nothing.
+  claim if fails Failure { exit_code: 2, .. } { Store.save never called }
 
   claim if succeeds {
     last run.run_jobs returned is_complete and result == is_complete

@@ -18,6 +18,17 @@ pub Entry is Json
 
 pub data Report { units: Map<Text, Entry> }
 
+// The report has none of these units, and is the earlier one for every other.
+pub spec fn Report.is_without(self, unit_names: [Text], earlier: Report) -> Bool {
+  every name: Text {
+    if unit_names.has(name) {
+      not @units.has(name)
+    } else {
+      identical(@units.get(name), earlier.units.get(name))
+    }
+  }
+}
+
 // Nothing else could show that a digit of a total has changed. It's a case and not an optional, so
 // that a report which has lost its checksum isn't taken for an older one.
 type Checksum = crc32c(u32) | predates_checksums

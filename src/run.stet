@@ -22,6 +22,23 @@ pub fn run_jobs(model: Model, units: Map<Text, Unit>, jobs: [Job], edit store: S
       and identical(given, units)
   }
 
+  // A unit's replay starts from the entry that it had when the run began, or from none.
+  claim before run_job(_, _, job, given) {
+    jobs[..run_job.calls.size].any(earlier => earlier.unit_name == job.unit_name)
+      or identical(
+        given.report.units.get(job.unit_name),
+        (old store.report).units.get(job.unit_name),
+      )
+  }
+
+  // Units with no stream are left alone, in each report that's saved on the way too.
+  claim before Store.save(saving) {
+    every other: Text {
+      jobs.any(job => job.unit_name == other)
+        or identical(saving.report.units.get(other), (old store.report).units.get(other))
+    }
+  }
+
   claim if succeeds { run_job.calls.size == jobs.size }
   claim if succeeds {
     any Store.save(saved) returned _ { identical(saved.report, store.report) }

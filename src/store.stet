@@ -78,6 +78,10 @@ pub fn Store.put(edit self, unit_name: Str, take entry: Entry) {
 
 // Removes these units' entries, and saves the report without them.
 pub fn Store.forget(edit self, unit_names: [Text]) {
+  claim @report.is_without(unit_names, old @report)
+  claim before Store.save(saving) { saving.report.is_without(unit_names, old @report) }
+  claim if succeeds { Store.save returned _ }
+
   forgotten = Set.of(unit_names)
   @report.units.retain((name, _) => not forgotten.has(name))
   @save()
