@@ -16,14 +16,14 @@
 - A reading's time is when its interval starts. The interval's temperatures are those at its end, and its aging is at that hot spot, rounded to a billionth of an hour.
 - Of equally hot intervals, the report has the first.
 - Both ends of a unit's range are allowed. A range may include negative loads, for reverse flow, which heat the unit as positive ones do.
-- When a stream stops at an interval, every later load or ambient that's out of range is listed too, in the file's order, as far as the first damaged line. A row with both gets two lines, the load's first. The same goes for a unit that isn't resumed because a counted reading is out of range.
+- When a stream stops at an interval, every later load or ambient that's out of range is listed too, in the file's order, as far as the first damaged line. The same goes for a unit that isn't resumed because a counted reading is out of range. A row with both gets two lines, the load's first.
 - A load or an ambient that isn't a finite number, such as `nan` or `1e999`, makes a damaged line.
 - A damaged line, or a repeated, missing or out-of-order time, stops its stream there. If that's at the second reading, the first isn't counted either, since nothing shows that `--interval` is right.
 - A call of the library is tried three times, and then its stream stops. The library aborts on a load so large that the temperatures overflow.
 - A stream also stops if a hot spot is below its top oil, if its total would pass about 9 billion hours, or if a rebuilt library finds other constants for its unit.
 - A run uses the units, constants and ranges that the file had when the run began, even if the file is edited and the library is then rebuilt.
 - A unit isn't resumed if its constants, the interval or a counted reading has changed, if its range no longer covers a counted load, or if an earlier build counted an ambient that's out of range. Its total is kept. Widening its range is allowed.
-- A run takes one stream for each unit. Units that it doesn't name keep their entries, and are shown in the summary.
+- A run takes one stream for each unit. Units that it neither replays nor forgets keep their entries, and are shown in the summary.
 - `--forget` takes a unit's name as the report has it, whether or not the constants file does. Naming a unit twice is the same as once.
 - The report is saved without the forgotten units before any stream is replayed. Their old totals are gone even if their streams then stop, or the run is killed.
 - A run needs a stream or a `--forget`. With no stream, it still needs a good constants file.

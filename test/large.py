@@ -48,6 +48,11 @@ def check(folder, unit_count, days, minutes):
         assert abs(tally["aging_hours"] - hours) <= 1e-9 * len(readings), (unit, hours, tally)
         assert abs(tally["hottest"]["temperatures"]["hot_spot"] - hottest) <= 1e-9, (unit, hottest, tally)
 
+    # Forgets all but the first unit, and starts the second over.
+    forget = [f"--forget={unit}" for unit in list(rises)[1:]]
+    subprocess.run([os.environ["PROGRAM"], *options, *forget, *streams[:2]], check=True, stdout=subprocess.DEVNULL)
+    assert json.loads(Path(folder, "out/report.json").read_text())["units"] == dict(list(units.items())[:2])
+
 
 check("fleet", unit_count=1000, days=14, minutes=15)
 check("year", unit_count=1, days=365, minutes=1)
