@@ -10,6 +10,9 @@
 7. An ambient outside -60 to 60 °C is rejected with its stream and position. It's never clamped or counted.
 8. A forgotten unit that's replayed gets just the entry that a new report would give it. No saved report mixes its old and new totals, even if the run is killed.
 9. Forgetting a unit changes no other unit's entry.
+10. A unit's aging in `--show intervals`, and its aging in `--show days`, each add up exactly to its total in the report. No interval is left out or shown twice.
+11. The rows are the same however many runs, kills or crashes of the library it took to get them.
+12. `--show` never changes a total. The report is the one that the same run would have left without it.
 
 ## Other rules
 - A stream's first interval starts with the unit already settled at that reading's load and ambient.
@@ -29,3 +32,10 @@
 - A run needs a stream or a `--forget`. With no stream, it still needs a good constants file.
 - A report is damaged if any value in it has changed since it was saved, which its checksum shows. Its spacing may change. A report from before there were checksums is taken on trust, and gets one when it's next saved.
 - A mistake anywhere in the constants file, a first load that crashes on all three tries, a damaged report, another run in the same report folder, or a `--forget` of a unit with neither an entry nor a stream ends the run with 2, before it forgets or counts anything.
+- `--show` steps each unit's counted intervals again, once the report has been saved, from the readings that the run has already read. A unit gets no rows if one of those steps fails, or if their aging doesn't add up exactly to its total. Its entry stays as it was saved, even if that says complete.
+- Nor does a unit get rows if one of its intervals starts outside the years 0 to 9999 in `--zone`.
+- The header is printed even if there are no rows.
+- `--zone` and the limits are checked even without `--show`. A zone's name is case-sensitive. A limit may be negative, or have any number of decimals.
+- A time that isn't on a whole second is written with its fraction, and an offset that isn't a whole minute with its seconds, as in `1970-01-01T11:15:30.250-00:44:30`.
+- `hours`, `hours_over` and `life_percent` are worked out exactly and then rounded, with a half going up.
+- A day has one row, even where the clocks go back across midnight and it begins twice.
