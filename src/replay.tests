@@ -4,7 +4,7 @@ import ./thermal { test_model, test_unit }
 
 type Percent = Int where 0 <= it <= 200
 
-fn replayed(readings: [Reading], unit_name: Str = "T1") -> Tally {
+pub fn replayed(readings: [Reading], unit_name: Str = "T1") -> Tally {
   var tally = Tally.new()
   replay(test_model(), test_unit(unit_name), 15m, readings, edit tally)
   tally
@@ -72,16 +72,16 @@ test "aging that doesn't fit, alone or in the total, is refused" {
 }
 
 // What the next call of a faulty library does.
-type Fault = works | crashes_first | crashes_after_stepping | swaps_temperatures
+pub type Fault = works | crashes_first | crashes_after_stepping | swaps_temperatures
 
 // This is apart from the library, since a panic while a shared value is edited would end the test.
-port Faults {
+pub port Faults {
   next() -> Fault
 }
 
-shared type FaultList { faults: List<Fault> }
+pub shared type FaultList { pub faults: List<Fault> }
 
-FaultList is Faults {
+pub FaultList is Faults {
   fn next(edit self) -> Fault {
     if @faults.is_empty() { :works } else { @faults.remove(0) }
   }
@@ -89,9 +89,9 @@ FaultList is Faults {
 
 // Stands in front of the real library. A test can't survive the real one's crash, so
 // test/crashes.py tries that.
-type FaultyLibrary {}
+pub data FaultyLibrary {}
 
-FaultyLibrary is Thermal {
+pub FaultyLibrary is Thermal {
   forward open
 
   fn load(self, model: Model, names: [Text]) -> Map<Text, Unit> {
