@@ -1,4 +1,4 @@
-// thermal --constants FILE --report FOLDER [--forget UNIT]... [STREAM...]
+// thermal --constants FILE --report FOLDER [--forget UNIT]... [--show VIEW] [STREAM...]
 //
 // Replays load streams through the C thermal model, and totals each unit's insulation aging.
 import cli
@@ -7,9 +7,12 @@ import grants
 import io
 import reopen
 import system
+import tzdata
+import ./history
 import ./replay
 import ./report { Report }
 import ./run { Job }
+import ./show { View }
 import ./stop
 import ./store { SaveEvery, Store }
 import ./stream { Interval }
@@ -19,7 +22,7 @@ import ./thermal { Model, Thermal }
 // There's no other way to a total, or to the library's temperatures, than the one that's proved.
 claim never uses Tally.count except [replay.replay]
 claim never uses Thermal.step except [replay.replay]
-claim never uses replay.replay except [run.run_job]
+claim never uses replay.replay except [run.run_job, history.retrace]
 
 // The library only loads or steps where a crash is caught, and the call is tried again.
 claim before Thermal.load(_, _) inside replay.despite_crashes { true }
@@ -42,6 +45,8 @@ data Options {
   interval: Interval = 15m,  // the time from one reading to the next
   save_every: SaveEvery = 100_000,  // save the report after every N intervals
   forget: List<Text>,  // first remove this unit's entry from the report
+  show: Text?,  // print CSV in place of the summary, by intervals
+  zone: Text = "UTC",  // the time zone of --show's days and times, such as America/Los_Angeles
   streams: List<cli.File>,  // a file named UNIT.csv, with the columns time, load and ambient
 } where streams.size > 0 or forget.size > 0, "expected a STREAM or --forget"
 
@@ -49,11 +54,27 @@ Options is cli.Cli {
   constants as "--constants FILE",
   report as "--report FOLDER",
   forget as "--forget UNIT",
+  show as "--show VIEW",
+  zone as "--zone NAME",
   streams as "STREAM"
 }
 
 // What ends the whole run, and not just one stream.
 data Failure { exit_code: u8, message: Text }
+
+// Returns none without --show. These options are read as text, since cli's own messages leave out
+// the value that's wrong.
+fn show_settings(options: Options) -> show.Settings? {
+  zone = tzdata.load(options.zone) else fail bad_value("--zone", options.zone, "a known time zone")
+  name = try options.show
+  view = View.from_name(name)
+    else fail bad_value("--show", name, "one of {View.all.map(view => view.name).join(", ")}")
+  show.Settings { view, zone }
+}
+
+fn bad_value(option: Str, value: Str, expected: Str) -> Failure {
+  Failure { exit_code: 2, message: "{option}: \"{value}\" isn't {expected}" }
+}
 
 fn plan_jobs(options: Options) -> List<Job> {
   claim if succeeds { result.size == options.streams.size }
@@ -71,6 +92,7 @@ fn plan_jobs(options: Options) -> List<Job> {
     }
   }
 
+  is_shown = options.show is not none
   var jobs = List<Job>(), names = Set<Text>()
   for file in options.streams {
     label = file.text()
@@ -80,7 +102,7 @@ fn plan_jobs(options: Options) -> List<Job> {
     }
 
     names.add(unit_name)
-    jobs.push(Job { unit_name, path: file.path(), label, interval: options.interval })
+    jobs.push(Job { unit_name, path: file.path(), label, interval: options.interval, is_shown })
   }
 
   jobs
@@ -103,9 +125,9 @@ fn check_forgettable(names: [Text], report: Report, jobs: [Job]) {
   fail Failure { exit_code: 2, message }
 }
 
-// Returns whether every stream was replayed to its end.
+// Returns whether every stream was replayed to its end, and got any rows that were asked for.
 fn run_all(options: Options) -> Bool {
-  claim before run.run_jobs(_, units, jobs, store) {
+  claim before run.run_jobs(_, units, jobs, store, _) {
     last plan_jobs(_) returned planned
       and identical(jobs, planned)
       and last replay.load_units(_, _) returned found
@@ -117,7 +139,7 @@ fn run_all(options: Options) -> Bool {
   }
 
   // Units are forgotten before any stream is replayed, and only once every name has been checked.
-  claim before run.run_jobs(_, _, _, _) { options.forget.is_empty() or Store.forget returned _ }
+  claim before run.run_jobs(_, _, _, _, _) { options.forget.is_empty() or Store.forget returned _ }
   claim before Store.forget(store, names) {
     names == options.forget
       and not run.run_jobs called
@@ -131,9 +153,11 @@ fn run_all(options: Options) -> Bool {
   claim if fails Failure { exit_code: 2, .. } { Store.save never called }
 
   claim if succeeds {
-    last run.run_jobs returned is_complete and result == is_complete
+    last run.run_jobs returned is_complete
+      and result == (is_complete and not show.print returned false)
   }
 
+  settings = show_settings(options)
   jobs = plan_jobs(options)
   model = reopen.after_crash(() => Model.open(grants.readable(options.constants.path())))
   units = replay.load_units(model, jobs.map(job => job.unit_name)) catch e {
@@ -150,11 +174,20 @@ fn run_all(options: Options) -> Bool {
   }
 
   check_forgettable(options.forget, store.report, jobs)
+  var resumed: run.Resumed = Map()
   is_complete = {
     if options.forget.size > 0 { store.forget(options.forget) }
-    run.run_jobs(model, units, jobs, edit store)
+    run.run_jobs(model, units, jobs, edit store, edit resumed)
   } catch e {
     fail Failure { exit_code: 3, message: "the report wasn't saved: {e.unquoted()}" }
+  }
+
+  if settings is some(chosen) {
+    has_all_rows = show.print(chosen, model, units, jobs, resumed, store.report) catch e {
+      fail Failure { exit_code: 3, message: "the rows are incomplete: {e}" }
+    }
+
+    return is_complete and has_all_rows
   }
 
   io.with_stdout(add => add(store.report.summary())) catch e {

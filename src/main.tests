@@ -7,16 +7,16 @@ import ./aging
 import ./report
 import ./stream { stream_text, test_readings, weather_text }
 
-const options = "--constants testdata/constants.txt --report out"
+pub const options = "--constants testdata/constants.txt --report out"
 
 // Runs a test's commands on a machine that has streams for two units.
-fn with_tool(scene: fn()) {
+pub fn with_tool(scene: fn()) {
   t1 = stream_text([1.0, 1.0, 1.0, 1.0])
   t2 = stream_text([0.8, 1.4, 1.5, 0.6])
   scenarios.run(main, autostart: false, files: [("T1.csv", t1), ("wave/T2.csv", t2)], scene)
 }
 
-fn thermal(arguments: Str) -> CommandResult { run_command("{options} {arguments}") }
+pub fn thermal(arguments: Str) -> CommandResult { run_command("{options} {arguments}") }
 
 // Returns the status, the resume point and the aging from a unit's row in the summary.
 fn row(result: CommandResult, unit: Str) -> Text {
@@ -102,7 +102,7 @@ test "ambients are listed among the loads, and -999 is rejected like any other" 
 }
 
 // An earlier build saved this. A's total counts an ambient of 999, and AA is a mistyped name.
-const report_with_999: [u8] = embed "../testdata/report-with-999.json"
+pub const report_with_999: [u8] = embed "../testdata/report-with-999.json"
 
 test "a total that already counts an impossible ambient is kept, and its unit stops"
     with scenarios {
@@ -296,9 +296,9 @@ test "a reader that goes away ends the tool with 141" with scenarios {
   })
 }
 
-fn saved_report() -> Text { read_file("out/report.json") else "no report" }
+pub fn saved_report() -> Text { read_file("out/report.json") else "no report" }
 
-fn saved_units(folder: Str) -> Map<Text, report.Entry> {
+pub fn saved_units(folder: Str) -> Map<Text, report.Entry> {
   report.Report.decode(read_file("{folder}/report.json") else "no report").units
 }
 
@@ -433,8 +433,8 @@ test "a damaged report is refused and left as it is" with scenarios {
 
 // Both were saved by a run on two intervals at rated load. Don't write them again: if a build can't
 // resume them, it can't resume its users' reports.
-const report_v1: [u8] = embed "../testdata/report-v1.json"
-const report_v2: [u8] = embed "../testdata/report-v2.json"
+pub const report_v1: [u8] = embed "../testdata/report-v1.json"
+pub const report_v2: [u8] = embed "../testdata/report-v2.json"
 
 test "a report that an earlier build saved is resumed" with scenarios {
   earlier = each(report_v1, report_v2)

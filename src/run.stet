@@ -11,19 +11,29 @@ import ./thermal { Model, Unit }
 part run_terms
 
 // A unit's stream. `label` is the file's name as the user gave it.
-pub data Job { unit_name: Text, path: Path, label: Text, interval: Interval }
+pub data Job { unit_name: Text, path: Path, label: Text, interval: Interval, is_shown: Bool }
+
+// The readings of each unit that's to be shown, if its total could be resumed. They're kept because
+// a second read might find that the file has changed, or wait forever on a pipe.
+pub type Resumed = Map<Text, List<Reading>>
 
 // Returns whether every stream is complete. It only fails if the report can't be saved.
-pub fn run_jobs(model: Model, units: Map<Text, Unit>, jobs: [Job], edit store: Store) -> Bool {
+pub fn run_jobs(
+  model: Model,
+  units: Map<Text, Unit>,
+  jobs: [Job],
+  edit store: Store,
+  edit resumed: Resumed,
+) -> Bool {
   // Each job is run once, in order, and the report that they leave is the one that's saved.
-  claim before run_job(_, given, job, _) {
+  claim before run_job(_, given, job, _, _) {
     run_job.calls.size < jobs.size
       and identical(job, jobs[run_job.calls.size])
       and identical(given, units)
   }
 
   // A unit's replay starts from the entry that it had when the run began, or from none.
-  claim before run_job(_, _, job, given) {
+  claim before run_job(_, _, job, given, _) {
     jobs[..run_job.calls.size].any(earlier => earlier.unit_name == job.unit_name)
       or identical(
         given.report.units.get(job.unit_name),
@@ -60,7 +70,7 @@ pub fn run_jobs(model: Model, units: Map<Text, Unit>, jobs: [Job], edit store: S
 
   var is_complete = true
   for job in jobs {
-    if not run_job(model, units, job, edit store) { is_complete = false }
+    if not run_job(model, units, job, edit store, edit resumed) { is_complete = false }
   }
 
   store.save()
@@ -68,7 +78,13 @@ pub fn run_jobs(model: Model, units: Map<Text, Unit>, jobs: [Job], edit store: S
 }
 
 // Replays as much as it can of what the report lacks, and returns whether the stream is complete.
-fn run_job(model: Model, units: Map<Text, Unit>, job: Job, edit store: Store) -> Bool {
+fn run_job(
+  model: Model,
+  units: Map<Text, Unit>,
+  job: Job,
+  edit store: Store,
+  edit resumed: Resumed,
+) -> Bool {
   spec had = (old store.report).units.get(job.unit_name)
   spec start = tally_in(old store.report, job.unit_name)
 
@@ -139,7 +155,7 @@ fn run_job(model: Model, units: Map<Text, Unit>, job: Job, edit store: Store) ->
     else Entry { status: :unfinished, basis: none, tally: Tally.new() }
   entry.status = :unfinished
   status: Status = {
-    replay_stream(model, units, job, edit entry, edit store)
+    replay_stream(model, units, job, edit entry, edit store, edit resumed)
     :complete
   } catch Stopped(stopped) {
     stopped.log(job.label)
@@ -157,6 +173,7 @@ fn replay_stream(
   job: Job,
   edit entry: Entry,
   edit store: Store,
+  edit resumed: Resumed,
 ) {
   claim has_grown(old entry.tally, entry.tally)
   claim keeps_others(old store.report, store.report, job.unit_name)
@@ -196,6 +213,7 @@ fn replay_stream(
 
   entry.basis = basis
   readings = recorded.readings
+  if job.is_shown { resumed[job.unit_name] = readings }
 
   // It takes a second reading to show that --interval is right. A first one that was counted at the
   // wrong length would block a run with the right one.

@@ -67,6 +67,11 @@ pub fn at_damage(damage: Damage, recorded: Stream) -> Stopped {
   Stopped { reason: "{place(damage.line, recorded.readings.size)}: {damage.problem}" }
 }
 
+// The interval at this index is in the total, but `--show` can't print it.
+pub fn without_rows(readings: [Reading], index: Int, problem: Str) -> Stopped {
+  Stopped { reason: "no rows: {place(readings[index].line, index)}: {problem}" }
+}
+
 pub fn Stopped.log(self, label: Str) {
   claim log_problem(label, @reason) called
   claim every other in @others { log_problem(label, other) called }

@@ -1,0 +1,104 @@
+// Prints each unit's counted intervals as CSV. It only reads the report.
+import csv
+import io
+import zone { Zone }
+import ./history { Step }
+import ./local_time
+import ./report { Report }
+import ./run { Job, Resumed }
+import ./stop { Stopped }
+import ./stream { Reading }
+import ./tally { Tally }
+import ./thermal { Celsius, Model, Unit }
+
+pub table View | header: Str {
+  intervals    | "unit,interval,time,load,ambient,top_oil,hot_spot,aging_hours"
+}
+
+pub data Settings { view: View, zone: Zone }
+
+// Returns whether every unit got its rows.
+pub fn print(
+  settings: Settings,
+  model: Model,
+  units: Map<Text, Unit>,
+  jobs: [Job],
+  resumed: Resumed,
+  report: Report,
+) -> Bool {
+  var shown = 0
+  io.with_stdout(add => {
+    add("{settings.view.header}\n")
+    for job in jobs {
+      readings = resumed.get(job.unit_name) else continue  // The replay has said why.
+      saved = report.units[job.unit_name].tally
+      steps = steps_to_show(
+        settings.zone,
+        model,
+        units[job.unit_name],
+        job,
+        readings,
+        saved,
+      ) catch stopped {
+        stopped.log(job.label)
+        continue
+      }
+
+      add_rows(settings, job, steps, add)
+      shown += 1
+    }
+  })
+
+  shown == jobs.size
+}
+
+// Everything that could deny a unit its rows is here, so that it gets all of them or none.
+fn steps_to_show(
+  zone: Zone,
+  model: Model,
+  unit: Unit,
+  job: Job,
+  readings: [Reading],
+  saved: Tally,
+) -> List<Step> {
+  counted = readings[..saved.counted()]
+  if counted.find_where(reading => not local_time.is_writable(zone, reading.time)) is some(index) {
+    fail stop.without_rows(readings, index, "its time in --zone is outside the years 0 to 9999")
+  }
+
+  history.retrace(model, unit, job.interval, readings, saved) catch e {
+    fail match e {
+      :halted(halt, index) => stop.without_rows(readings, index, stop.explain(halt))
+      :other_total(aging) => Stopped {
+        reason: "no rows: they'd add up to {aging} hours, but the report has {saved.aging_hours}",
+      }
+    }
+  }
+}
+
+fn add_rows(settings: Settings, job: Job, steps: [Step], add: fn([u8]) fails io.Error) {
+  match settings.view {
+    :intervals => for index, step in steps { add(interval_row(job, settings.zone, index, step)) }
+  }
+}
+
+fn interval_row(job: Job, zone: Zone, index: Int, step: Step) -> Text {
+  csv_row([
+    job.unit_name,
+    "{index + 1}",
+    local_time.text(zone, step.reading.time),
+    "{step.reading.load}",
+    "{step.reading.ambient}",
+    degrees(step.temperatures.top_oil),
+    degrees(step.temperatures.hot_spot),
+    "{step.aging}",
+  ])
+}
+
+fn degrees(temperature: Celsius) -> Text { temperature.to_fixed(1) }
+
+fn csv_row(cells: [Text]) -> Text {
+  var line = ""
+  csv.add_exact_row(edit line, cells, ',', :lf)
+  line
+}

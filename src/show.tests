@@ -1,0 +1,170 @@
+// These tests run the real main on a simulated machine, as those in main.tests do.
+import server/scenarios { CommandResult, read_file, run_command, start_command, write_file }
+import ./main { options, report_v1, report_v2, report_with_999, saved_report, thermal, with_tool }
+import ./stream { stream_text, weather_text }
+
+fn shown(arguments: Str) -> CommandResult {
+  run_command("--constants testdata/shown.txt --report out {arguments}")
+}
+
+const intervals_header = "unit,interval,time,load,ambient,top_oil,hot_spot,aging_hours\n"
+
+test "intervals come in the streams' order, up to the resume point, and include earlier runs'"
+    with scenarios {
+  with_tool(() => {
+    mistyped = weather_text([(0.8, 28.0), (1.1, 29.0), (9.6, 29.0), (1.25, 30.5)])
+    write_file("C,2.csv", mistyped)
+    write_file("A.csv", weather_text([(1.0, 30.0), (1.2, 31.5), (0.9, 30.0)]))
+    expect shown("--show intervals C,2.csv A.csv") == CommandResult {
+      exit_code: 1,
+      stdout: """
+        unit,interval,time,load,ambient,top_oil,hot_spot,aging_hours
+        "C,2",1,2026-07-14T00:00:00+00:00,0.8,28,60.9,85.4,0.016929601
+        "C,2",2,2026-07-14T00:15:00+00:00,1.1,29,62.8,101.6,0.104272355
+        A,1,2026-07-14T00:00:00+00:00,1,30,85.0,110.0,0.250000000
+        A,2,2026-07-14T00:15:00+00:00,1.2,31.5,86.3,119.4,0.638388473
+        A,3,2026-07-14T00:30:00+00:00,0.9,30,85.7,107.4,0.191248868
+
+        """,
+      stderr: "thermal: C,2.csv: line 4, interval 3: the load is outside the unit's range (9.6 isn't in 0 to 1.5)\n",
+    }
+
+    write_file("C,2.csv", mistyped.replace("9.6", "0.96"))
+    expect shown("--show intervals --zone Asia/Kolkata C,2.csv") == CommandResult {
+      stdout: """
+        unit,interval,time,load,ambient,top_oil,hot_spot,aging_hours
+        "C,2",1,2026-07-14T05:30:00+05:30,0.8,28,60.9,85.4,0.016929601
+        "C,2",2,2026-07-14T05:45:00+05:30,1.1,29,62.8,101.6,0.104272355
+        "C,2",3,2026-07-14T06:00:00+05:30,0.96,29,63.6,97.1,0.063822457
+        "C,2",4,2026-07-14T06:15:00+05:30,1.25,30.5,66.5,114.5,0.395919248
+
+        """,
+    }
+  })
+}
+
+test "a total that can't be resumed gets no rows, and other units get theirs" with scenarios {
+  with_tool(() => {
+    write_file("out/report.json", report_with_999)
+    write_file("A.csv", weather_text([(1.0, 30.0), (1.0, 999.0), (1.0, 30.0)]))
+    write_file("B.csv", weather_text([(1.2, 35.0), (1.1, 35.0), (1.0, 34.0)]))
+    expect shown("--show intervals A.csv B.csv") == CommandResult {
+      exit_code: 1,
+      stdout: """
+        unit,interval,time,load,ambient,top_oil,hot_spot,aging_hours
+        B,1,2026-07-14T00:00:00+00:00,1.2,35,105.3,138.8,3.870307920
+        B,2,2026-07-14T00:15:00+00:00,1.1,35,104.7,134.0,2.526809537
+        B,3,2026-07-14T00:30:00+00:00,1,34,103.5,128.7,1.543142101
+
+        """,
+      stderr: "thermal: A.csv: can't resume: line 3, interval 2: the ambient is outside the allowed range (999 isn't in -60 to 60)\n",
+    }
+  })
+}
+
+test "whatever keeps a total from being resumed, the unit gets the usual message and no rows"
+    with scenarios {
+  arguments = each(
+    "{options} changed/T1.csv",
+    "{options} short/T1.csv",
+    "{options} missing/T1.csv",
+    "{options} --interval 5m T1.csv",
+    "--constants testdata/refitted.txt --report out T1.csv",
+    "--constants testdata/twins.txt --report out T1.csv",
+  )
+  with_tool(() => {
+    _ = thermal("T1.csv")
+    write_file("changed/T1.csv", stream_text([1.0, 1.0, 1.0, 1.1]))
+    write_file("short/T1.csv", stream_text([1.0, 1.0]))
+    result = run_command("--show intervals {arguments}")
+    expect result.exit_code == 1 and result.stderr.contains("T1.csv: ")
+    expect result == CommandResult { ..run_command(arguments), stdout: intervals_header }
+  })
+}
+
+test "a report that an earlier build saved has all its rows" with scenarios {
+  earlier = each(report_v1, report_v2)
+  with_tool(() => {
+    at_once = run_command("--constants testdata/constants.txt --report new --show intervals T1.csv")
+    write_file("out/report.json", earlier)
+    expect thermal("--show intervals T1.csv") == at_once and at_once.stdout.lines().size == 5
+  })
+}
+
+test "a unit whose rows wouldn't add up to its total gets none, and keeps its total"
+    with scenarios {
+  with_tool(() => {
+    for folder in ["out", "plain"] {
+      write_file("{folder}/report.json", report_v1.replace("0.500000000", "0.500000001"))
+    }
+
+    expect thermal("--show intervals T1.csv wave/T2.csv") == CommandResult {
+      exit_code: 1,
+      stdout: thermal("--show intervals wave/T2.csv").stdout,
+      stderr: "thermal: T1.csv: no rows: they'd add up to 1.000000000 hours, but the report has 1.000000001\n",
+    }
+
+    plain = run_command("--constants testdata/constants.txt --report plain T1.csv wave/T2.csv")
+    expect plain.exit_code == 0 and saved_report() == read_file("plain/report.json")
+  })
+}
+
+test "a unit with a time that can't be written in the zone gets no rows" with scenarios {
+  with_tool(() => {
+    write_file(
+      "T1.csv",
+      "time,load,ambient\n9999-12-31T14:45:00Z,1,30\n9999-12-31T15:00:00Z,1,30\n",
+    )
+    expect thermal("--show intervals T1.csv").exit_code == 0
+    expect thermal("--show intervals --zone Asia/Tokyo T1.csv") == CommandResult {
+      exit_code: 1,
+      stdout: intervals_header,
+      stderr: "thermal: T1.csv: no rows: line 3, interval 2: its time in --zone is outside the years 0 to 9999\n",
+    }
+  })
+}
+
+test "with no stream, or nothing counted, there's just the header" with scenarios {
+  with_tool(() => {
+    _ = thermal("T1.csv wave/T2.csv")
+    write_file("T1.csv", stream_text([]))
+    expect thermal("--show intervals --forget T1 {each("", "T1.csv")}")
+      == CommandResult { stdout: intervals_header }
+  })
+}
+
+test "a bad setting ends the run with 2, before anything is forgotten or counted" with scenarios {
+  (arguments, message) = each(
+    ("--show weeks", `--show: "weeks" isn't one of intervals`),
+    (
+      "--show intervals --zone America/Nowhere",
+      `--zone: "America/Nowhere" isn't a known time zone`,
+    ),
+    ("--zone ../UTC", `--zone: "../UTC" isn't a known time zone`),
+  )
+  with_tool(() => {
+    _ = thermal("T1.csv")
+    earlier = saved_report()
+    expect thermal("--forget T1 {arguments} wave/T2.csv")
+      == CommandResult { exit_code: 2, stderr: "thermal: {message}\n" }
+    expect saved_report() == earlier
+  })
+}
+
+test "no rows are printed if the report can't be saved" with scenarios {
+  with_tool(() => {
+    _ = thermal("T1.csv")
+    scenarios.set_disk_fault(:full)
+    result = thermal("--show intervals T1.csv wave/T2.csv")
+    expect result.exit_code == 3 and result.stdout == ""
+  })
+}
+
+test "a reader that goes away doesn't cost the report" with scenarios {
+  with_tool(() => {
+    _ = run_command("--constants testdata/constants.txt --report plain T1.csv wave/T2.csv")
+    process = start_command("{options} --show intervals T1.csv wave/T2.csv")
+    process.close_output()
+    expect process.wait_for_exit(1m) == 141 and saved_report() == read_file("plain/report.json")
+  })
+}
