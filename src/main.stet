@@ -9,6 +9,7 @@ import reopen
 import system
 import tzdata
 import ./history
+import ./periods { Limits }
 import ./replay
 import ./report { Report }
 import ./run { Job }
@@ -45,8 +46,10 @@ data Options {
   interval: Interval = 15m,  // the time from one reading to the next
   save_every: SaveEvery = 100_000,  // save the report after every N intervals
   forget: List<Text>,  // first remove this unit's entry from the report
-  show: Text?,  // print CSV in place of the summary, by intervals
+  show: Text?,  // print CSV in place of the summary, by intervals or days
   zone: Text = "UTC",  // the time zone of --show's days and times, such as America/Los_Angeles
+  hot_spot_limit: Text = "120",  // --show counts an interval as over if its hot spot is above this
+  top_oil_limit: Text = "105",  // or if its top oil is above this
   streams: List<cli.File>,  // a file named UNIT.csv, with the columns time, load and ambient
 } where streams.size > 0 or forget.size > 0, "expected a STREAM or --forget"
 
@@ -56,6 +59,8 @@ Options is cli.Cli {
   forget as "--forget UNIT",
   show as "--show VIEW",
   zone as "--zone NAME",
+  hot_spot_limit as "--hot-spot-limit DEGREES",
+  top_oil_limit as "--top-oil-limit DEGREES",
   streams as "STREAM"
 }
 
@@ -66,10 +71,19 @@ data Failure { exit_code: u8, message: Text }
 // the value that's wrong.
 fn show_settings(options: Options) -> show.Settings? {
   zone = tzdata.load(options.zone) else fail bad_value("--zone", options.zone, "a known time zone")
+  limits = Limits {
+    hot_spot: read_limit("--hot-spot-limit", options.hot_spot_limit),
+    top_oil: read_limit("--top-oil-limit", options.top_oil_limit),
+  }
+
   name = try options.show
   view = View.from_name(name)
     else fail bad_value("--show", name, "one of {View.all.map(view => view.name).join(", ")}")
-  show.Settings { view, zone }
+  show.Settings { view, zone, limits }
+}
+
+fn read_limit(option: Str, value: Str) -> F64 {
+  stream.finite_number(value) else fail bad_value(option, value, "a finite number")
 }
 
 fn bad_value(option: Str, value: Str, expected: Str) -> Failure {

@@ -2,20 +2,28 @@
 import csv
 import io
 import zone { Zone }
+import ./aging { Aging }
 import ./history { Step }
 import ./local_time
+import ./periods { Day, Limits, degrees }
 import ./report { Report }
 import ./run { Job, Resumed }
 import ./stop { Stopped }
-import ./stream { Reading }
+import ./stream { Interval, Reading }
 import ./tally { Tally }
-import ./thermal { Celsius, Model, Unit }
+import ./thermal { Model, Unit }
 
 pub table View | header: Str {
   intervals    | "unit,interval,time,load,ambient,top_oil,hot_spot,aging_hours"
+  days         | "unit,day,hours,hours_over,aging_hours,life_percent,max_top_oil,max_hot_spot"
 }
 
-pub data Settings { view: View, zone: Zone }
+pub data Settings { view: View, zone: Zone, limits: Limits }
+
+const normal_life_hours = 180_000
+
+type Length = Decimal(3)
+type Percent = Decimal(6)
 
 // Returns whether every unit got its rows.
 pub fn print(
@@ -79,6 +87,9 @@ fn steps_to_show(
 fn add_rows(settings: Settings, job: Job, steps: [Step], add: fn([u8]) fails io.Error) {
   match settings.view {
     :intervals => for index, step in steps { add(interval_row(job, settings.zone, index, step)) }
+    :days => for day in periods.days(steps, settings.zone, settings.limits) {
+      add(day_row(job, day))
+    }
   }
 }
 
@@ -95,7 +106,28 @@ fn interval_row(job: Job, zone: Zone, index: Int, step: Step) -> Text {
   ])
 }
 
-fn degrees(temperature: Celsius) -> Text { temperature.to_fixed(1) }
+fn day_row(job: Job, day: Day) -> Text {
+  csv_row([
+    job.unit_name,
+    "{day.date}",
+    "{hours(day.totals.intervals, job.interval)}",
+    "{hours(day.totals.intervals_over, job.interval)}",
+    "{day.totals.aging}",
+    "{life_percent(day.totals.aging)}",
+    degrees(day.totals.max_top_oil),
+    degrees(day.totals.max_hot_spot),
+  ])
+}
+
+fn hours(count: Int, interval: Interval) -> Length {
+  Length.from_ratio((interval * count).micros(), 1h.micros(), :half_up)
+    else panic("any Duration fits, in hours")
+}
+
+fn life_percent(used: Aging) -> Percent {
+  Percent.from_ratio(used.units, normal_life_hours * 1_000_000_000 / 100, :half_up)
+    else panic("the percent has fewer digits than the hours")
+}
 
 fn csv_row(cells: [Text]) -> Text {
   var line = ""

@@ -1,6 +1,7 @@
 // These tests run the real main on a simulated machine, as those in main.tests do.
 import server/scenarios { CommandResult, read_file, run_command, start_command, write_file }
 import ./main { options, report_v1, report_v2, report_with_999, saved_report, thermal, with_tool }
+import ./local_time { test_time }
 import ./stream { stream_text, weather_text }
 
 fn shown(arguments: Str) -> CommandResult {
@@ -135,7 +136,10 @@ test "with no stream, or nothing counted, there's just the header" with scenario
 
 test "a bad setting ends the run with 2, before anything is forgotten or counted" with scenarios {
   (arguments, message) = each(
-    ("--show weeks", `--show: "weeks" isn't one of intervals`),
+    ("--show weeks", `--show: "weeks" isn't one of intervals, days`),
+    ("--show days --hot-spot-limit nan", `--hot-spot-limit: "nan" isn't a finite number`),
+    ("--show days --top-oil-limit 1e999", `--top-oil-limit: "1e999" isn't a finite number`),
+    ("--top-oil-limit 105C", `--top-oil-limit: "105C" isn't a finite number`),
     (
       "--show intervals --zone America/Nowhere",
       `--zone: "America/Nowhere" isn't a known time zone`,
@@ -167,4 +171,85 @@ test "a reader that goes away doesn't cost the report" with scenarios {
     process.close_output()
     expect process.wait_for_exit(1m) == 141 and saved_report() == read_file("plain/report.json")
   })
+}
+
+// Hourly streams for H and O, across the night when California's clocks go back.
+fn write_autumn_streams() {
+  write_hourly("H.csv", [
+    (1.0, 30.0),
+    (1.25, 30.0),
+    (1.3, 29.0),
+    (1.25, 29.0),
+    (1.2, 28.0),
+    (0.7, 28.0),
+    (0.6, 27.0),
+    (0.6, 27.0),
+    (0.6, 27.0),
+    (0.7, 28.0),
+    (0.8, 29.0),
+    (0.8, 30.0),
+    (0.9, 31.0),
+    (0.9, 32.0),
+    (1.0, 33.0),
+    (1.0, 34.0),
+    (1.05, 35.0),
+    (1.4, 36.0),
+    (0.9, 36.0),
+    (0.9, 35.0),
+    (0.8, 34.0),
+    (0.8, 33.0),
+    (0.8, 32.0),
+    (0.9, 31.0),
+    (1.0, 31.0),
+    (1.1, 30.0),
+    (1.3, 30.0),
+    (1.3, 30.0),
+  ])
+  write_hourly("O.csv", [(1.0, 38.0), (1.1, 40.0), (1.1, 40.0), (0.8, 36.0), (0.7, 34.0)])
+}
+
+fn write_hourly(path: Str, rows: [(F64, F64)]) {
+  start = test_time("2026-11-01T05:00:00Z")
+  var text = "time,load,ambient\n"
+  for index, (load, ambient) in rows { text.add("{start + 1h * index},{load},{ambient}\n") }
+  write_file(path, text)
+}
+
+test "days are those of the zone, and one has 25 hours" with scenarios {
+  with_tool(() => {
+    write_autumn_streams()
+    expect shown("--interval 1h --show days --zone America/Los_Angeles H.csv O.csv")
+      == CommandResult {
+        stdout: """
+          unit,day,hours,hours_over,aging_hours,life_percent,max_top_oil,max_hot_spot
+          H,2026-10-31,2.000,1.000,5.919938107,0.003289,90.5,126.2
+          H,2026-11-01,25.000,5.000,58.561601268,0.032534,97.9,138.6
+          H,2026-11-02,1.000,1.000,10.410975239,0.005784,96.3,134.4
+          O,2026-10-31,2.000,1.000,2.521541101,0.001401,107.8,114.8
+          O,2026-11-01,3.000,1.000,2.856383761,0.001587,110.7,117.7
+
+          """,
+      }
+
+    refused = shown("--interval 1h --forget O --show days --zone America/Nowhere H.csv")
+    expect refused.exit_code == 2 and refused.stdout == "" and refused.stderr.contains("Nowhere")
+
+    // Without --show, the other settings change nothing.
+    settings = each("", "--zone Asia/Tokyo --hot-spot-limit -5 --top-oil-limit 0")
+    expect shown("--interval 1h {settings} H.csv") == CommandResult {
+      stdout: """
+        unit  status    resume at  aging (h)  hottest interval          load  top oil  hot spot
+        H     complete         29     74.893  2026-11-01T22:00:00.000Z   1.4     95.7     138.6
+        O     complete          6      5.378  2026-11-01T07:00:00.000Z   1.1    110.7     117.7
+
+        """,
+    }
+  })
+}
+
+test "hours and percents are rounded once, with a half going up" {
+  expect hours(1, 20m) == 0.333 and hours(2, 20m) == 0.667 and hours(3, 20m) == 1
+  expect hours(0, 1h) == 0 and hours(1, 9s) == 0.003
+  expect life_percent(180_000) == 100 and life_percent(0.0009) == 0.000001
+  expect life_percent(0.000899999) == 0 and life_percent(9_000_000_000) == 5_000_000
 }

@@ -127,7 +127,7 @@ fn read_row(rows: csv.LineReader) -> Reading {
   Reading { line, time: start, load, ambient }
 }
 
-fn finite_number(text: Str) -> F64? {
+pub fn finite_number(text: Str) -> F64? {
   number = try text.to_float()
   if number.is_finite() { number } else { none }
 }
