@@ -46,7 +46,7 @@ data Options {
   interval: Interval = 15m,  // the time from one reading to the next
   save_every: SaveEvery = 100_000,  // save the report after every N intervals
   forget: List<Text>,  // first remove this unit's entry from the report
-  show: Text?,  // print CSV in place of the summary, by intervals or days
+  show: Text?,  // print CSV in place of the summary, by intervals, days or spells
   zone: Text = "UTC",  // the time zone of --show's days and times, such as America/Los_Angeles
   hot_spot_limit: Text = "120",  // --show counts an interval as over if its hot spot is above this
   top_oil_limit: Text = "105",  // or if its top oil is above this

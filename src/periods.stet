@@ -1,4 +1,4 @@
-// Adds up a unit's intervals by day.
+// Adds up a unit's intervals by day, and by spell.
 import time
 import zone { Zone }
 import ./aging { Aging }
@@ -18,6 +18,9 @@ pub data Totals {
 }
 
 pub data Day { date: time.Date, totals: Totals }
+
+// An unbroken series of intervals that are over. It has no `end` if it may not have finished.
+pub data Spell { start: Moment, end: Moment?, totals: Totals }
 
 // How every view prints a temperature.
 pub fn degrees(temperature: Celsius) -> Text { temperature.to_fixed(1) }
@@ -59,4 +62,33 @@ fn totals_of(steps: [Step], limits: Limits) -> Totals {
 pub fn days(steps: [Step], zone: Zone, limits: Limits) -> List<Day> {
   by_date = steps.group_by(step => zone.to_local(step.reading.time).date)
   by_date.keys().sorted().map(date => Day { date, totals: totals_of(by_date[date], limits) })
+}
+
+pub fn spells(steps: [Step], limits: Limits) -> List<Spell> {
+  var found = List<Spell>()
+  for series in series_of(steps.map(step => is_over(step.temperatures, limits))) {
+    found.push(Spell {
+      start: steps[series.from].reading.time,
+      end: steps.get(series.to)?.reading.time,
+      totals: totals_of(steps[series.from..series.to], limits),
+    })
+  }
+
+  found
+}
+
+// The indexes in `from..to`.
+data Series { from: Int, to: Int }
+
+// Each unbroken series of flags that are set, in order.
+fn series_of(flags: [Bool]) -> List<Series> {
+  var found = List<Series>(), from = 0
+  for at, is_set in flags {
+    if is_set { continue }
+    if from < at { found.push(Series { from, to: at }) }
+    from = at + 1
+  }
+
+  if from < flags.size { found.push(Series { from, to: flags.size }) }
+  found
 }

@@ -53,3 +53,24 @@ test "a day that begins twice has one row, in its place" {
   expect day_sizes("America/St_Johns", "2010-11-07T02:15:00Z", 7) == "2010-11-06: 4, 2010-11-07: 3"
   expect day_sizes("America/St_Johns", "2010-11-07T02:30:00Z", 2) == "2010-11-06: 1, 2010-11-07: 1"
 }
+
+test "a spell ends when the next interval starts, and has no end if there's no next one" {
+  cool: (Celsius, Celsius) = (85.0, 110.0)
+  hot_oil: (Celsius, Celsius) = (106.0, 112.0)
+  hot_winding: (Celsius, Celsius) = (90.0, 130.0)
+  steps = test_steps("2026-07-14T23:45:00Z", [hot_oil, hot_winding, cool, cool, hot_winding])
+  both = Totals {
+    intervals: 2,
+    intervals_over: 2,
+    aging: 2,
+    max_top_oil: 106.0,
+    max_hot_spot: 130.0,
+  }
+
+  one = Totals { intervals: 1, intervals_over: 1, aging: 1, max_top_oil: 90.0, max_hot_spot: 130.0 }
+  expect spells(steps, usual) == [
+    Spell { start: steps[0].reading.time, end: test_time("2026-07-15T00:15:00Z"), totals: both },
+    Spell { start: steps[4].reading.time, end: none, totals: one },
+  ]
+  expect spells(steps[2..each(2, 4)], usual).is_empty()
+}

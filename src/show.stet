@@ -5,7 +5,7 @@ import zone { Zone }
 import ./aging { Aging }
 import ./history { Step }
 import ./local_time
-import ./periods { Day, Limits, degrees }
+import ./periods { Day, Limits, Spell, degrees }
 import ./report { Report }
 import ./run { Job, Resumed }
 import ./stop { Stopped }
@@ -16,6 +16,7 @@ import ./thermal { Model, Unit }
 pub table View | header: Str {
   intervals    | "unit,interval,time,load,ambient,top_oil,hot_spot,aging_hours"
   days         | "unit,day,hours,hours_over,aging_hours,life_percent,max_top_oil,max_hot_spot"
+  spells       | "unit,start,end,hours,aging_hours,max_top_oil,max_hot_spot"
 }
 
 pub data Settings { view: View, zone: Zone, limits: Limits }
@@ -90,6 +91,9 @@ fn add_rows(settings: Settings, job: Job, steps: [Step], add: fn([u8]) fails io.
     :days => for day in periods.days(steps, settings.zone, settings.limits) {
       add(day_row(job, day))
     }
+    :spells => for spell in periods.spells(steps, settings.limits) {
+      add(spell_row(job, settings.zone, spell))
+    }
   }
 }
 
@@ -116,6 +120,18 @@ fn day_row(job: Job, day: Day) -> Text {
     "{life_percent(day.totals.aging)}",
     degrees(day.totals.max_top_oil),
     degrees(day.totals.max_hot_spot),
+  ])
+}
+
+fn spell_row(job: Job, zone: Zone, spell: Spell) -> Text {
+  csv_row([
+    job.unit_name,
+    local_time.text(zone, spell.start),
+    if spell.end is some(end) { local_time.text(zone, end) } else { "" },
+    "{hours(spell.totals.intervals, job.interval)}",
+    "{spell.totals.aging}",
+    degrees(spell.totals.max_top_oil),
+    degrees(spell.totals.max_hot_spot),
   ])
 }
 

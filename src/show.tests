@@ -136,7 +136,7 @@ test "with no stream, or nothing counted, there's just the header" with scenario
 
 test "a bad setting ends the run with 2, before anything is forgotten or counted" with scenarios {
   (arguments, message) = each(
-    ("--show weeks", `--show: "weeks" isn't one of intervals, days`),
+    ("--show weeks", `--show: "weeks" isn't one of intervals, days, spells`),
     ("--show days --hot-spot-limit nan", `--hot-spot-limit: "nan" isn't a finite number`),
     ("--show days --top-oil-limit 1e999", `--top-oil-limit: "1e999" isn't a finite number`),
     ("--top-oil-limit 105C", `--top-oil-limit: "105C" isn't a finite number`),
@@ -252,4 +252,46 @@ test "hours and percents are rounded once, with a half going up" {
   expect hours(0, 1h) == 0 and hours(1, 9s) == 0.003
   expect life_percent(180_000) == 100 and life_percent(0.0009) == 0.000001
   expect life_percent(0.000899999) == 0 and life_percent(9_000_000_000) == 5_000_000
+}
+
+test "spells cross midnight and clock changes, and the limits may change between runs"
+    with scenarios {
+  with_tool(() => {
+    write_autumn_streams()
+    spells = "--interval 1h --show spells H.csv O.csv"
+    expect shown("{spells} --zone America/Los_Angeles") == CommandResult {
+      stdout: """
+        unit,start,end,hours,aging_hours,max_top_oil,max_hot_spot
+        H,2026-10-31T23:00:00-07:00,2026-11-01T02:00:00-08:00,4.000,31.900147631,97.9,133.4
+        H,2026-11-01T14:00:00-08:00,2026-11-01T15:00:00-08:00,1.000,15.139382418,95.7,138.6
+        H,2026-11-01T23:00:00-08:00,,2.000,17.068560025,96.3,134.4
+        O,2026-10-31T23:00:00-07:00,2026-11-01T01:00:00-07:00,2.000,3.776558426,110.7,117.7
+
+        """,
+    }
+
+    expect shown("{spells} --hot-spot-limit 133.4 --top-oil-limit 115") == CommandResult {
+      stdout: """
+        unit,start,end,hours,aging_hours,max_top_oil,max_hot_spot
+        H,2026-11-01T22:00:00+00:00,2026-11-01T23:00:00+00:00,1.000,15.139382418,95.7,138.6
+        H,2026-11-02T08:00:00+00:00,,1.000,10.410975239,96.3,134.4
+
+        """,
+    }
+  })
+}
+
+test "a spell has no end where its stream stopped, and goes on once that's resumed" with scenarios {
+  header = "unit,start,end,hours,aging_hours,max_top_oil,max_hot_spot\n"
+  spells = "--show spells --hot-spot-limit 109.9 T1.csv"
+  with_tool(() => {
+    write_file("T1.csv", stream_text([1.0, 1.0, 2.5, 0.5]))
+    expect thermal(spells).stdout
+      == header + "T1,2026-07-14T00:00:00+00:00,,0.500,0.500000000,85.0,110.0\n"
+
+    write_file("T1.csv", stream_text([1.0, 1.0, 1.0, 0.5]))
+    expect thermal(spells).stdout
+      == header
+        + "T1,2026-07-14T00:00:00+00:00,2026-07-14T00:45:00+00:00,0.750,0.750000000,85.0,110.0\n"
+  })
 }
