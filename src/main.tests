@@ -1,4 +1,5 @@
 // These tests run the real main on a simulated machine, with the real library.
+import csv
 import json
 import server/scenarios {
   CommandResult, check_concurrent, read_file, run_command, start_command, write_file,
@@ -659,6 +660,7 @@ data PlainUnit {
   counted: List<F64> = [],
   constants: List<F64> = [],
   is_complete: Bool = false,
+  was_resumed: Bool = false,
   has_entry: Bool = false,
 }
 
@@ -674,6 +676,7 @@ fn PlainUnit.run(edit self, transformer: Transformer, is_refitted: Bool) {
   can_resume =
     @counted.is_empty() or @constants == constants and good.first_items(@counted.size) == @counted
   @has_entry = true
+  @was_resumed = can_resume
   @is_complete = can_resume and good.size == @in_file.size
   if can_resume {
     @counted = copy good
@@ -714,11 +717,25 @@ fn expect_entry(entry: report.Entry, plain: PlainUnit) {
   expect hot_spots.all(hot_spot => hot_spot < peak.temperatures.hot_spot + 1e-9)
 }
 
+// Checks the rows that `--show intervals` printed for one unit.
+fn expect_rows(rows: [List<Text>], entry: report.Entry, plain: PlainUnit) {
+  hot_spots = plain.hot_spots()
+  var total: aging.Hours = 0
+  for at, cells in rows {
+    expect cells[1] == "{at + 1}" and cells[3] == "{plain.counted[at]}"
+    expect cells[6].to_float() is some(printed) and (printed - hot_spots[at]).abs() < 0.05 + 1e-9
+    total += aging.Hours.read(cells[7]) else panic("the aging isn't a number")
+  }
+
+  expect total == entry.tally.aging_hours
+}
+
 type FewIntervals = Int where 1 <= it <= 5
 
-test "after any edits and runs, the report agrees with a plain model" (
+test "after any edits and runs, the report and the rows agree with a plain model" (
   actions: Actions,
   save_every: FewIntervals,
+  is_shown: Bool,
 ) with scenarios {
   with_tool(() => {
     var units = List.filled(2, PlainUnit { in_file: [0.5, 1.2] }), is_refitted = false
@@ -743,6 +760,7 @@ test "after any edits and runs, the report agrees with a plain model" (
       if named.is_empty() and forgotten is none { continue }
       constants = if is_refitted { "refitted" } else { "constants" }
       var command = "--constants testdata/{constants}.txt --report out --save-every {save_every}"
+      if is_shown { command.add(" --show intervals") }
       if forgotten is some(which) {
         command.add(" --forget {which.unit_name}")
         if not units[Int(which)].has_entry and not named.has(which) {
@@ -762,13 +780,27 @@ test "after any edits and runs, the report agrees with a plain model" (
       }
 
       is_complete = named.all(which => units[Int(which)].is_complete)
-      expect run_command(command).exit_code == if is_complete { 0 } else { 1 }
+      result = run_command(command)
+      expect result.exit_code == if is_complete { 0 } else { 1 }
       saved = report.Report.decode(saved_report())
       for which in Transformer.all {
         plain = units[Int(which)]
         expect saved.units.has(which.unit_name) == plain.has_entry
         if plain.has_entry { expect_entry(saved.units[which.unit_name], plain) }
       }
+
+      if not is_shown { continue }
+      rows = csv.rows(result.stdout, ',')
+      var next = 1
+      for which in named.filter(which => units[Int(which)].was_resumed) {
+        plain = units[Int(which)]
+        own = rows[next..next + plain.counted.size]
+        expect own.all(cells => cells[0] == which.unit_name)
+        expect_rows(own, saved.units[which.unit_name], plain)
+        next += own.size
+      }
+
+      expect next == rows.size
     }
   })
 }

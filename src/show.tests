@@ -1,6 +1,12 @@
 // These tests run the real main on a simulated machine, as those in main.tests do.
-import server/scenarios { CommandResult, read_file, run_command, start_command, write_file }
-import ./main { options, report_v1, report_v2, report_with_999, saved_report, thermal, with_tool }
+import tzdata
+import server/scenarios {
+  CommandResult, check_concurrent, read_file, run_command, start_command, write_file,
+}
+import ./main {
+  options, report_v1, report_v2, report_with_999, saved_report, saved_units, thermal, with_tool,
+}
+import ./aging { Hours }
 import ./local_time { test_time }
 import ./stream { stream_text, weather_text }
 
@@ -293,5 +299,122 @@ test "a spell has no end where its stream stopped, and goes on once that's resum
     expect thermal(spells).stdout
       == header
         + "T1,2026-07-14T00:00:00+00:00,2026-07-14T00:45:00+00:00,0.750,0.750000000,85.0,110.0\n"
+  })
+}
+
+test "after a kill, a power loss or a failing disk, the rows and the report are the same"
+    with scenarios {
+  arguments = "--save-every 2 --show {each(View.all).name} T1.csv wave/T2.csv"
+  with_tool(() => {
+    at_once = run_command("--constants testdata/constants.txt --report new {arguments}")
+    _ = run_command("--constants testdata/constants.txt --report plain T1.csv wave/T2.csv")
+    rough = simulate(() => thermal(arguments))
+    if rough.exit_code == 0 { expect rough == at_once }
+    expect thermal(arguments) == at_once and saved_report() == read_file("plain/report.json")
+  })
+}
+
+test "a run that shows a unit and another run act as if one ran after the other" with scenarios {
+  second = each("--show spells wave/T2.csv", "--forget T1")
+  with_tool(() => {
+    _ = thermal("T1.csv")
+    check_concurrent("{options} --show days T1.csv", "{options} {second}", busy: ["another run"])
+  })
+}
+
+// The rest of this file works days and spells out from the printed intervals, as a user could.
+
+// A temperature is in tenths of a degree.
+data PlainRow { time: Text, top_oil: Int, hot_spot: Int, aging: Hours, is_over: Bool }
+
+fn plain_rows(printed: Str, top_oil_limit: Int, hot_spot_limit: Int) -> List<PlainRow> {
+  printed.lines()[1..].map(line => {
+    cells = line.split(',').list()
+    top_oil = cells[5].replace(".", "").to_int() else panic("the top oil isn't a number")
+    hot_spot = cells[6].replace(".", "").to_int() else panic("the hot spot isn't a number")
+    PlainRow {
+      time: cells[2],
+      top_oil,
+      hot_spot,
+      aging: Hours.read(cells[7]) else panic("the aging isn't a number"),
+      is_over: top_oil > top_oil_limit or hot_spot > hot_spot_limit,
+    }
+  })
+}
+
+fn tenths(count: Int) -> Text { "{count / 10}.{count % 10}" }
+
+fn plain_maximums(rows: [PlainRow]) -> Text {
+  top_oil = rows.map(row => row.top_oil).max() else panic("there are no rows")
+  hot_spot = rows.map(row => row.hot_spot).max() else panic("there are no rows")
+  "{tenths(top_oil)},{tenths(hot_spot)}"
+}
+
+fn plain_days(rows: [PlainRow], hours_each: Int) -> Text {
+  var text = "unit,day,hours,hours_over,aging_hours,life_percent,max_top_oil,max_hot_spot\n"
+  for day in Set.of(rows.map(row => copy row.time[..10])).keys().sorted() {
+    own = rows.filter(row => row.time.starts_with(day))
+    lengths = "{own.size * hours_each}.000,{own.count(row => row.is_over) * hours_each}.000"
+    total = own.sum(row => row.aging)
+    millionths = (total.units + 900_000) / 1_800_000
+    percent = "{millionths / 1_000_000}.{(millionths % 1_000_000).zero_pad(6)}"
+    text.add("T1,{day},{lengths},{total},{percent},{plain_maximums(own)}\n")
+  }
+
+  text
+}
+
+fn plain_spells(rows: [PlainRow], hours_each: Int) -> Text {
+  var text = "unit,start,end,hours,aging_hours,max_top_oil,max_hot_spot\n"
+  for at, first in rows {
+    if not first.is_over or at > 0 and rows[at - 1].is_over { continue }
+    size = rows[at..].find_where(row => not row.is_over) else rows.size - at
+    own = rows[at..at + size]
+    end = if at + size < rows.size { rows[at + size].time } else { "" }
+    total = own.sum(row => row.aging)
+    text.add("T1,{first.time},{end},{size * hours_each}.000,{total},{plain_maximums(own)}\n")
+  }
+
+  text
+}
+
+type LoadTenths = Int where 5 <= it <= 15
+type WholeHours = Int where 1 <= it <= 30
+
+test "days and spells agree with the intervals, wherever a run was resumed" (
+  load_tenths: List<LoadTenths>,
+  hours_each: WholeHours,
+  zone_number: u16,
+  cut: u8,
+  oil_row: u8,
+  hot_spot_row: u8,
+) with scenarios {
+  zones = tzdata.names()
+  zone = zones[Int(zone_number) % zones.size]
+  settings = "--interval {hours_each}h --zone {zone} T1.csv"
+  start = test_time("2026-10-31T20:00:00Z")
+  lines = List.filled_by(
+    load_tenths.size,
+    at => "{start + 1h * hours_each * at},{tenths(load_tenths[at])},30\n",
+  )
+  with_tool(() => {
+    write_file("T1.csv", "time,load,ambient\n" + lines.first_items(cut).join(""))
+    _ = thermal(settings)
+    write_file("T1.csv", "time,load,ambient\n" + lines.join(""))
+    printed = thermal("--show intervals {settings}").stdout
+
+    // Each limit is some row's own temperature, so that there are ties.
+    unmarked = plain_rows(printed, 0, 0)
+    expect unmarked.size == lines.size
+    oil_limit = unmarked.get(Int(oil_row) % (lines.size + 1))?.top_oil else 1050
+    hot_spot_limit = unmarked.get(Int(hot_spot_row) % (lines.size + 1))?.hot_spot else 1200
+    limits = "--top-oil-limit {tenths(oil_limit)} --hot-spot-limit {tenths(hot_spot_limit)}"
+
+    rows = plain_rows(printed, oil_limit, hot_spot_limit)
+    expect rows.sum(row => row.aging) == saved_units("out")["T1"].tally.aging_hours
+    expect thermal("--show days {limits} {settings}")
+      == CommandResult { stdout: plain_days(rows, hours_each) }
+    expect thermal("--show spells {limits} {settings}")
+      == CommandResult { stdout: plain_spells(rows, hours_each) }
   })
 }
