@@ -12,10 +12,10 @@ def stream(loads):
     return "time,load,ambient\n" + "".join(f"{t.isoformat()}Z,{k},35\n" for t, k in zip(times, loads))
 
 
-def start(folder, *arguments):
+def start(folder, *arguments, stdout=subprocess.DEVNULL):
     command = [os.environ["PROGRAM"], "--constants", "constants", "--report", folder, *arguments]
     with open("errors", "w") as errors:
-        return subprocess.Popen(command, stdout=subprocess.DEVNULL, stderr=errors)
+        return subprocess.Popen(command, stdout=stdout, stderr=errors)
 
 
 def finish(run, exit_code):
@@ -175,6 +175,49 @@ def a_forgotten_unit_is_gone_before_its_stream_is_read():
     assert units("forgotten") == {"B": earlier["B"]}
 
 
+def show(folder, *streams):
+    return start(folder, "--show", "intervals", *streams, stdout=subprocess.PIPE)
+
+
+def crashes_change_no_rows():
+    Path("constants").write_text(CONSTANTS)
+    for unit in "AB":
+        Path(f"{unit}.csv").write_text(stream([0.5 + at % 97 / 100 for at in range(50_000)]))
+    run = show("calm_rows", "A.csv", "B.csv")
+    calm = run.stdout.read()
+    finish(run, 0)
+    assert calm.count(b"\n") == 100_001
+
+    # A's rows fill the pipe, so B's intervals can't be retraced until after the crash.
+    for is_while_printing in (False, True):
+        folder = f"rough_rows{is_while_printing}"
+        run = show(folder, "A.csv", "B.csv")
+        while units(folder) != units("calm_rows"):
+            assert run.poll() is None, "the run ended too soon"
+            time.sleep(0.001)
+        first_rows = run.stdout.read(1000) if is_while_printing else b""
+        crash_library(run)
+        assert first_rows + run.stdout.read() == calm
+        assert finish(run, 0).count("killed by signal") == 1
+
+    # If B is refitted before the crash, it gets none of its rows, and the report doesn't change.
+    run = show("refitted_rows", "A.csv", "B.csv")
+    first_rows = run.stdout.read(1000)
+    Path("constants").write_text(CONSTANTS.replace("B 45", "B 65"))
+    crash_library(run)
+    assert first_rows + run.stdout.read() == calm[: calm.index(b"B,1,")]
+    assert "B.csv: no rows: line 2, interval 1: the unit's constants changed" in finish(run, 1)
+    assert units("refitted_rows") == units("calm_rows")
+
+
+def rows_end_before_input_that_always_crashes_and_a_pipe_is_read_once():
+    Path("constants").write_text(CONSTANTS)
+    run = show("odd_rows", "pipes/A.csv")
+    Path("pipes/A.csv").write_text(stream([1, 1, 1e200, 1]))
+    assert [row[:4] for row in run.stdout.readlines()[1:]] == [b"A,1,", b"A,2,"]
+    assert "no rows" not in finish(run, 1)
+
+
 def open_once_read(run, pipe):
     """Opens a pipe for writing, once the run has opened it to read."""
     while True:
@@ -225,3 +268,6 @@ whatever_is_edited_a_crash_gives_the_same_entry_or_says_why_not()
 a_forgotten_unit_is_gone_before_its_stream_is_read()
 a_crash_in_the_first_load_changes_nothing()
 a_first_load_that_always_crashes_leaves_the_report_alone()
+os.remove("constants")
+crashes_change_no_rows()
+rows_end_before_input_that_always_crashes_and_a_pipe_is_read_once()

@@ -1,7 +1,9 @@
 #!/usr/bin/env python3
 # Replays a whole utility's heat wave, and one very long stream, through the built program,
-# $PROGRAM. It compares the report with a plain model's. It runs in an empty folder.
-import datetime, json, math, os, subprocess
+# $PROGRAM. It compares the report with a plain model's, and the views with the report. It runs in
+# an empty folder.
+import collections, csv, datetime, json, math, os, subprocess
+from decimal import Decimal
 from pathlib import Path
 
 
@@ -18,6 +20,35 @@ def plain_model(oil_rise, minutes, readings):
         hours += minutes / 60 * math.exp(15000 / 383 - 15000 / (oil + winding + 273))
         hottest = max(hottest, oil + winding)
     return hours, hottest
+
+
+def check_views(options, streams, report, days, minutes):
+    saved = report.read_text()
+    units = json.loads(saved, parse_float=Decimal)["units"]
+    totals = {Path(s).stem: units[Path(s).stem]["tally"]["aging_hours"] for s in streams}
+
+    def show(view):
+        """Yields the view's rows."""
+        command = [os.environ["PROGRAM"], "--show", view, *options, *streams]
+        with subprocess.Popen(command, stdout=subprocess.PIPE, text=True) as run:
+            yield from csv.DictReader(run.stdout)
+        assert run.returncode == 0 and report.read_text() == saved
+
+    counts, aging, aging_over = collections.Counter(), collections.Counter(), collections.Counter()
+    for row in show("intervals"):
+        counts[row["unit"]] += 1
+        assert int(row["interval"]) == counts[row["unit"]], row
+        aging[row["unit"]] += Decimal(row["aging_hours"])
+        if float(row["hot_spot"]) > 120 or float(row["top_oil"]) > 105:
+            aging_over[row["unit"]] += Decimal(row["aging_hours"])
+    assert aging == totals and set(counts.values()) == {days * 1440 // minutes}
+
+    # Every unit runs hot once a day.
+    for view, expected in [("days", aging), ("spells", aging_over)]:
+        found = collections.defaultdict(list)
+        for row in show(view):
+            found[row["unit"]].append(Decimal(row["aging_hours"]))
+        assert {u: (len(f), sum(f)) for u, f in found.items()} == {u: (days, expected[u]) for u in totals}, view
 
 
 def check(folder, unit_count, days, minutes):
@@ -47,6 +78,8 @@ def check(folder, unit_count, days, minutes):
         assert tally["resume_at"] == len(readings) + 1, unit
         assert abs(tally["aging_hours"] - hours) <= 1e-9 * len(readings), (unit, hours, tally)
         assert abs(tally["hottest"]["temperatures"]["hot_spot"] - hottest) <= 1e-9, (unit, hottest, tally)
+
+    check_views(options, streams[:100], Path(folder, "out/report.json"), days, minutes)
 
     # Forgets all but the first unit, and starts the second over.
     forget = [f"--forget={unit}" for unit in list(rises)[1:]]
