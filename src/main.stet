@@ -97,6 +97,7 @@ fn plan_jobs(options: Options) -> List<Job> {
       job.path == options.streams[at].path()
         and job.label == options.streams[at].text()
         and job.interval == options.interval
+        and job.is_shown == (options.show is not none)
     }
   }
 
@@ -162,6 +163,16 @@ fn run_all(options: Options) -> Bool {
         checked == names and identical(report, store.report) and identical(jobs, planned)
       }
   }
+
+  // The rows are worked out from the report that the run has saved, and nothing is saved after
+  // that.
+  claim before show.print(_, _, _, _, _, report) {
+    run.run_jobs returned _ and any Store.save(saved) returned _ { identical(saved.report, report) }
+  }
+
+  claim before Store.save(_) { not show.print called }
+  claim before Store.open(_, _) { show_settings returned _ }
+  claim if succeeds { (show.print called) == (options.show is not none) }
 
   // A run that couldn't start has saved nothing.
   claim if fails Failure { exit_code: 2, .. } { Store.save never called }

@@ -93,6 +93,13 @@ pub fn replay(
       and identical(answer, outcome)
   }
 
+  // After a single interval, the tally shows what the library made of it.
+  claim if succeeds and tally.resume_at == old tally.resume_at + 1 {
+    tally.latest is some(latest)
+      and aging.during(interval, latest.hot_spot) is some(hours)
+      and tally.aging_hours.units == old tally.aging_hours.units + hours.units
+  }
+
   // Aging is never taken back, no reading is left over, and none is made up.
   claim tally.aging_hours >= old tally.aging_hours
   claim if succeeds {
@@ -139,6 +146,13 @@ pub fn replay(
   }
 
   while tally.counted() < readings.size {
+    invariant tally.resume_at > old tally.resume_at or identical(tally, old tally)
+    invariant if tally.resume_at == old tally.resume_at + 1 {
+      tally.latest is some(latest)
+        and aging.during(interval, latest.hot_spot) is some(hours)
+        and tally.aging_hours.units == old tally.aging_hours.units + hours.units
+    }
+
     reading = readings[tally.counted()]
     tally.count(reading, work_out(model, unit, interval, reading, tally))
   }

@@ -69,7 +69,13 @@ pub fn run_jobs(
   }
 
   var is_complete = true
-  for job in jobs {
+  for at, job in jobs {
+    invariant run_job.calls.size == at
+    invariant every other: Text {
+      jobs[..at].any(earlier => earlier.unit_name == other)
+        or identical(store.report.units.get(other), (old store.report).units.get(other))
+    }
+
     if not run_job(model, units, job, edit store, edit resumed) { is_complete = false }
   }
 
@@ -144,6 +150,9 @@ fn run_job(
 
   claim if succeeds { has_own_peak(start, tally_in(store.report, job.unit_name)) }
 
+  // The readings are kept for `--show` exactly when the total is resumed.
+  claim keeps_readings(job, old resumed, resumed)
+
   // Every load or ambient that's out of range is rejected, under the stream's name.
   claim before Stopped.log(_, label) { label == job.label }
   claim if succeeds {
@@ -195,6 +204,7 @@ fn replay_stream(
 
   claim before find_unit(among, _) { identical(among, units) }
   claim was_resumed() == is_resumable(job, old entry)
+  claim keeps_readings(job, old resumed, resumed)
   claim has_right_basis(job, old entry, entry)
   claim has_right_checksum(old entry.tally, entry.tally)
   claim has_own_peak(old entry.tally, entry.tally)

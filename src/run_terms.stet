@@ -66,6 +66,17 @@ spec fn is_resumable(job: Job, had: Entry?) -> Bool {
 
 spec fn was_resumed() -> Bool { obstacle_to_resuming returned none }
 
+spec fn keeps_readings(job: Job, earlier: Resumed, later: Resumed) -> Bool {
+  job.is_shown
+      and was_resumed()
+      and last read_stream(_) returned recorded
+      and identical(later.get(job.unit_name), some(recorded.readings))
+      and every other: Text {
+        other == job.unit_name or identical(later.get(other), earlier.get(other))
+      }
+    or not (job.is_shown and was_resumed()) and identical(later, earlier)
+}
+
 spec fn is_for(job: Job, unit: Unit, interval: Interval) -> Bool {
   interval == job.interval and last find_unit(_, _) returned found and identical(found, unit)
 }

@@ -35,6 +35,21 @@ pub fn print(
   resumed: Resumed,
   report: Report,
 ) -> Bool {
+  // A unit's rows are made from just the intervals that were retraced for it, from its own readings
+  // and against its own total.
+  claim before add_rows(_, job, steps, _) {
+    last history.retrace(_, unit, interval, readings, saved) returned retraced
+      and identical(steps, retraced)
+      and identical(units.get(job.unit_name), some(unit))
+      and interval == job.interval
+      and resumed.get(job.unit_name) is some(kept)
+      and identical(readings, kept)
+      and report.units.get(job.unit_name) is some(entry)
+      and identical(saved, entry.tally)
+  }
+
+  claim if succeeds { result == (add_rows.calls.size == jobs.size) }
+
   var shown = 0
   io.with_stdout(add => {
     add("{settings.view.header}\n")
