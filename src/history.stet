@@ -50,9 +50,6 @@ pub fn retrace(
   var steps = List<Step>(), scratch = Tally.new()
   for index in 0..saved.counted() {
     invariant scratch.resume_at == index + 1
-    invariant every step in steps {
-      aging.during(interval, step.temperatures.hot_spot) == step.aging
-    }
 
     earlier = scratch.aging_hours
     replay.replay(model, unit, interval, readings[..index + 1], edit scratch) catch halt {

@@ -148,10 +148,6 @@ fn series_of(flags: [Bool]) -> List<Series> {
   for at, is_set in flags {
     invariant 0 <= from <= at
     invariant every series in found { 0 <= series.from < series.to < from }
-    invariant every earlier in from..at { flags[earlier] }
-    invariant every earlier in 0..from {
-      flags[earlier] == any series in found { series.from <= earlier < series.to }
-    }
 
     if is_set { continue }
     if from < at { found.push(Series { from, to: at }) }

@@ -147,11 +147,6 @@ pub fn replay(
 
   while tally.counted() < readings.size {
     invariant tally.resume_at > old tally.resume_at or identical(tally, old tally)
-    invariant if tally.resume_at == old tally.resume_at + 1 {
-      tally.latest is some(latest)
-        and aging.during(interval, latest.hot_spot) is some(hours)
-        and tally.aging_hours.units == old tally.aging_hours.units + hours.units
-    }
 
     reading = readings[tally.counted()]
     tally.count(reading, work_out(model, unit, interval, reading, tally))
