@@ -14,19 +14,50 @@ Change that 9.6 to 0.96 and run it again, and MILL goes on from interval 19. The
 
 To start one unit over, as you have to after correcting a counted reading or refitting its constants, add `--forget UNIT`, which may be given several times. It removes that unit's entry from the report before any stream is replayed. If the run has the unit's stream, that's replayed from interval 1, with this run's constants and `--interval`. Otherwise the unit is gone from the report and the summary, which is how to remove a mistyped name. A run with `--forget` needs no stream.
 
-It exits with 0 if every stream that you named is complete, 1 if any stopped, 2 if it couldn't start, and 3 if the report or the summary couldn't be written.
+It exits with 0 if every stream that you named is complete, 1 if any stopped or was denied its rows by `--show`, 2 if it couldn't start, and 3 if the report, the summary or the rows couldn't be written.
+
+## When each unit ran hot
+With `--show`, a run replays and saves as usual, and then prints CSV in place of the summary. Units come in the order of the run's streams. A unit's rows cover just the intervals in its total, whichever run counted them. If its total can't be resumed or its rows can't be worked out, it gets none, and a message names its stream.
+
+An interval is *over* if its hot spot, as printed, is above `--hot-spot-limit` (120 by default), or its top oil is above `--top-oil-limit` (105). Days and times are those of `--zone`, which is UTC by default. These three only affect what's printed, so you can change them from run to run.
+
+`--show intervals` has a row for each interval. `time` is its start, and the temperatures are those at its end.
+
+    $ run="tmp/main --constants example/constants.txt --report tmp/report --interval 1h"
+    $ $run --show intervals example/HARBOR.csv
+    unit,interval,time,load,ambient,top_oil,hot_spot,aging_hours
+    HARBOR,1,2026-07-14T00:00:00+00:00,0.67,29,62.6,75.8,0.021504256
+    HARBOR,2,2026-07-14T01:00:00+00:00,0.6,27.3,61.1,72.1,0.013605569
+    …
+
+`--show days` has a row for each day on which an interval starts, and the interval belongs wholly to that day. `life_percent` is the day's aging as a percent of a normal life of 180,000 hours.
+
+    $ $run --show days --zone America/Los_Angeles example/HARBOR.csv
+    unit,day,hours,hours_over,aging_hours,life_percent,max_top_oil,max_hot_spot
+    HARBOR,2026-07-13,7.000,0.000,0.061535569,0.000034,62.6,75.8
+    HARBOR,2026-07-14,17.000,7.000,63.755360284,0.035420,104.2,136.4
+
+`--show spells` has a row for each unbroken series of intervals that are over. `end` is empty if the spell includes the unit's last counted interval, as MILL's does until its 9.6 is mended.
+
+    $ $run --show spells --hot-spot-limit 110 example/*.csv
+    thermal: example/MILL.csv: line 20, interval 19: the load is outside the unit's range (9.6 isn't in 0 to 1.5)
+    unit,start,end,hours,aging_hours,max_top_oil,max_hot_spot
+    HARBOR,2026-07-14T13:00:00+00:00,2026-07-14T23:00:00+00:00,10.000,62.577419515,104.2,136.4
+    MILL,2026-07-14T15:00:00+00:00,,3.000,4.527008706,81.5,115.9
 
 ## Files
 - **The constants file** has a line for each unit, as in [example/constants.txt](example/constants.txt). Temperatures are in °C, time constants are in minutes, and a load is a multiple of the rated load.
 - **A stream** is a file named UNIT.csv, with the columns `time`, `load` and `ambient`. Its readings are one `--interval` apart, which is 15m by default. Intervals are numbered from 1. An ambient has to be from -60 to 60 °C, both ends allowed, or it's rejected like a load that's out of range. A wrong value within the range can't be told from weather, and is counted. Every row has to end with a line break, so that one that's still being written isn't counted.
 - **report.json,** in the report folder, has each unit's status, resume point (`resume_at`), aging and hottest interval. Aging is in hours of life at a hot spot of 110 °C. The file is saved every 100,000 intervals (`--save-every`), and at the end. Don't edit it: it has a checksum, and a run refuses a report in which a value has changed.
 
-The C library is in thm/, and follows the exponential model of IEEE C57.91. src/replay.stet is where intervals are stepped and counted, and src/run.stet has the claims that follow a total from one saved report to the next. [NOTES.md](NOTES.md) has the finer rules.
+The C library is in thm/, and follows the exponential model of IEEE C57.91. src/replay.stet is where intervals are stepped and counted, and src/run.stet has the claims that follow a total from one saved report to the next. src/history.stet steps them again for `--show`. [NOTES.md](NOTES.md) has the finer rules.
 
 ## Limits
 - A file's last row needs its line break too, even if the file is finished. Its stream stops there until the break is added.
 - A rejected reading stops its stream, and the other streams go on. So an outage in a recording has to be filled in by hand.
 - Aging is that of thermally upgraded paper in IEEE C57.91. Plain kraft paper ages faster.
+- `--show` steps every counted interval again, which takes about as long as a first replay, and keeps all of the run's readings in memory, at about 32 bytes each. The report folder stays locked until the rows are printed.
+- Time zones come from a copy of IANA's database that's built into the program. A later change to a zone's clocks needs a build with a newer Stet.
 - A library that hangs is waited for without limit.
 - If the library is killed outside its calls, the run may end with 2 or 101, and so it does if the helper process that restarts the library is killed. What was saved is kept, and another run goes on from there.
 
@@ -40,6 +71,10 @@ The C library is in thm/, and follows the exponential model of IEEE C57.91. src/
 - **The hottest interval** has its own time, load and temperatures. Only a hotter one replaces it, and every hotter one does.
 - **A run starts from the report that's in the file,** less the units that it forgets, and from an empty one only if the file is missing. A report that has a checksum is only loaded if that matches.
 - **`--forget` removes just the units that it names.** The report is saved without them before any stream is replayed, so a forgotten unit's replay starts from no entry. Nothing is forgotten unless each name has an entry or a stream, and a run that couldn't start has saved nothing.
+- **`--show` comes after the last save,** and works from the report that was saved. Everything above holds with it or without it.
+- **A unit's rows are made from just its counted intervals,** each once and in order, and each with the aging of its own hot spot, which isn't below its top oil.
+- **Days add up.** Each day on which an interval starts is there once, in order, with the count, the aging and the maximums of just its own intervals. Together they have every interval and all of the aging.
+- **Spells are whole.** Each interval that's over is in exactly one spell, no other is in any, and no two spells touch. Each has its own intervals' times, aging and maximums, and lacks an end exactly when it includes the last counted interval.
 
 **Where the proofs stop:**
 - Each is about one run. That a saved report reads back with the same values, and survives a kill or a power cut, is only tested.
@@ -48,7 +83,9 @@ The C library is in thm/, and follows the exponential model of IEEE C57.91. src/
 - They let a step fail, which stops its stream. That a crashed load or step is tried again, with the same constants and the same answer, is only tested.
 - They take a unit's range from the library, and let any line be called damaged. Telling a good line from one that's damaged or cut short is only tested.
 - They start from the rows, cells and line numbers that the CSV reader gives, and follow a rejection until it's handed to the log with its stream's name. The printed line is only tested, and so are the rejections for a load or an ambient that an earlier run counted.
+- They follow intervals, days and spells until they're turned into text. The printed rows are only tested, and so are whether an interval is over, which day it starts on, and which units get rows.
+- That the rows are the same after any runs, kills and crashes, and that the report is the same in every byte without `--show`, are only tested.
 
-**Checked at run time:** each hot spot is compared with its top oil as it arrives from C, which the proof about hot spots relies on, and again when a saved report is loaded. Each step checks that the library still has the unit's constants.
+**Checked at run time:** each hot spot is compared with its top oil as it arrives from C, which the proof about hot spots relies on, and again when a saved report is loaded. Each step checks that the library still has the unit's constants. Before a unit's first row is printed, its intervals' aging is checked to add up exactly to its total in the report.
 
-**Only tested,** besides the above: the C library, the aging formula, reading times, finding a unit's name from its file's, the other messages and the summary. The tests kill the real library as it loads and as it steps, edit the constants under it, cut a stream anywhere, simulate power cuts and failing disks, damage each byte of a report, and compare any series of edits, runs and `--forget`s with a plain model.
+**Only tested,** besides the above: the C library, the aging formula, reading times, finding a unit's name from its file's, the other messages and the summary. The tests kill the real library as it loads and as it steps, edit the constants under it, cut a stream anywhere, simulate power cuts and failing disks, damage each byte of a report, and compare any series of edits, runs and `--forget`s with a plain model. They also work days and spells out from the printed intervals, in any zone.
