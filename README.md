@@ -72,7 +72,7 @@ The C library is in thm/, and follows the exponential model of IEEE C57.91. src/
 - **A run starts from the report that's in the file,** less the units that it forgets, and from an empty one only if the file is missing. A report that has a checksum is only loaded if that matches.
 - **`--forget` removes just the units that it names.** The report is saved without them before any stream is replayed, so a forgotten unit's replay starts from no entry. Nothing is forgotten unless each name has an entry or a stream, and a run that couldn't start has saved nothing.
 - **`--show` comes after the last save,** and works from the report that was saved. Everything above holds with it or without it.
-- **A unit's rows are made from just its counted intervals,** each once and in order, and each with the aging of its own hot spot, which isn't below its top oil.
+- **The intervals that `--show` steps again** are the readings before the unit's resume point, each once and in order, and each with the aging of its own hot spot, which isn't below its top oil.
 - **Days add up.** Each day on which an interval starts is there once, in order, with the count, the aging and the maximums of just its own intervals. Together they have every interval and all of the aging.
 - **Spells are whole.** Each interval that's over is in exactly one spell, no other is in any, and no two spells touch. Each has its own intervals' times, aging and maximums, and lacks an end exactly when it includes the last counted interval.
 
@@ -83,7 +83,7 @@ The C library is in thm/, and follows the exponential model of IEEE C57.91. src/
 - They let a step fail, which stops its stream. That a crashed load or step is tried again, with the same constants and the same answer, is only tested.
 - They take a unit's range from the library, and let any line be called damaged. Telling a good line from one that's damaged or cut short is only tested.
 - They start from the rows, cells and line numbers that the CSV reader gives, and follow a rejection until it's handed to the log with its stream's name. The printed line is only tested, and so are the rejections for a load or an ambient that an earlier run counted.
-- They follow intervals, days and spells until they're turned into text. The printed rows are only tested, and so are whether an interval is over, which day it starts on, and which units get rows.
+- For `--show`, they cover keeping a unit's readings, stepping them again, and adding intervals up by day and by spell. That each of these is handed what the one before made is only tested. So are the printed rows, whether an interval is over, which day it starts on, and which units get rows.
 - That the rows are the same after any runs, kills and crashes, and that the report is the same in every byte without `--show`, are only tested.
 
 **Checked at run time:** each hot spot is compared with its top oil as it arrives from C, which the proof about hot spots relies on, and again when a saved report is loaded. Each step checks that the library still has the unit's constants. Before a unit's first row is printed, its intervals' aging is checked to add up exactly to its total in the report.
