@@ -1,5 +1,9 @@
 # Notes
 
+## Open questions
+- **Should a gap be filled if the row after it is out of range?** The ticket fills every short gap, but a line drawn to a mistyped 9.6 or a logger's -999 would put part of that value in the total, against rules 3 and 7. Mending the row would then take a `--forget`. So for now such a gap isn't counted.
+- **Should a gap be filled if its reading turns up later in the file?** Two swapped rows make a gap, as the ticket defines one, and then a row that's out of order. So for now the gap is filled, and the stream stops at the late row. Putting the rows in order then takes a `--forget`.
+
 ## Rules that must always hold
 1. Each interval's aging is counted exactly once in its unit's total, even if the library crashed partway through it and the step was repeated.
 2. A reported hot-spot temperature is never below the same interval's top-oil temperature.
@@ -13,6 +17,8 @@
 10. A unit's aging in `--show intervals`, and its aging in `--show days`, each add up exactly to its total in the report. No interval is left out or shown twice.
 11. The rows are the same however many runs, kills or crashes of the library it took to get them.
 12. `--show` never changes a total. The report is the one that the same run would have left without it.
+13. Filling never changes or drops a recorded reading.
+14. A filled load or ambient is never above the higher of the two recorded ones around it, or below the lower.
 
 ## Other rules
 - A stream's first interval starts with the unit already settled at that reading's load and ambient.
@@ -21,7 +27,12 @@
 - Both ends of a unit's range are allowed. A range may include negative loads, for reverse flow, which heat the unit as positive ones do.
 - When a stream stops at an interval, every later load or ambient that's out of range is listed too, in the file's order, as far as the first damaged line. The same goes for a unit that isn't resumed because a counted reading is out of range. A row with both gets two lines, the load's first.
 - A load or an ambient that isn't a finite number, such as `nan` or `1e999`, makes a damaged line.
-- A damaged line, or a repeated, missing or out-of-order time, stops its stream there. If that's at the second reading, the first isn't counted either, since nothing shows that `--interval` is right.
+- A damaged line, a gap that isn't filled, or a time that's repeated, out of order or between intervals, stops its stream there. If that's at the second reading, the first isn't counted either, since nothing shows that `--interval` is right.
+- A gap is where a row comes two or more whole intervals after the row before it. It's filled if it lacks no more readings than `--fill-gaps`, unless it's straight after the first reading.
+- If the row after such a gap is out of range, the stream stops at the gap's first interval and says so. The row is rejected with the interval that it has once the gap is filled. Only recorded values are ever listed as out of range.
+- A message about a filled interval has the line of the row after its gap.
+- A gap gets its `filled` line once its first interval is in the total, even if the rest isn't. A run that can't resume the total writes none.
+- Filled readings are counted readings like any others. So a total isn't resumed with a `--fill-gaps` that's too small for one of its gaps, or once a gap's rows have been typed in with other values.
 - A call of the library is tried three times, and then its stream stops. The library aborts on a load so large that the temperatures overflow.
 - A stream also stops if a hot spot is below its top oil, if its total would pass about 9 billion hours, or if a rebuilt library finds other constants for its unit.
 - A run uses the units, constants and ranges that the file had when the run began, even if the file is edited and the library is then rebuilt.
@@ -31,7 +42,7 @@
 - The report is saved without the forgotten units before any stream is replayed. Their old totals are gone even if their streams then stop, or the run is killed.
 - A run needs a stream or a `--forget`. With no stream, it still needs a good constants file.
 - A report is damaged if any value in it has changed since it was saved, which its checksum shows. Its spacing may change. A report from before there were checksums is taken on trust, and gets one when it's next saved.
-- A mistake anywhere in the constants file, a first load that crashes on all three tries, a damaged report, another run in the same report folder, or a `--forget` of a unit with neither an entry nor a stream ends the run with 2, before it forgets or counts anything.
+- A mistake anywhere in the constants file, a first load that crashes on all three tries, a `--fill-gaps` that isn't a whole number from 0 to 100, a damaged report, another run in the same report folder, or a `--forget` of a unit with neither an entry nor a stream ends the run with 2, before it forgets or counts anything.
 - `--show` steps each unit's counted intervals again, once the report has been saved, from the readings that the run has already read. A unit gets no rows if one of those steps fails, or if their aging doesn't add up exactly to its total. Its entry stays as it was saved, even if that says complete.
 - Nor does a unit get rows if one of its intervals starts outside the years 0 to 9999 in `--zone`.
 - The header is printed even if there are no rows.
