@@ -1,12 +1,14 @@
 // Reads a recorded load stream, which is CSV with one reading for each interval.
 import csv
 import time
+import ./gaps { MaxMissing }
 
 pub type Interval = Duration where it > 0s, "has to be longer than 0s"
 
 // `time` is when the interval starts, and `line` is where the file has it. The load and the ambient
-// are as they were recorded, so they may be out of range.
-pub data Reading { line: Int, time: Moment, load: F64, ambient: F64 }
+// are as they were recorded, so they may be out of range. A filled reading is an estimate for a row
+// that's missing, and has the line of the row after its gap.
+pub data Reading { line: Int, time: Moment, load: F64, ambient: F64, is_filled: Bool = false }
 
 // A line that isn't the next interval's reading.
 pub data Damage { line: Int, problem: Text }
@@ -22,6 +24,10 @@ pub spec fn is_regular(readings: [Reading], interval: Interval) -> Bool {
   every at in 1..readings.size { readings[at].time - readings[at - 1].time == interval }
 }
 
+spec fn recorded(readings: [Reading]) -> [Reading] {
+  readings.filter(reading => not reading.is_filled)
+}
+
 spec fn are_first_rows(readings: [Reading]) -> Bool {
   readings.size <= read_row.calls.size
     and every at, reading in readings { identical(read_row.calls[at].result, some(reading)) }
@@ -32,34 +38,44 @@ spec fn rows_given() -> Int {
   csv.LineReader.add_line.calls.count(call => call.result is some(:row))
 }
 
-pub fn parse(contents: [u8], interval: Interval) -> Stream {
+pub fn parse(contents: [u8], interval: Interval, max_missing: MaxMissing = 0) -> Stream {
   claim is_regular(result.readings, interval)
 
-  // The readings are the rows as they were read, in order, and none is skipped in silence.
-  claim are_first_rows(result.readings)
-  claim if result.damage is none { result.readings.size == rows_given() }
+  // Apart from filled ones, the readings are the rows as they were read, in order, and none is
+  // skipped in silence.
+  claim are_first_rows(recorded(result.readings))
+  claim if result.damage is none { recorded(result.readings).size == rows_given() }
 
   var readings = List<Reading>()
-  read_rows(contents, interval, edit readings) catch damage { return Stream { readings, damage } }
+  read_rows(contents, interval, max_missing, edit readings) catch damage {
+    return Stream { readings, damage }
+  }
+
   Stream { readings, damage: none }
 }
 
-fn read_rows(contents: [u8], interval: Interval, edit readings: List<Reading>) {
+fn read_rows(
+  contents: [u8],
+  interval: Interval,
+  max_missing: MaxMissing,
+  edit readings: List<Reading>,
+) {
   proved require readings.is_empty()
-  claim is_regular(readings, interval) and are_first_rows(readings)
-  claim if succeeds { readings.size == rows_given() }
+  claim is_regular(readings, interval) and are_first_rows(recorded(readings))
+  claim if succeeds { recorded(readings).size == rows_given() }
 
   var rows = csv.named_line_reader(',')
   whole_lines = contents.count(byte => byte == '\n')
   for index, line in contents.split('\n') {
-    invariant readings.size == read_row.calls.size and readings.size == rows_given()
+    invariant recorded(readings).size == read_row.calls.size
+      and recorded(readings).size == rows_given()
 
     match rows.add_line(line.strip_suffix("\r") else line) {
       // A number that has lost its last digits is still a number, so nothing else would show it.
       :row if index == whole_lines => {
         fail Damage { line: rows.line, problem: "it has no line break, so it may be cut short" }
       }
-      :row => add_reading(edit readings, read_row(rows), interval)
+      :row => add_reading(edit readings, read_row(rows), interval, max_missing)
       :need_input => {}
       :invalid(reason) => fail Damage { line: rows.line, problem: "{reason.message()}" }
     }
@@ -72,12 +88,23 @@ fn read_rows(contents: [u8], interval: Interval, edit readings: List<Reading>) {
   if not columns.all(column => rows.names.has(column)) { fail bad_header() }
 }
 
-// A repeated row would count its interval twice, and a gap would leave one out.
-fn add_reading(edit readings: List<Reading>, reading: Reading, interval: Interval) {
+// A repeated row would count its interval twice, and a gap that isn't filled would leave one out.
+fn add_reading(
+  edit readings: List<Reading>,
+  reading: Reading,
+  interval: Interval,
+  max_missing: MaxMissing,
+) {
+  // A row is taken if it's the next interval's, or ends a short gap that isn't the stream's start.
+  spec allowed = if (old readings).size >= 2 { max_missing } else { 0 }
   claim succeeds
-    == ((old readings).last() is not some(previous) or reading.time - previous.time == interval)
+    == ((old readings).last() is not some(previous) or any steps in 1..=allowed + 1 {
+      (reading.time - previous.time).micros() == steps * interval.micros()
+    })
+
   claim if succeeds {
-    identical(readings, old readings + [reading])
+    identical(readings[..(old readings).size], old readings)
+      and identical(recorded(readings), recorded(old readings + [reading]))
   } else {
     identical(readings, old readings)
   }
@@ -87,12 +114,17 @@ fn add_reading(edit readings: List<Reading>, reading: Reading, interval: Interva
   if gap == interval { return readings.push(reading) }
 
   // At the second reading, the interval is likelier to be wrong than the stream.
-  problem = if readings.size == 1 {
-    "this reading is {gap} after the first, but --interval is {interval}"
-  } else {
-    "expected the reading for {previous.time + interval}, {interval} after the one before"
+  if readings.size == 1 {
+    problem = "this reading is {gap} after the first, but --interval is {interval}"
+    fail Damage { line: reading.line, problem }
   }
 
+  if gaps.missing_between(previous, reading, interval) is some(missing) and missing <= max_missing {
+    readings.append(gaps.fill(previous, reading, interval, missing))
+    return readings.push(reading)
+  }
+
+  problem = "expected the reading for {previous.time + interval}, {interval} after the one before"
   fail Damage { line: reading.line, problem }
 }
 
