@@ -1,4 +1,5 @@
 // Estimates the readings that a logger dropped, on a straight line between those on either side.
+import ./stop
 import ./stream { Interval, Reading }
 
 // The most readings that a gap may lack, and still be filled.
@@ -33,4 +34,18 @@ fn along(from: F64, to: F64, step: Int, steps: Int) -> F64 {
 
   // Between ends of 1e306 or so, that can overflow. It still mustn't pass either of them.
   on_line.clamp(min(from, to), max(from, to))
+}
+
+// Writes a line for each filled gap that begins at an index in from..to.
+pub fn log_filled(label: Str, readings: [Reading], from: Int, to: Int) {
+  for at in from..to {
+    if readings[at].is_filled and not readings[at - 1].is_filled { log_gap(label, readings, at) }
+  }
+}
+
+fn log_gap(label: Str, readings: [Reading], first: Int) {
+  missing = readings[first..].find_where(reading => not reading.is_filled)
+    else panic("a gap has a row after it")
+  count = missing.with_noun("missing reading", "missing readings")
+  stop.log_line(label, "{stop.place(readings[first].line, first)}: filled {count} before this line")
 }

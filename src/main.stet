@@ -8,6 +8,7 @@ import io
 import reopen
 import system
 import tzdata
+import ./gaps { MaxMissing }
 import ./history
 import ./periods { Limits }
 import ./replay
@@ -44,6 +45,7 @@ data Options {
   constants: cli.File,  // each unit's fitted constants and range of load
   report: cli.File,  // where report.json is kept, and resumed from
   interval: Interval = 15m,  // the time from one reading to the next
+  fill_gaps: MaxMissing = 0,  // estimate the readings of each gap that lacks N or fewer
   save_every: SaveEvery = 100_000,  // save the report after every N intervals
   forget: List<Text>,  // first remove this unit's entry from the report
   show: Text?,  // print CSV in place of the summary, by intervals, days or spells
@@ -97,6 +99,7 @@ fn plan_jobs(options: Options) -> List<Job> {
       job.path == options.streams[at].path()
         and job.label == options.streams[at].text()
         and job.interval == options.interval
+        and job.max_missing == options.fill_gaps
         and job.is_shown == (options.show is not none)
     }
   }
@@ -117,7 +120,14 @@ fn plan_jobs(options: Options) -> List<Job> {
     }
 
     names.add(unit_name)
-    jobs.push(Job { unit_name, path: file.path(), label, interval: options.interval, is_shown })
+    jobs.push(Job {
+      unit_name,
+      path: file.path(),
+      label,
+      interval: options.interval,
+      max_missing: options.fill_gaps,
+      is_shown,
+    })
   }
 
   jobs

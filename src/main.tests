@@ -20,7 +20,7 @@ pub fn with_tool(scene: fn()) {
 pub fn thermal(arguments: Str) -> CommandResult { run_command("{options} {arguments}") }
 
 // Returns the status, the resume point and the aging from a unit's row in the summary.
-fn row(result: CommandResult, unit: Str) -> Text {
+pub fn row(result: CommandResult, unit: Str) -> Text {
   line = result.stdout.lines().first_where(line => line.starts_with("{unit} ")) else return "no row"
   line.words().list()[1..4].join(" ")
 }

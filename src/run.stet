@@ -1,5 +1,6 @@
 // Takes each stream from its file to its entry in the report.
 import io
+import ./gaps { MaxMissing }
 import ./replay { aging_worked_out, intervals_worked_out, is_in_range }
 import ./report { Basis, Entry, Report, Status }
 import ./stop { Stopped }
@@ -11,7 +12,14 @@ import ./thermal { Model, Unit }
 part run_terms
 
 // A unit's stream. `label` is the file's name as the user gave it.
-pub data Job { unit_name: Text, path: Path, label: Text, interval: Interval, is_shown: Bool }
+pub data Job {
+  unit_name: Text,
+  path: Path,
+  label: Text,
+  interval: Interval,
+  max_missing: MaxMissing,
+  is_shown: Bool,
+}
 
 // The readings of each unit that's to be shown, if its total could be resumed. They're kept because
 // a second read might find that the file has changed, or wait forever on a pipe.
@@ -224,6 +232,7 @@ fn replay_stream(
   entry.basis = basis
   readings = recorded.readings
   if job.is_shown { resumed[job.unit_name] = readings }
+  gaps.log_filled(job.label, readings, 0, entry.tally.counted())
 
   // It takes a second reading to show that --interval is right. A first one that was counted at the
   // wrong length would block a run with the right one.
@@ -246,9 +255,11 @@ fn replay_stream(
     replay.replay(model, unit, job.interval, readings[..end], edit entry.tally) catch halt {
       prove has_own_peak(earlier, entry.tally)
       prove has_own_peak(old entry.tally, entry.tally)
+      gaps.log_filled(job.label, readings, counted, entry.tally.counted())
       fail stop.at_interval(halt, unit, readings, entry.tally.counted())
     }
 
+    gaps.log_filled(job.label, readings, counted, end)
     store.put(job.unit_name, entry)
   }
 
@@ -300,10 +311,10 @@ fn read_stream(job: Job) -> Stream {
   claim if succeeds { stream.is_regular(result.readings, job.interval) }
   claim if succeeds {
     any io.read(path, _) returned contents {
-      path == job.path and identical(result, stream.parse(contents, job.interval))
+      path == job.path and identical(result, stream.parse(contents, job.interval, job.max_missing))
     }
   }
 
   contents = io.read(job.path) catch e { fail Stopped { reason: "{e.reason}" } }
-  stream.parse(contents, job.interval)
+  stream.parse(contents, job.interval, job.max_missing)
 }

@@ -73,17 +73,17 @@ pub fn without_rows(readings: [Reading], index: Int, problem: Str) -> Stopped {
 }
 
 pub fn Stopped.log(self, label: Str) {
-  claim log_problem(label, @reason) called
-  claim every other in @others { log_problem(label, other) called }
+  claim log_line(label, @reason) called
+  claim every other in @others { log_line(label, other) called }
 
-  log_problem(label, @reason)
-  for other in @others { log_problem(label, other) }
+  log_line(label, @reason)
+  for other in @others { log_line(label, other) }
 }
 
-fn log_problem(label: Str, problem: Str) {
+pub fn log_line(label: Str, message: Str) {
   claim Log.line.calls.size == 1
 
-  Log.line("thermal: {system.unquoted_line("{label}: {problem}")}")
+  Log.line("thermal: {system.unquoted_line("{label}: {message}")}")
 }
 
 fn rejections(unit: Unit, readings: [Reading], from: Int) -> List<Text> {
@@ -133,7 +133,7 @@ fn ambient_rejection(readings: [Reading], index: Int) -> Text {
   "{place(reading.line, index)}: the ambient is outside the allowed range ({detail})"
 }
 
-fn place(line: Int, index: Int) -> Text { "line {line}, interval {index + 1}" }
+pub fn place(line: Int, index: Int) -> Text { "line {line}, interval {index + 1}" }
 
 pub fn explain(halt: Halt) -> Text {
   match halt {
