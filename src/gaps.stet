@@ -1,6 +1,8 @@
 // Estimates the readings that a logger dropped, on a straight line between those on either side.
+import ./replay
 import ./stop
 import ./stream { Interval, Reading }
+import ./thermal { Unit }
 
 // The most readings that a gap may lack, and still be filled.
 pub type MaxMissing = Int where 0 <= it <= 100
@@ -34,6 +36,15 @@ fn along(from: F64, to: F64, step: Int, steps: Int) -> F64 {
 
   // Between ends of 1e306 or so, that can overflow. It still mustn't pass either of them.
   on_line.clamp(min(from, to), max(from, to))
+}
+
+// Returns how many of the readings may be counted. They end before the first that's out of range,
+// and before any gap that leads to it, whose estimates would each hold a share of the bad value.
+pub fn countable(unit: Unit, readings: [Reading]) -> Int {
+  var end =
+    readings.find_where(reading => not replay.accepts(unit, reading)) else return readings.size
+  while end > 0 and readings[end - 1].is_filled { end -= 1 }
+  end
 }
 
 // Writes a line for each filled gap that begins at an index in from..to.

@@ -311,3 +311,53 @@ test "a total with a filled gap is only resumed with the same readings there" wi
     expect thermal("T1.csv") == CommandResult { stdout: first.stdout }
   })
 }
+
+test "no part of a gap is counted until the row after it is in range" with scenarios {
+  (load, ambient, rejection) = each(
+    (2.1, 30.0, "the load is outside the unit's range (2.1 isn't in 0 to 2)"),
+    (9.6, 30.0, "the load is outside the unit's range (9.6 isn't in 0 to 2)"),
+    (1.0, -999.0, "the ambient is outside the allowed range (-999 isn't in -60 to 60)"),
+  )
+  with_tool(() => {
+    write_file("T1.csv", timed_text([(0, 1.0, 30.0), (15, 1.0, 30.0), (330, load, ambient)]))
+    result = thermal("--fill-gaps 20 --save-every {each(1, 100)} T1.csv")
+    expect result.exit_code == 1 and row(result, "T1") == "stopped 3 0.500"
+    expect result.stderr.lines() == [
+      "thermal: T1.csv: line 4, interval 3: the gap before this line ends in a reading that's out of range",
+      "thermal: T1.csv: line 4, interval 23: {rejection}",
+    ]
+
+    write_file("T1.csv", timed_text([(0, 1.0, 30.0), (15, 1.0, 30.0), (330, 1.0, 30.0)]))
+    mended = thermal("--fill-gaps 20 T1.csv")
+    expect mended.exit_code == 0 and row(mended, "T1") == "complete 24 5.750"
+  })
+}
+
+test "past a rejected row, recorded values are listed across gaps, and filled ones aren't"
+    with scenarios {
+  with_tool(() => {
+    write_file("T1.csv", timed_text([
+      (0, 1.0, 30.0),
+      (15, 9.6, 30.0),
+      (60, 1.0, 30.0),
+      (105, 1.0, 999.0),
+    ]))
+    expect thermal("--fill-gaps 2 T1.csv").stderr.lines() == [
+      "thermal: T1.csv: line 3, interval 2: the load is outside the unit's range (9.6 isn't in 0 to 2)",
+      "thermal: T1.csv: line 5, interval 8: the ambient is outside the allowed range (999 isn't in -60 to 60)",
+    ]
+  })
+}
+
+test "a range may not be narrowed past the end of a gap that was counted" with scenarios {
+  with_tool(() => {
+    write_file("T2.csv", timed_text([(0, 1.0, 30.0), (15, 1.0, 30.0), (75, 1.9, 30.0)]))
+    _ = run_command("--constants testdata/refitted.txt --report out --fill-gaps 3 T2.csv")
+    earlier = saved_units("out")["T2"].tally
+    expect thermal("--fill-gaps 3 T2.csv").stderr.lines() == [
+      "thermal: T2.csv: can't resume: line 4, interval 3: the gap before this line ends in a reading that's out of range",
+      "thermal: T2.csv: line 4, interval 6: the load is outside the unit's range (1.9 isn't in 0.1 to 1.5)",
+    ]
+    expect saved_units("out")["T2"].tally == earlier and earlier.resume_at == 7
+  })
+}

@@ -241,16 +241,17 @@ fn replay_stream(
     fail stop.at_interval(:out_of_range, unit, readings, 0)
   }
 
-  while entry.tally.counted() < readings.size {
+  countable = gaps.countable(unit, readings)
+  while entry.tally.counted() < countable {
     invariant has_grown(old entry.tally, entry.tally)
     invariant keeps_others(old store.report, store.report, job.unit_name)
     invariant has_right_checksum(old entry.tally, entry.tally)
     invariant has_own_peak(old entry.tally, entry.tally)
-    invariant entry.tally.resume_at <= readings.size + 1
+    invariant entry.tally.resume_at <= countable + 1
     invariant every at in 0..entry.tally.resume_at - 1 { is_in_range(unit, readings[at]) }
 
     counted = entry.tally.counted()
-    end = counted + min(readings.size - counted, store.intervals_until_save())
+    end = counted + min(countable - counted, store.intervals_until_save())
     spec earlier = entry.tally
     replay.replay(model, unit, job.interval, readings[..end], edit entry.tally) catch halt {
       prove has_own_peak(earlier, entry.tally)
@@ -261,6 +262,10 @@ fn replay_stream(
 
     gaps.log_filled(job.label, readings, counted, end)
     store.put(job.unit_name, entry)
+  }
+
+  if countable < readings.size {
+    fail stop.at_interval(:out_of_range, unit, readings, countable)
   }
 
   if recorded.damage is some(damage) { fail stop.at_damage(damage, recorded) }
@@ -296,8 +301,9 @@ fn obstacle_to_resuming(entry: Entry, basis: Basis, unit: Unit, recorded: Stream
     return Stopped { reason: "the report's total is from other readings" }
   }
 
-  index = try recorded.readings[..counted].find_where(reading => not replay.accepts(unit, reading))
-  stop.at_interval(:out_of_range, unit, recorded.readings, index)
+  countable = gaps.countable(unit, recorded.readings)
+  if counted <= countable { return none }
+  stop.at_interval(:out_of_range, unit, recorded.readings, countable)
 }
 
 fn find_unit(units: Map<Text, Unit>, name: Str) -> Unit {

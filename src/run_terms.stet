@@ -109,12 +109,14 @@ spec fn has_own_peak(earlier: Tally, later: Tally) -> Bool {
       and identical(peak.load, recorded.readings[peak.interval - 1].load)
 }
 
-// The total was resumed, and the stream has a reading that's out of range.
+// The total was resumed, and the stream has a recorded reading that's out of range.
 spec fn needs_rejections() -> Bool {
   was_resumed()
     and last find_unit(_, _) returned unit
     and last read_stream(_) returned recorded
-    and any reading in recorded.readings { not is_in_range(unit, reading) }
+    and any reading in recorded.readings {
+      not reading.is_filled and not is_in_range(unit, reading)
+    }
 }
 
 spec fn rejects_each_bad_value(stopped: Stopped) -> Bool {

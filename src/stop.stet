@@ -10,8 +10,9 @@ pub data Stopped { reason: Text, others: List<Text> = [] }
 // A reading's values, in the order of their rejections.
 type Column = load | ambient
 
+// A filled value isn't in the file, so there's nothing of it to mend.
 spec fn is_bad(unit: Unit, reading: Reading, column: Column) -> Bool {
-  match column {
+  not reading.is_filled and match column {
     :load => not (unit.min_load <= reading.load <= unit.max_load)
     :ambient => not (-60.0 <= reading.ambient <= 60.0)
   }
@@ -47,17 +48,24 @@ pub spec fn Stopped.lists_each_bad_value(self, unit: Unit, readings: [Reading], 
 // that they can all be mended at once.
 pub fn at_interval(halt: Halt, unit: Unit, readings: [Reading], index: Int) -> Stopped {
   require 0 <= index < readings.size
-  proved require (halt is :out_of_range) == not replay.is_in_range(unit, readings[index])
+  proved require readings[index].is_filled
+    or (halt is :out_of_range) == not replay.is_in_range(unit, readings[index])
   claim result.reason.starts_with("line {readings[index].line}, interval {index + 1}: ")
   claim result.lists_each_bad_value(unit, readings, index)
   claim rejections(unit, readings, index)
-    == if halt is :out_of_range { [result.reason] + result.others } else { result.others }
+    == if halt is :out_of_range and not readings[index].is_filled {
+      [result.reason] + result.others
+    } else {
+      result.others
+    }
 
   var others = rejections(unit, readings, index)
-  reason = if halt is :out_of_range {
-    others.remove(0)
-  } else {
-    "{place(readings[index].line, index)}: {explain(halt)}"
+  here = place(readings[index].line, index)
+  reason = match halt {
+    :out_of_range if readings[index].is_filled =>
+      "{here}: the gap before this line ends in a reading that's out of range"
+    :out_of_range => others.remove(0)
+    else => "{here}: {explain(halt)}"
   }
 
   Stopped { reason, others }
@@ -105,6 +113,7 @@ fn rejections(unit: Unit, readings: [Reading], from: Int) -> List<Text> {
 
   var messages = List<Text>()
   for at in from..readings.size {
+    if readings[at].is_filled { continue }
     if not replay.accepts_load(unit, readings[at].load) {
       messages.push(load_rejection(unit, readings, at))
     }
