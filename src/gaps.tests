@@ -1,6 +1,6 @@
-import server/scenarios { CommandResult, run_command, write_file }
+import server/scenarios { CommandResult, check_concurrent, read_file, run_command, write_file }
 import ./local_time { test_time }
-import ./main { row, saved_report, saved_units, thermal, with_tool }
+import ./main { options, row, saved_report, saved_units, thermal, with_tool }
 import ./stream
 
 // Returns a stream's text. Each row has its minutes after midnight, its load and its ambient.
@@ -359,5 +359,33 @@ test "a range may not be narrowed past the end of a gap that was counted" with s
       "thermal: T2.csv: line 4, interval 6: the load is outside the unit's range (1.9 isn't in 0.1 to 1.5)",
     ]
     expect saved_units("out")["T2"].tally == earlier and earlier.resume_at == 7
+  })
+}
+
+const two_gaps: List<(Int, F64, F64)> = [
+  (0, 1.0, 30.0),
+  (15, 1.1, 31.0),
+  (60, 0.7, 29.0),
+  (105, 1.3, 33.3),
+]
+
+test "after a kill, a power loss or a failing disk inside a gap, the next run ends the same"
+    with scenarios {
+  arguments = "--fill-gaps 2 --save-every 3 T1.csv"
+  with_tool(() => {
+    write_file("T1.csv", timed_text(two_gaps))
+    at_once = run_command("--constants testdata/constants.txt --report new --fill-gaps 2 T1.csv")
+    rough = simulate(() => thermal(arguments))
+    if rough.exit_code == 0 { expect rough == at_once }
+    expect thermal(arguments) == at_once and saved_report() == read_file("new/report.json")
+    expect read_file("T1.csv") == timed_text(two_gaps)
+  })
+}
+
+test "a run that fills gaps and another run act as if one ran after the other" with scenarios {
+  second = each("T1.csv", "--fill-gaps 2 T1.csv")
+  with_tool(() => {
+    write_file("T1.csv", timed_text(two_gaps))
+    check_concurrent("{options} --fill-gaps 2 T1.csv", "{options} {second}", busy: ["another run"])
   })
 }

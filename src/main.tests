@@ -5,6 +5,7 @@ import server/scenarios {
   CommandResult, check_concurrent, read_file, run_command, start_command, write_file,
 }
 import ./aging
+import ./gaps { timed_text }
 import ./report
 import ./stream { stream_text, test_readings, weather_text }
 
@@ -644,10 +645,15 @@ table Level | load: F64 {
   absurd    | 2.5
 }
 
+type FewMissing = Int where 0 <= it <= 2
+
 type Action =
   | append(Transformer, List<Level>)
+  | append_after_gap(Transformer, FewMissing, Level)
   | change(Transformer, u8, Level)
   | cut(Transformer)
+  | drop_row(Transformer, u8)
+  | set_fill_gaps(FewMissing)
   | swap_constants
   | run_one(Transformer)
   | run_both
@@ -656,30 +662,66 @@ type Action =
 type Actions = List<Action> where it.size <= 12
 
 data PlainUnit {
-  in_file: List<F64> = [],
+  in_file: List<F64?> = [],  // none for a row that the logger dropped
   counted: List<F64> = [],
+  filled_gaps: List<Int> = [],  // the first interval of each
   constants: List<F64> = [],
   is_complete: Bool = false,
   was_resumed: Bool = false,
   has_entry: Bool = false,
 }
 
+fn PlainUnit.file(self) -> Text {
+  var rows = List<(Int, F64, F64)>()
+  for at, written in @in_file {
+    if written is some(load) { rows.push((15 * at, load, 30.0)) }
+  }
+
+  timed_text(rows)
+}
+
 // Runs a unit as NOTES.md says.
-fn PlainUnit.run(edit self, transformer: Transformer, is_refitted: Bool) {
+fn PlainUnit.run(edit self, transformer: Transformer, is_refitted: Bool, fill_gaps: Int) {
   constants: List<F64> = match transformer {
     :t1 => [if is_refitted { 56.0 } else { 55.0 }, 25.0, 5.0, 0.8, 0.8, 180.0, 5.0]
     :t2 => [45.0, 35.0, 4.5, 0.9, 0.8, 150.0, 7.0]
   }
 
   max_load = if transformer is :t2 and not is_refitted { 1.5 } else { 2.0 }
-  good = @in_file[..@in_file.find_where(load => load > max_load) else @in_file.size]
+  var good = List<F64>(), filled_gaps = List<Int>(), missing = 0, is_whole = true
+  for written in @in_file {
+    load = written else {
+      missing += 1
+      continue
+    }
+
+    if load > max_load or missing > fill_gaps or missing > 0 and good.size == 1 {
+      is_whole = false
+      break
+    }
+
+    if missing > 0 {
+      filled_gaps.push(good.size + 1)
+      from = good[good.size - 1]
+      for step in 1..=missing {
+        good.push(from + (load - from) * F64(step) / F64(missing + 1))
+      }
+    }
+
+    good.push(load)
+    missing = 0
+  }
+
+  // A first reading that's followed by a gap isn't counted, unless it already was.
+  if not is_whole and missing > 0 and good.size == 1 and @counted.is_empty() { good.clear() }
   can_resume =
     @counted.is_empty() or @constants == constants and good.first_items(@counted.size) == @counted
   @has_entry = true
   @was_resumed = can_resume
-  @is_complete = can_resume and good.size == @in_file.size
+  @is_complete = can_resume and is_whole
   if can_resume {
-    @counted = copy good
+    @counted = good
+    @filled_gaps = filled_gaps
     @constants = constants
   }
 }
@@ -730,24 +772,44 @@ fn expect_rows(rows: [List<Text>], entry: report.Entry, plain: PlainUnit) {
   expect total == entry.tally.aging_hours
 }
 
+// Returns the stream and the interval of each line that says that a gap was filled.
+fn told_gaps(result: CommandResult) -> List<Text> {
+  result.stderr.lines().filter(line => line.contains("filled")).map(line => {
+    words = line.replace(":", "")
+    "{words.words().list()[1]} {words.words().list()[5]}"
+  })
+}
+
 type FewIntervals = Int where 1 <= it <= 5
 
 test "after any edits and runs, the report and the rows agree with a plain model" (
   actions: Actions,
   save_every: FewIntervals,
+  first_fill_gaps: FewMissing,
   is_shown: Bool,
 ) with scenarios {
   with_tool(() => {
     var units = List.filled(2, PlainUnit { in_file: [0.5, 1.2] }), is_refitted = false
+    var fill_gaps = first_fill_gaps
     for action in [Action.run_both] + actions + [Action.run_both] {
       var named = List<Transformer>(), forgotten: Transformer? = none
       match action {
-        :append(to, levels) => units[Int(to)].in_file += levels.map(level => level.load)
+        :append(to, levels) => units[Int(to)].in_file += levels.map(level => some(level.load))
+        :append_after_gap(to, missing, level) => {
+          edit loads = units[Int(to)].in_file
+          if loads.size > 0 { loads.grow_by(missing, none) }
+          loads.push(level.load)
+        }
         :change(which, at, level) => {
           edit loads = units[Int(which)].in_file
           if loads.size > 0 { loads[Int(at) % loads.size] = level.load }
         }
         :cut(which) => _ = units[Int(which)].in_file.pop()
+        :drop_row(which, at) => {
+          edit loads = units[Int(which)].in_file
+          if loads.size > 1 { loads[1 + Int(at) % (loads.size - 1)] = none }
+        }
+        :set_fill_gaps(most) => fill_gaps = most
         :swap_constants => is_refitted = not is_refitted
         :run_one(which) => named = [which]
         :run_both => named = [:t1, :t2]
@@ -760,6 +822,7 @@ test "after any edits and runs, the report and the rows agree with a plain model
       if named.is_empty() and forgotten is none { continue }
       constants = if is_refitted { "refitted" } else { "constants" }
       var command = "--constants testdata/{constants}.txt --report out --save-every {save_every}"
+      if fill_gaps > 0 { command.add(" --fill-gaps {fill_gaps}") }
       if is_shown { command.add(" --show intervals") }
       if forgotten is some(which) {
         command.add(" --forget {which.unit_name}")
@@ -774,9 +837,9 @@ test "after any edits and runs, the report and the rows agree with a plain model
       }
 
       for which in named {
-        write_file("{which.unit_name}.csv", stream_text(units[Int(which)].in_file))
+        write_file("{which.unit_name}.csv", units[Int(which)].file())
         command.add(" {which.unit_name}.csv")
-        units[Int(which)].run(which, is_refitted)
+        units[Int(which)].run(which, is_refitted, fill_gaps)
       }
 
       is_complete = named.all(which => units[Int(which)].is_complete)
@@ -789,10 +852,15 @@ test "after any edits and runs, the report and the rows agree with a plain model
         if plain.has_entry { expect_entry(saved.units[which.unit_name], plain) }
       }
 
+      resumed = named.filter(which => units[Int(which)].was_resumed)
+      expect told_gaps(result) == resumed.flat_map(
+        which => units[Int(which)].filled_gaps.map(first => "{which.unit_name}.csv {first}")
+      )
+
       if not is_shown { continue }
       rows = csv.rows(result.stdout, ',')
       var next = 1
-      for which in named.filter(which => units[Int(which)].was_resumed) {
+      for which in resumed {
         plain = units[Int(which)]
         own = rows[next..next + plain.counted.size]
         expect own.all(cells => cells[0] == which.unit_name)

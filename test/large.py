@@ -2,7 +2,7 @@
 # Replays a whole utility's heat wave, and one very long stream, through the built program,
 # $PROGRAM. It compares the report with a plain model's, and the views with the report. It runs in
 # an empty folder.
-import collections, csv, datetime, json, math, os, subprocess
+import collections, csv, datetime, json, math, os, re, subprocess
 from decimal import Decimal
 from pathlib import Path
 
@@ -87,5 +87,31 @@ def check(folder, unit_count, days, minutes):
     assert json.loads(Path(folder, "out/report.json").read_text())["units"] == dict(list(units.items())[:2])
 
 
+def check_gaps(gap_count):
+    """Fills gaps of each size up to the limit, and compares the total with the plain model's."""
+    start, readings, rows, first_intervals = datetime.datetime(2026, 7, 14), [], [], []
+    for number in range(-2, gap_count):
+        load, ambient = round(0.9 + 0.4 * math.sin(number), 3), round(33 + 8 * math.cos(number), 1)
+        if number >= 0:
+            first_intervals.append(len(readings) + 1)
+            steps, (from_load, from_ambient) = number % 100 + 2, readings[-1]
+            for share in (step / steps for step in range(1, steps)):
+                readings.append((from_load * (1 - share) + load * share, from_ambient * (1 - share) + ambient * share))
+        rows.append(f"{(start + datetime.timedelta(minutes=len(readings))).isoformat()}Z,{load},{ambient}\n")
+        readings.append((load, ambient))
+
+    Path("constants").write_text("G 40 25 5 0.9 0.8 180 7 0 2\n")
+    Path("G.csv").write_text("time,load,ambient\n" + "".join(rows))
+    options = ["--constants", "constants", "--report", "gaps", "--interval", "1m", "--fill-gaps", "100"]
+    hours, _ = plain_model(40, 1, readings)
+    for _ in ("starts", "resumes"):
+        run = subprocess.run([os.environ["PROGRAM"], *options, "G.csv"], check=True, capture_output=True, text=True)
+        assert [int(n) for n in re.findall(r"G.csv: .* interval (\d+): filled", run.stderr)] == first_intervals
+        tally = json.loads(Path("gaps/report.json").read_text())["units"]["G"]["tally"]
+        assert tally["resume_at"] == len(readings) + 1
+        assert abs(tally["aging_hours"] - hours) <= 1e-9 * len(readings), (hours, tally)
+
+
 check("fleet", unit_count=1000, days=14, minutes=15)
 check("year", unit_count=1, days=365, minutes=1)
+check_gaps(10_000)
