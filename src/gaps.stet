@@ -1,5 +1,5 @@
 // Estimates the readings that a logger dropped, on a straight line between those on either side.
-import ./replay
+import ./replay { is_in_range }
 import ./stop
 import ./stream { Interval, Reading }
 import ./thermal { Unit }
@@ -7,8 +7,54 @@ import ./thermal { Unit }
 // The most readings that a gap may lack, and still be filled.
 pub type MaxMissing = Int where 0 <= it <= 100
 
+spec fn is_between(value: F64, from: F64, to: F64) -> Bool {
+  from <= value <= to or to <= value <= from
+}
+
+// The reading is `step` of `steps` along the line from one row to the next, and beyond neither.
+spec fn is_estimate(
+  reading: Reading,
+  earlier: Reading,
+  later: Reading,
+  step: Int,
+  steps: Int,
+) -> Bool {
+  0 < step < steps <= 101
+    and reading.is_filled
+    and reading.line == later.line
+    and identical(reading.load, along(earlier.load, later.load, step, steps))
+    and identical(reading.ambient, along(earlier.ambient, later.ambient, step, steps))
+    and is_between(reading.load, earlier.load, later.load)
+    and is_between(reading.ambient, earlier.ambient, later.ambient)
+}
+
+// The readings at these two indexes were recorded, and all between them are estimated from them.
+pub spec fn is_filled_gap(readings: [Reading], from: Int, to: Int) -> Bool {
+  0 <= from < to < readings.size
+    and not readings[from].is_filled
+    and not readings[to].is_filled
+    and every at in from + 1..to {
+      is_estimate(readings[at], readings[from], readings[to], at - from, to - from)
+    }
+}
+
+// Each filled reading is in a gap that's short enough, and isn't straight after the first reading.
+pub spec fn is_well_filled(readings: [Reading], max_missing: Int) -> Bool {
+  every at, reading in readings {
+    not reading.is_filled or any from in 1..at {
+      any to in at + 1..readings.size {
+        to - from - 1 <= max_missing and is_filled_gap(readings, from, to)
+      }
+    }
+  }
+}
+
 // Returns none unless `later` is one or more whole intervals after `earlier`.
 pub fn missing_between(earlier: Reading, later: Reading, interval: Interval) -> Int? {
+  spec micros = (later.time - earlier.time).micros()
+  claim (result is not none) == (micros > 0 and micros % interval.micros() == 0)
+  claim if result is some(missing) { missing >= 0 and micros == (missing + 1) * interval.micros() }
+
   elapsed = later.time - earlier.time
   steps = elapsed / interval
   if steps >= 1 and interval * steps == elapsed { steps - 1 } else { none }
@@ -21,6 +67,12 @@ pub fn fill(
   interval: Interval,
   missing: MaxMissing,
 ) -> List<Reading> {
+  proved require earlier.is_finite() and later.is_finite()
+  proved require (later.time - earlier.time).micros() == (missing + 1) * interval.micros()
+  claim result.size == missing
+  claim every at, reading in result { is_estimate(reading, earlier, later, at + 1, missing + 1) }
+  claim stream.is_regular([earlier] + result + [later], interval)
+
   List.filled_by(missing, at => Reading {
     line: later.line,
     time: earlier.time + interval * (at + 1),
@@ -32,23 +84,64 @@ pub fn fill(
 
 // Saved reports depend on just how this rounds, since their checksums cover filled readings.
 fn along(from: F64, to: F64, step: Int, steps: Int) -> F64 {
+  claim if from.is_finite() and to.is_finite() and 0 < step < steps <= 101 {
+    is_between(result, from, to)
+  }
+
+  claim if from.abs() <= 1000.0 and to.abs() <= 1000.0 and 0 < step < steps <= 101 {
+    (result - (from * F64(steps - step) + to * F64(step)) / F64(steps)).abs() <= 1e-11
+  }
+
   on_line = from + (to - from) * F64(step) / F64(steps)
 
   // Between ends of 1e306 or so, that can overflow. It still mustn't pass either of them.
   on_line.clamp(min(from, to), max(from, to))
 }
 
+// The reading at this index is in range. If it's filled, so are the rest of its gap and the row
+// after that.
+pub spec fn is_sound(unit: Unit, readings: [Reading], at: Int) -> Bool {
+  0 <= at < readings.size and is_in_range(unit, readings[at]) and every end in at..readings.size {
+    is_in_range(unit, readings[end]) or any between in at..end { not readings[between].is_filled }
+  }
+}
+
 // Returns how many of the readings may be counted. They end before the first that's out of range,
 // and before any gap that leads to it, whose estimates would each hold a share of the bad value.
 pub fn countable(unit: Unit, readings: [Reading]) -> Int {
+  claim 0 <= result <= readings.size
+  claim every at in 0..result { is_sound(unit, readings, at) }
+  claim result == readings.size or not is_sound(unit, readings, result)
+
+  // Only a recorded value can hold a stream up, and it only holds up its own gap.
+  claim if result < readings.size and is_well_filled(readings, 100) {
+    any bad in result..readings.size {
+      not readings[bad].is_filled
+        and not is_in_range(unit, readings[bad])
+        and every at in result..bad { readings[at].is_filled }
+    }
+  }
+
   var end =
     readings.find_where(reading => not replay.accepts(unit, reading)) else return readings.size
   while end > 0 and readings[end - 1].is_filled { end -= 1 }
   end
 }
 
+spec fn begins_gap(readings: [Reading], at: Int) -> Bool {
+  0 < at < readings.size and readings[at].is_filled and not readings[at - 1].is_filled
+}
+
 // Writes a line for each filled gap that begins at an index in from..to.
 pub fn log_filled(label: Str, readings: [Reading], from: Int, to: Int) {
+  claim every at in from..to { not begins_gap(readings, at) or log_gap(label, _, at) called }
+  claim before log_gap(_, given, at) {
+    identical(given, readings)
+      and from <= at < to
+      and begins_gap(readings, at)
+      and not log_gap(_, _, at) called
+  }
+
   for at in from..to {
     if readings[at].is_filled and not readings[at - 1].is_filled { log_gap(label, readings, at) }
   }

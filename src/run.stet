@@ -1,6 +1,6 @@
 // Takes each stream from its file to its entry in the report.
 import io
-import ./gaps { MaxMissing }
+import ./gaps { MaxMissing, is_sound }
 import ./replay { aging_worked_out, intervals_worked_out, is_in_range }
 import ./report { Basis, Entry, Report, Status }
 import ./stop { Stopped }
@@ -108,6 +108,16 @@ fn run_job(
   // None is worked out at a length that the stream might show to be wrong.
   claim before replay.work_out(_, _, length, _, _) { fits_stream(length) }
 
+  // None is estimated from a row that's out of range.
+  claim before replay.work_out(_, unit, _, _, so_far) { has_sound_next(unit, so_far) }
+
+  // The filled gaps that are told of are those in a total that was resumed, each once.
+  claim before gaps.log_filled(label, readings, from, to) {
+    tells_next(job, label, readings, from, to)
+  }
+
+  claim if succeeds { has_told_all(tally_in(store.report, job.unit_name)) }
+
   // Each report that's saved on the way, and the one that's left, has just those intervals added.
   claim before Store.save(saving) {
     has_grown(start, tally_in(saving.report, job.unit_name))
@@ -208,7 +218,14 @@ fn replay_stream(
       and is_resumable(job, old entry)
       and is_for(job, unit, interval)
       and fits_stream(interval)
+      and has_sound_next(unit, so_far)
   }
+
+  claim before gaps.log_filled(label, readings, from, to) {
+    tells_next(job, label, readings, from, to)
+  }
+
+  claim has_told_all(entry.tally)
 
   claim before find_unit(among, _) { identical(among, units) }
   claim was_resumed() == is_resumable(job, old entry)
@@ -247,6 +264,7 @@ fn replay_stream(
     invariant keeps_others(old store.report, store.report, job.unit_name)
     invariant has_right_checksum(old entry.tally, entry.tally)
     invariant has_own_peak(old entry.tally, entry.tally)
+    invariant has_told_all(entry.tally)
     invariant entry.tally.resume_at <= countable + 1
     invariant every at in 0..entry.tally.resume_at - 1 { is_in_range(unit, readings[at]) }
 
@@ -315,6 +333,7 @@ fn find_unit(units: Map<Text, Unit>, name: Str) -> Unit {
 
 fn read_stream(job: Job) -> Stream {
   claim if succeeds { stream.is_regular(result.readings, job.interval) }
+  claim if succeeds { gaps.is_well_filled(result.readings, job.max_missing) }
   claim if succeeds {
     any io.read(path, _) returned contents {
       path == job.path and identical(result, stream.parse(contents, job.interval, job.max_missing))

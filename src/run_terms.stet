@@ -27,6 +27,30 @@ spec fn is_next(job: Job, start: Tally, reading: Reading, so_far: Tally) -> Bool
     and identical(reading, recorded.readings[so_far.resume_at - 1])
 }
 
+// The interval at the resume point is in range, and isn't estimated from a row that's out of range.
+spec fn has_sound_next(unit: Unit, so_far: Tally) -> Bool {
+  last read_stream(_) returned recorded and is_sound(unit, recorded.readings, so_far.resume_at - 1)
+}
+
+// The latest search for filled gaps to tell of ended after this many intervals.
+spec fn has_told(count: Int) -> Bool {
+  last gaps.log_filled(_, _, _, to) returned _ and to == count
+}
+
+// A search of the job's own readings starts at the first, or where the one before ended.
+spec fn tells_next(job: Job, label: Str, readings: [Reading], from: Int, to: Int) -> Bool {
+  label == job.label
+    and from <= to
+    and (has_told(from) or from == 0 and not gaps.log_filled called)
+    and last read_stream(_) returned recorded
+    and identical(readings, recorded.readings)
+}
+
+spec fn has_told_all(tally: Tally) -> Bool {
+  was_resumed() and has_told(tally.resume_at - 1)
+    or not was_resumed() and not gaps.log_filled called
+}
+
 // The stream's first two readings are this far apart, or else one reading is all that it has.
 spec fn fits_stream(length: Interval) -> Bool {
   last read_stream(_) returned recorded
@@ -45,13 +69,13 @@ spec fn has_whole_stream(tally: Tally) -> Bool {
     and tally.resume_at == recorded.readings.size + 1
 }
 
-// The entry's total is from this basis and these readings, and all that it counts are in range.
+// The entry's total is from this basis and these readings, and all that it counts are sound.
 spec fn is_total_of(entry: Entry, basis: Basis, unit: Unit, readings: [Reading]) -> Bool {
   entry.basis is some(saved)
     and saved.constants_checksum == basis.constants_checksum
     and saved.interval_seconds == basis.interval_seconds
     and entry.tally.matches(readings)
-    and every at in 0..entry.tally.resume_at - 1 { is_in_range(unit, readings[at]) }
+    and every at in 0..entry.tally.resume_at - 1 { is_sound(unit, readings, at) }
 }
 
 // The job's unit and stream were found, and any total that the report had is from them.

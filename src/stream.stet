@@ -1,7 +1,7 @@
 // Reads a recorded load stream, which is CSV with one reading for each interval.
 import csv
 import time
-import ./gaps { MaxMissing }
+import ./gaps { MaxMissing, is_well_filled }
 
 pub type Interval = Duration where it > 0s, "has to be longer than 0s"
 
@@ -9,6 +9,8 @@ pub type Interval = Duration where it > 0s, "has to be longer than 0s"
 // are as they were recorded, so they may be out of range. A filled reading is an estimate for a row
 // that's missing, and has the line of the row after its gap.
 pub data Reading { line: Int, time: Moment, load: F64, ambient: F64, is_filled: Bool = false }
+
+pub spec fn Reading.is_finite(self) -> Bool { @load.is_finite() and @ambient.is_finite() }
 
 // A line that isn't the next interval's reading.
 pub data Damage { line: Int, problem: Text }
@@ -40,6 +42,7 @@ spec fn rows_given() -> Int {
 
 pub fn parse(contents: [u8], interval: Interval, max_missing: MaxMissing = 0) -> Stream {
   claim is_regular(result.readings, interval)
+  claim is_well_filled(result.readings, max_missing)
 
   // Apart from filled ones, the readings are the rows as they were read, in order, and none is
   // skipped in silence.
@@ -61,12 +64,17 @@ fn read_rows(
   edit readings: List<Reading>,
 ) {
   proved require readings.is_empty()
-  claim is_regular(readings, interval) and are_first_rows(recorded(readings))
+  claim is_regular(readings, interval) and is_well_filled(readings, max_missing)
+  claim are_first_rows(recorded(readings))
   claim if succeeds { recorded(readings).size == rows_given() }
 
   var rows = csv.named_line_reader(',')
   whole_lines = contents.count(byte => byte == '\n')
   for index, line in contents.split('\n') {
+    invariant is_regular(readings, interval)
+    invariant is_well_filled(readings, max_missing)
+    invariant readings.last() is not some(latest) or latest.is_finite() and not latest.is_filled
+    invariant are_first_rows(recorded(readings))
     invariant recorded(readings).size == read_row.calls.size
       and recorded(readings).size == rows_given()
 
@@ -95,6 +103,11 @@ fn add_reading(
   interval: Interval,
   max_missing: MaxMissing,
 ) {
+  proved require reading.is_finite() and not reading.is_filled
+  proved require readings.last() is not some(latest) or latest.is_finite() and not latest.is_filled
+  claim if is_regular(old readings, interval) { is_regular(readings, interval) }
+  claim if is_well_filled(old readings, max_missing) { is_well_filled(readings, max_missing) }
+
   // A row is taken if it's the next interval's, or ends a short gap that isn't the stream's start.
   spec allowed = if (old readings).size >= 2 { max_missing } else { 0 }
   claim succeeds
@@ -103,8 +116,8 @@ fn add_reading(
     })
 
   claim if succeeds {
-    identical(readings[..(old readings).size], old readings)
-      and identical(recorded(readings), recorded(old readings + [reading]))
+    identical(readings.last(), some(reading))
+      and identical(recorded(readings), recorded(old readings) + [reading])
   } else {
     identical(readings, old readings)
   }
@@ -137,6 +150,8 @@ fn cell(rows: csv.LineReader, column: Str) -> Str {
 }
 
 fn read_row(rows: csv.LineReader) -> Reading {
+  claim if succeeds { result.is_finite() and not result.is_filled }
+
   // The load and the ambient are the numbers in their cells, and are never clamped.
   claim if succeeds {
     result.line == rows.line
