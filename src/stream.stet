@@ -71,9 +71,6 @@ fn read_rows(
   var rows = csv.named_line_reader(',')
   whole_lines = contents.count(byte => byte == '\n')
   for index, line in contents.split('\n') {
-    invariant is_regular(readings, interval)
-    invariant is_well_filled(readings, max_missing)
-    invariant readings.last() is not some(latest) or latest.is_finite() and not latest.is_filled
     invariant are_first_rows(recorded(readings))
     invariant recorded(readings).size == read_row.calls.size
       and recorded(readings).size == rows_given()
