@@ -16,6 +16,22 @@ To start one unit over, as you have to after correcting a counted reading or ref
 
 It exits with 0 if every stream that you named is complete, 1 if any stopped or was denied its rows by `--show`, 2 if it couldn't start, and 3 if the report, the summary or the rows couldn't be written.
 
+## Filling short gaps
+A *gap* is where a row comes two or more whole intervals after the row before it, and it stops its stream. With `--fill-gaps N`, where N is from 0 (the default) to 100, a gap that lacks N readings or fewer is filled, and the stream goes on. The missing loads lie evenly on the straight line between the loads on either side, and so do the ambients. A unit that stopped at a gap goes on from there, with no `--forget`.
+
+**Filled readings are estimates.** A peak that the logger missed is missing from the aging too. Filled intervals are numbered, counted and shown like any others, and your file is never changed. So each run that starts or resumes a total writes a line on standard error for each filled gap in it, with the gap's first interval. That doesn't affect the exit code.
+
+    $ sed 6,7d example/HARBOR.csv > tmp/HARBOR.csv
+    $ tmp/main --constants example/constants.txt --report tmp/filled --interval 1h --fill-gaps 2 tmp/HARBOR.csv
+    thermal: tmp/HARBOR.csv: line 6, interval 5: filled 2 missing readings before this line
+    unit    status    resume at  aging (h)  hottest interval          load  top oil  hot spot
+    HARBOR  complete         25     63.925  2026-07-14T17:00:00.000Z  1.19    103.4     136.4
+
+- A longer gap isn't filled at all. Nor is one straight after the first reading, which more likely means a wrong `--interval`.
+- If the row after a gap is out of range, the stream stops at the gap until you mend that row.
+- Keep giving the option: a total isn't resumed with an N that's too small for one of its gaps.
+- If you later type in a filled gap's real readings, start the unit over with `--forget`.
+
 ## When each unit ran hot
 With `--show`, a run replays and saves as usual, and then prints CSV in place of the summary. Units come in the order of the run's streams. A unit's rows cover just the intervals in its total, whichever run counted them. If its total can't be resumed or its rows can't be worked out, it gets none, and a message names its stream.
 
@@ -47,16 +63,17 @@ An interval is *over* if its hot spot, as printed, is above `--hot-spot-limit` (
 
 ## Files
 - **The constants file** has a line for each unit, as in [example/constants.txt](example/constants.txt). Temperatures are in °C, time constants are in minutes, and a load is a multiple of the rated load.
-- **A stream** is a file named UNIT.csv, with the columns `time`, `load` and `ambient`. Its readings are one `--interval` apart, which is 15m by default. Intervals are numbered from 1. An ambient has to be from -60 to 60 °C, both ends allowed, or it's rejected like a load that's out of range. A wrong value within the range can't be told from weather, and is counted. Every row has to end with a line break, so that one that's still being written isn't counted.
+- **A stream** is a file named UNIT.csv, with the columns `time`, `load` and `ambient`. Apart from gaps, its readings are one `--interval` apart, which is 15m by default. Intervals are numbered from 1. An ambient has to be from -60 to 60 °C, both ends allowed, or it's rejected like a load that's out of range. A wrong value within the range can't be told from weather, and is counted. Every row has to end with a line break, so that one that's still being written isn't counted.
 - **report.json,** in the report folder, has each unit's status, resume point (`resume_at`), aging and hottest interval. Aging is in hours of life at a hot spot of 110 °C. The file is saved every 100,000 intervals (`--save-every`), and at the end. Don't edit it: it has a checksum, and a run refuses a report in which a value has changed.
 
-The C library is in thm/, and follows the exponential model of IEEE C57.91. src/replay.stet is where intervals are stepped and counted, and src/run.stet has the claims that follow a total from one saved report to the next. src/history.stet steps them again for `--show`. [NOTES.md](NOTES.md) has the finer rules.
+The C library is in thm/, and follows the exponential model of IEEE C57.91. src/replay.stet is where intervals are stepped and counted, and src/run.stet has the claims that follow a total from one saved report to the next. src/history.stet steps them again for `--show`, and src/gaps.stet fills gaps. [NOTES.md](NOTES.md) has the finer rules.
 
 ## Limits
 - A file's last row needs its line break too, even if the file is finished. Its stream stops there until the break is added.
-- A rejected reading stops its stream, and the other streams go on. So an outage in a recording has to be filled in by hand.
+- A rejected reading stops its stream, and the other streams go on. `--fill-gaps` only fills rows that are missing, so a row with a blank or a logger's code has to be mended or deleted by hand.
 - Aging is that of thermally upgraded paper in IEEE C57.91. Plain kraft paper ages faster.
-- `--show` steps every counted interval again, which takes about as long as a first replay, and keeps all of the run's readings in memory, at about 32 bytes each. The report folder stays locked until the rows are printed.
+- A unit's readings are in memory while it's replayed, at about 40 bytes each, filled ones included.
+- `--show` steps every counted interval again, which takes about as long as a first replay, and keeps all of the run's readings in memory. The report folder stays locked until the rows are printed.
 - Time zones come from a copy of IANA's database that's built into the program. A later change to a zone's clocks needs a build with a newer Stet.
 - A library that hangs is waited for without limit.
 - If the library is killed outside its calls, the run may end with 2 or 101, and so it does if the helper process that restarts the library is killed. What was saved is kept, and another run goes on from there.
@@ -65,8 +82,12 @@ The C library is in thm/, and follows the exponential model of IEEE C57.91. src/
 **Proved,** for any stream, any earlier report and whatever the library answers:
 - **Each interval is counted once.** A unit's readings are stepped in order from the report's resume point. Each report that's saved, partway or at the end, has the earlier total plus the aging of just those intervals, however often a step was tried. Its resume point is the first interval that's missing, and other units' entries are unchanged.
 - **Complete means complete.** A run marks a unit complete exactly when its total could be resumed, its stream has no damaged line, and every reading is in the total. The readings are one `--interval` apart, a first one isn't counted if the second row is damaged, and no row that the CSV reader gives is skipped in silence. A replay only exits with 0 once every stream that you named is complete and the report has been saved.
-- **A total is resumed exactly when** it has counted nothing, or its interval and its checksums of the constants and the counted readings match, and those readings' loads and ambients are in range. Otherwise it's kept as it was. Each save records these for the next run.
-- **No load or ambient is clamped.** The library is given the numbers in their cells. A load outside the unit's range, or an ambient outside -60 to 60 °C, is never stepped or counted, and one that's in range is never rejected. If the total could be resumed, every such value before the first damaged line gets a rejection with its own line and interval.
+- **A total is resumed exactly when** it has counted nothing, or its interval and its checksums of the constants and the counted readings match, and those readings' loads and ambients are in range, as are the rest of any gap that it ends in and the row after that. Otherwise it's kept as it was. Each save records these for the next run.
+- **No recorded load or ambient is clamped.** The library is given the numbers in their cells. A load outside the unit's range, or an ambient outside -60 to 60 °C, is never stepped or counted, and one that's in range is never rejected. If the total could be resumed, every such recorded value before the first damaged line gets a rejection with its own line and interval.
+- **Filling never changes or drops a recorded reading.** Apart from the filled ones, a stream's readings are its rows before the first damaged line or unfilled gap, in order.
+- **A filled load or ambient is never beyond the two recorded ones around it.** If those are from -1,000 to 1,000, it's within 1e-11 of its place on the straight line. Its gap lacks no more than `--fill-gaps` readings, and isn't straight after the first.
+- **No part of a gap is counted if the row after it is out of range.**
+- **Each filled gap in a total is told of once,** by a run that starts or resumes that total and saves it. No other gap is.
 - **A tally's hot spots are never below the top oil** of the same interval.
 - **The hottest interval** has its own time, load and temperatures. Only a hotter one replaces it, and every hotter one does.
 - **A run starts from the report that's in the file,** less the units that it forgets, and from an empty one only if the file is missing. A report that has a checksum is only loaded if that matches.
@@ -83,9 +104,10 @@ The C library is in thm/, and follows the exponential model of IEEE C57.91. src/
 - They let a step fail, which stops its stream. That a crashed load or step is tried again, with the same constants and the same answer, is only tested.
 - They take a unit's range from the library, and let any line be called damaged. Telling a good line from one that's damaged or cut short is only tested.
 - They start from the rows, cells and line numbers that the CSV reader gives, and follow a rejection until it's handed to the log with its stream's name. The printed line is only tested, and so are the rejections for a load or an ambient that an earlier run counted.
+- They follow a filled gap until it's picked for its line. The line itself is only tested, and so is that every gap that's short enough is filled.
 - For `--show`, they cover keeping a unit's readings, stepping them again, and adding intervals up by day and by spell. That each of these is handed what the one before made is only tested. So are the printed rows, whether an interval is over, which day it starts on, and which units get rows.
 - That the rows are the same after any runs, kills and crashes, and that the report is the same in every byte without `--show`, are only tested.
 
 **Checked at run time:** each hot spot is compared with its top oil as it arrives from C, which the proof about hot spots relies on, and again when a saved report is loaded. Each step checks that the library still has the unit's constants. Before a unit's first row is printed, its intervals' aging is checked to add up exactly to its total in the report.
 
-**Only tested,** besides the above: the C library, the aging formula, reading times, finding a unit's name from its file's, the other messages and the summary. The tests kill the real library as it loads and as it steps, edit the constants under it, cut a stream anywhere, simulate power cuts and failing disks, damage each byte of a report, and compare any series of edits, runs and `--forget`s with a plain model. They also work days and spells out from the printed intervals, in any zone.
+**Only tested,** besides the above: the C library, the aging formula, reading times, finding a unit's name from its file's, the other messages and the summary. The tests kill the real library as it loads and as it steps, edit the constants under it, cut a stream anywhere, simulate power cuts and failing disks, damage each byte of a report, and compare any series of edits, gaps, runs and `--forget`s with a plain model. They also work days and spells out from the printed intervals, in any zone.
