@@ -87,7 +87,7 @@ The C library is in thm/, and follows the exponential model of IEEE C57.91. src/
 - **Filling never changes or drops a recorded reading.** Apart from the filled ones, a stream's readings are its rows before the first damaged line or unfilled gap, in order.
 - **A filled load or ambient is never beyond the two recorded ones around it.** If those are from -1,000 to 1,000, it's within 1e-11 of its place on the straight line. Its gap lacks no more than `--fill-gaps` readings, and isn't straight after the first.
 - **No part of a gap is counted if the row after it is out of range.**
-- **Each filled gap in a total is told of once,** by a run that starts or resumes that total and saves it. No other gap is.
+- **Each filled gap in a total is told of once,** by a run that starts or resumes that total, unless it's killed or can't save. No other gap is.
 - **A tally's hot spots are never below the top oil** of the same interval.
 - **The hottest interval** has its own time, load and temperatures. Only a hotter one replaces it, and every hotter one does.
 - **A run starts from the report that's in the file,** less the units that it forgets, and from an empty one only if the file is missing. A report that has a checksum is only loaded if that matches.
