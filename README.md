@@ -79,35 +79,38 @@ The C library is in thm/, and follows the exponential model of IEEE C57.91. src/
 - If the library is killed outside its calls, the run may end with 2 or 101, and so it does if the helper process that restarts the library is killed. What was saved is kept, and another run goes on from there.
 
 ## How far you can trust it
+Here a *bad line* is one that's damaged, has a time that doesn't fit `--interval`, or comes after a gap that isn't filled. A stream is only read as far as its first bad line.
+
 **Proved,** for any stream, any earlier report and whatever the library answers:
 - **Each interval is counted once.** A unit's readings are stepped in order from the report's resume point. Each report that's saved, partway or at the end, has the earlier total plus the aging of just those intervals, however often a step was tried. Its resume point is the first interval that's missing, and other units' entries are unchanged.
-- **Complete means complete.** A run marks a unit complete exactly when its total could be resumed, its stream has no damaged line, and every reading is in the total. The readings are one `--interval` apart, a first one isn't counted if the second row is damaged, and no row that the CSV reader gives is skipped in silence. A replay only exits with 0 once every stream that you named is complete and the report has been saved.
-- **A total is resumed exactly when** it has counted nothing, or its interval and its checksums of the constants and the counted readings match, and those readings' loads and ambients are in range, as are the rest of any gap that it ends in and the row after that. Otherwise it's kept as it was. Each save records these for the next run.
-- **No recorded load or ambient is clamped.** The library is given the numbers in their cells. A load outside the unit's range, or an ambient outside -60 to 60 °C, is never stepped or counted, and one that's in range is never rejected. If the total could be resumed, every such recorded value before the first damaged line gets a rejection with its own line and interval.
-- **Filling never changes or drops a recorded reading.** Apart from the filled ones, a stream's readings are its rows before the first damaged line or unfilled gap, in order.
-- **A filled load or ambient is never beyond the two recorded ones around it.** If those are from -1,000 to 1,000, it's within 1e-11 of its place on the straight line. Its gap lacks no more than `--fill-gaps` readings, and isn't straight after the first.
-- **No part of a gap is counted if the row after it is out of range.**
-- **Each filled gap in a total is told of once,** by a run that starts or resumes that total, unless it's killed or can't save. No other gap is.
-- **A tally's hot spots are never below the top oil** of the same interval.
+- **Complete means complete.** A run marks a unit complete exactly when its total could be resumed, no bad line was found, and every row that was read is in the total. A replay only exits with 0 once every stream that you named is complete and the report has been saved.
+- **Counted readings are one `--interval` apart.** The first isn't counted if the second row is a bad line.
+- **A total is only resumed with the same interval, constants and counted readings,** as far as their checksums show. Those readings have to be in range, and so does the row after each of their filled gaps. If all of that holds, or nothing has been counted yet, the total is resumed. Otherwise it's kept as it was.
+- **No recorded load or ambient is clamped.** The library is given the numbers in their cells. A load outside the unit's range, or an ambient outside -60 to 60 °C, is never stepped or counted, and one that's in range is never rejected. If the total could be resumed, each such value that was read is rejected with its own line and interval.
+- **Filling never changes or drops a recorded reading.** Apart from the filled ones, a stream's readings are its rows, in order from the first and with none skipped.
+- **A filled load or ambient is never beyond the two recorded ones around it.** If those are from -1,000 to 1,000, it's within 1e-11 of its place on the straight line.
+- **Only short gaps are filled.** A filled gap lacks no more than `--fill-gaps` readings, and isn't straight after the first reading. No part of it is counted if the row after it is out of range.
+- **Each filled gap in a total is reported once** by a run that starts or resumes that total, unless the run is killed or can't save. No other gap is reported as filled.
 - **The hottest interval** has its own time, load and temperatures. Only a hotter one replaces it, and every hotter one does.
-- **A run starts from the report that's in the file,** less the units that it forgets, and from an empty one only if the file is missing. A report that has a checksum is only loaded if that matches.
-- **`--forget` removes just the units that it names.** The report is saved without them before any stream is replayed, so a forgotten unit's replay starts from no entry. Nothing is forgotten unless each name has an entry or a stream, and a run that couldn't start has saved nothing.
+- **A run starts from the saved report,** less the units that it forgets, and from an empty one only if report.json is missing. A report that has a checksum is only loaded if that matches.
+- **`--forget` removes just the units that it names.** The report is saved without them before any stream is replayed, so a forgotten unit starts from nothing. Nothing is forgotten unless each name has an entry or a stream, and a run that couldn't start has saved nothing.
 - **`--show` comes after the last save,** and works from the report that was saved. Everything above holds with it or without it.
-- **The intervals that `--show` steps again** are the readings before the unit's resume point, each once and in order, and each with the aging of its own hot spot, which isn't below its top oil.
+- **`--show` works from just the counted intervals,** each once and in order, and each with the aging of its own hot spot.
 - **Days add up.** Each day on which an interval starts is there once, in order, with the count, the aging and the maximums of just its own intervals. Together they have every interval and all of the aging.
 - **Spells are whole.** Each interval that's over is in exactly one spell, no other is in any, and no two spells touch. Each has its own intervals' times, aging and maximums, and lacks an end exactly when it includes the last counted interval.
 
-**Where the proofs stop:**
-- Each is about one run. That a saved report reads back with the same values, and survives a kill or a power cut, is only tested.
-- They say that a forgotten unit starts from nothing. That its entry then equals a new report's in every detail is only tested.
-- They say that checksums are compared, and not that a change alters one. That's only tested. The checksums have 32 bits, so they catch accidents and not forgery.
-- They let a step fail, which stops its stream. That a crashed load or step is tried again, with the same constants and the same answer, is only tested.
-- They take a unit's range from the library, and let any line be called damaged. Telling a good line from one that's damaged or cut short is only tested.
-- They start from the rows, cells and line numbers that the CSV reader gives, and follow a rejection until it's handed to the log with its stream's name. The printed line is only tested, and so are the rejections for a load or an ambient that an earlier run counted.
-- They follow a filled gap until it's picked for its line. The line itself is only tested, and so is that every gap that's short enough is filled.
-- For `--show`, they cover keeping a unit's readings, stepping them again, and adding intervals up by day and by spell. That each of these is handed what the one before made is only tested. So are the printed rows, whether an interval is over, which day it starts on, and which units get rows.
-- That the rows are the same after any runs, kills and crashes, and that the report is the same in every byte without `--show`, are only tested.
+**Checked at run time:**
+- **A hot spot is never below its interval's top oil.** Every answer from the library is checked, and so is a saved report as it's loaded. It's proved that no other temperatures get into the report, or into the intervals that `--show` works from.
+- Each step checks that the library still has the unit's constants.
+- Before a unit's first row is printed, its intervals' aging is checked to add up exactly to its total in the report.
 
-**Checked at run time:** each hot spot is compared with its top oil as it arrives from C, which the proof about hot spots relies on, and again when a saved report is loaded. Each step checks that the library still has the unit's constants. Before a unit's first row is printed, its intervals' aging is checked to add up exactly to its total in the report.
+**Where the proofs stop.** These parts of the rules above are only tested:
+- **Reading a stream:** splitting the file into rows and cells, telling a good line from a bad one, and reading every row up to the first bad line or the file's end. So is filling every gap that's short enough. Lines inside a quoted cell aren't rows, so two stray quotes can hide readings, even in a unit that's complete.
+- **The library:** that it gives the range that's in the constants file, and that a crashed load or step is tried again, with the same constants and the same answer. The proofs let any step fail, which stops its stream.
+- **Messages:** that a rejection or a `filled` line is printed as it should be. The proofs only cover which values and gaps get one. They leave out the rejections for a unit that can't be resumed.
+- **From one run to the next:** that a saved report reads back with the same values, that it survives a kill or a power cut, and that two runs can't use it at once.
+- **Checksums:** that a change alters one. They have 32 bits, so they catch accidents and not forgery.
+- **`--forget`:** that a replayed unit's entry equals a new report's in every detail.
+- **`--show`:** the printed rows, which units get them, whether an interval is over, which day it starts on, and that days and spells are made from the right unit's intervals. So is that the rows are the same after any runs, kills and crashes, and that the report is the same in every byte without `--show`.
 
 **Only tested,** besides the above: the C library, the aging formula, reading times, finding a unit's name from its file's, the other messages and the summary. The tests kill the real library as it loads and as it steps, edit the constants under it, cut a stream anywhere, simulate power cuts and failing disks, damage each byte of a report, and compare any series of edits, gaps, runs and `--forget`s with a plain model. They also work days and spells out from the printed intervals, in any zone.
