@@ -1,3 +1,4 @@
+import csv
 import server/scenarios { CommandResult, check_concurrent, read_file, run_command, write_file }
 import ./local_time { test_time }
 import ./main { options, row, saved_report, saved_units, thermal, with_tool }
@@ -359,6 +360,60 @@ test "a range may not be narrowed past the end of a gap that was counted" with s
       "thermal: T2.csv: line 4, interval 6: the load is outside the unit's range (1.9 isn't in 0.1 to 1.5)",
     ]
     expect saved_units("out")["T2"].tally == earlier and earlier.resume_at == 7
+  })
+}
+
+test "ditto marks stop a stream at the first, and other quotes still work" with scenarios {
+  with_tool(() => {
+    write_file(
+      "A.csv",
+      """
+        time,load,ambient,note
+        2026-07-14T00:00:00Z,1,30,
+        2026-07-14T00:15:00Z,1,30,fans on
+        2026-07-14T00:30:00Z,1,30,"
+        2026-07-14T00:45:00Z,9.6,30,"
+
+        """,
+    )
+    write_file(
+      "B.csv",
+      """
+        time,load,ambient,note
+        2026-07-14T00:00:00Z,0.75,30,
+        2026-07-14T00:15:00Z,1,30,fans on
+        2026-07-14T00:30:00Z,1,30,"
+        2026-07-14T00:45:00Z,1.5,30,"
+        2026-07-14T01:00:00Z,1,30,
+
+        """,
+    )
+    write_file(
+      "C.csv",
+      """
+        time,load,ambient,note
+        2026-07-14T00:00:00Z,1,30,"fans on, both"
+        2026-07-14T00:15:00Z,1.25,30,"6"" valve shut"
+        2026-07-14T00:30:00Z,1,30,""
+
+        """,
+    )
+    unclosed = csv.ErrorKind.unclosed_quote.message()
+    expect filling("--fill-gaps 2 A.csv B.csv C.csv") == CommandResult {
+      exit_code: 1,
+      stdout: """
+        unit  status    resume at  aging (h)  hottest interval          load  top oil  hot spot
+        C     complete          4      1.356  2026-07-14T00:15:00.000Z  1.25     86.6     121.7
+        A     stopped           3      0.500  2026-07-14T00:00:00.000Z     1     85.0     110.0
+        B     stopped           3      0.063  2026-07-14T00:15:00.000Z     1     69.9      94.4
+
+        """,
+      stderr: """
+        thermal: A.csv: line 4, interval 3: {unclosed}
+        thermal: B.csv: line 4, interval 3: {unclosed}
+
+        """,
+    }
   })
 }
 

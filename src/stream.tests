@@ -67,6 +67,12 @@ test "a stream needs its header, though it may have no readings yet" {
   expect parse(text, 15m) == Stream { readings: [], damage: bad_header() }
 }
 
+test "a header's quote doesn't take in the rows after it" {
+  text = "time,load,ambient,\"\n2026-07-14T00:00:00Z,9.6,30,\"\n"
+  problem = "{csv.ErrorKind.unclosed_quote.message()}"
+  expect parse(text, 15m) == Stream { readings: [], damage: Damage { line: 1, problem } }
+}
+
 test "whatever byte is damaged, the readings are one interval apart" (position: u16, byte: u8) {
   var contents = stream_text([0.5, 1.0, 1.5]).into_bytes()
   contents[Int(position) % contents.size] = byte
