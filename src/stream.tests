@@ -73,6 +73,44 @@ test "a header's quote doesn't take in the rows after it" {
   expect parse(text, 15m) == Stream { readings: [], damage: Damage { line: 1, problem } }
 }
 
+table Mark | written: Str {
+  quote    | "\""
+  comma    | ","
+  letter   | "a"
+}
+
+type Note = List<Mark> where it.size <= 4
+
+// By RFC 4180, a cell has no quote or comma, or else it's quoted, with its own quotes doubled.
+fn is_one_cell(text: Str) -> Bool {
+  inner =
+    text.strip_prefix("\"")?.strip_suffix("\"") else return not text.has('"') and not text.has(',')
+  not inner.replace("\"\"", "").has('"')
+}
+
+test "whatever the notes are, each line is a reading, up to the first whose note isn't one cell" (
+  marks: List<Note>,
+  is_note_first: Bool,
+) {
+  notes = marks.map(note => note.map(mark => mark.written).join(""))
+  var text = copy if is_note_first {
+    "note,time,load,ambient\n"
+  } else {
+    "time,load,ambient,note\n"
+  }
+
+  for at, note in notes {
+    values = "{Moment.epoch() + 15m * at},{at},30"
+    text.add(if is_note_first { "{note},{values}\n" } else { "{values},{note}\n" })
+  }
+
+  good = notes.find_where(note => not is_one_cell(note)) else notes.size
+  stream = parse(text, 15m, each(0, 100))
+  expect stream.readings.map(reading => (reading.line, reading.load))
+    == List.filled_by(good, at => (at + 2, F64(at)))
+  expect stream.damage?.line == if good < notes.size { good + 2 } else { none }
+}
+
 test "whatever byte is damaged, the readings are one interval apart" (position: u16, byte: u8) {
   var contents = stream_text([0.5, 1.0, 1.5]).into_bytes()
   contents[Int(position) % contents.size] = byte
