@@ -19,6 +19,7 @@
 12. `--show` never changes a total. The report is the one that the same run would have left without it.
 13. Filling never changes or drops a recorded reading.
 14. A filled load or ambient is never above the higher of the two recorded ones around it, or below the lower.
+15. When a run marks a unit complete, every row of its file is in the total.
 
 ## Other rules
 - A stream's first interval starts with the unit already settled at that reading's load and ambient.
@@ -26,6 +27,7 @@
 - Of equally hot intervals, the report has the first.
 - Both ends of a unit's range are allowed. A range may include negative loads, for reverse flow, which heat the unit as positive ones do.
 - When a stream stops at an interval, every later load or ambient that's out of range is listed too, in the file's order, as far as the first damaged line. The same goes for a unit that isn't resumed because a counted reading is out of range. A row with both gets two lines, the load's first.
+- A line ends with LF or CR LF. Blank lines are skipped.
 - A load or an ambient that isn't a finite number, such as `nan` or `1e999`, makes a damaged line.
 - A damaged line, a gap that isn't filled, or a time that's repeated, out of order or between intervals, stops its stream there. If that's at the second reading, the first isn't counted either, since nothing shows that `--interval` is right.
 - A gap is where a row comes two or more whole intervals after the row before it. It's filled if it lacks no more readings than `--fill-gaps`, unless it's straight after the first reading.

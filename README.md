@@ -63,7 +63,7 @@ An interval is *over* if its hot spot, as printed, is above `--hot-spot-limit` (
 
 ## Files
 - **The constants file** has a line for each unit, as in [example/constants.txt](example/constants.txt). Temperatures are in °C, time constants are in minutes, and a load is a multiple of the rated load.
-- **A stream** is a file named UNIT.csv, with the columns `time`, `load` and `ambient`. Apart from gaps, its readings are one `--interval` apart, which is 15m by default. Intervals are numbered from 1. An ambient has to be from -60 to 60 °C, both ends allowed, or it's rejected like a load that's out of range. A wrong value within the range can't be told from weather, and is counted. Every row has to end with a line break, so that one that's still being written isn't counted.
+- **A stream** is a file named UNIT.csv, with the columns `time`, `load` and `ambient`. Apart from gaps, its readings are one `--interval` apart, which is 15m by default. Intervals are numbered from 1. An ambient has to be from -60 to 60 °C, both ends allowed, or it's rejected like a load that's out of range. A wrong value within the range can't be told from weather, and is counted. Every row has to end with a line break, so that one that's still being written isn't counted. A row is one line, and so is the header. A quoted cell may hold commas and doubled quotes, but a cell can't hold a line break, so a line that doesn't close its own quotes is damaged.
 - **report.json,** in the report folder, has each unit's status, resume point (`resume_at`), aging and hottest interval. Aging is in hours of life at a hot spot of 110 °C. The file is saved every 100,000 intervals (`--save-every`), and at the end. Don't edit it: it has a checksum, and a run refuses a report in which a value has changed.
 
 The C library is in thm/, and follows the exponential model of IEEE C57.91. src/replay.stet is where intervals are stepped and counted, and src/run.stet has the claims that follow a total from one saved report to the next. src/history.stet steps them again for `--show`, and src/gaps.stet fills gaps. [NOTES.md](NOTES.md) has the finer rules.
@@ -105,7 +105,7 @@ Here a *bad line* is one that's damaged, has a time that doesn't fit `--interval
 - Before a unit's first row is printed, its intervals' aging is checked to add up exactly to its total in the report.
 
 **Where the proofs stop.** These parts of the rules above are only tested:
-- **Reading a stream:** splitting the file into rows and cells, telling a good line from a bad one, and reading every row up to the first bad line or the file's end. So is filling every gap that's short enough. Lines inside a quoted cell aren't rows, so two stray quotes can hide readings, even in a unit that's complete.
+- **Reading a stream:** splitting the file into rows and cells, telling a good line from a bad one, and reading every row up to the first bad line or the file's end. So is filling every gap that's short enough.
 - **The library:** that it gives the range that's in the constants file, and that a crashed load or step is tried again, with the same constants and the same answer. The proofs let any step fail, which stops its stream.
 - **Messages:** that a rejection or a `filled` line is printed as it should be. The proofs only cover which values and gaps get one. They leave out the rejections for a unit that can't be resumed.
 - **From one run to the next:** that a saved report reads back with the same values, that it survives a kill or a power cut, and that two runs can't use it at once.

@@ -164,7 +164,7 @@ test "whatever the ambients, each that's out of range is listed, and none is cou
   })
 }
 
-type Row = in_range | too_high | too_low | blank | with_a_two_line_note
+type Row = in_range | too_high | too_low | blank | with_a_quoted_note
 
 test "each rejection has its own line and interval, wherever the report was saved" (
   rows: List<Row>,
@@ -190,7 +190,7 @@ test "each rejection has its own line and interval, wherever the report was save
       )
     }
 
-    note = if kind is :with_a_two_line_note { "\"a\nb\"" } else { "" }
+    note = if kind is :with_a_quoted_note { "\"a,b\"" } else { "" }
     text.add("{Moment.epoch() + 15m * interval},{load},30,{note}\n")
     interval += 1
   }

@@ -84,10 +84,11 @@ fn read_rows(
       :need_input => {}
       :invalid(reason) => fail Damage { line: rows.line, problem: "{reason.message()}" }
     }
-  }
 
-  if rows.end() is :invalid(reason) {
-    fail Damage { line: rows.line, problem: "{reason.message()}" }
+    // A row is one line. CSV would let an open quote take the rows after it into its cell.
+    if rows.end() is :invalid(reason) {
+      fail Damage { line: rows.line, problem: "{reason.message()}" }
+    }
   }
 
   if not columns.all(column => rows.names.has(column)) { fail bad_header() }
