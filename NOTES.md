@@ -1,8 +1,7 @@
 # Notes
 
 ## Open questions
-- **Should a gap be filled if the row after it is out of range?** The ticket fills every short gap, but a line drawn to a mistyped 9.6 or a logger's -999 would put part of that value in the total, against rules 3 and 7. Mending the row would then take a `--forget`. So for now such a gap isn't counted.
-- **Should a gap be filled if its reading turns up later in the file?** Two swapped rows make a gap, as the ticket defines one, and then a row that's out of order. So for now the gap is filled, and the stream stops at the late row. Putting the rows in order then takes a `--forget`.
+None.
 
 ## Rules that must always hold
 1. Each interval's aging is counted exactly once in its unit's total, even if the library crashed partway through it and the step was repeated.
@@ -20,6 +19,7 @@
 13. Filling never changes or drops a recorded reading.
 14. A filled load or ambient is never above the higher of the two recorded ones around it, or below the lower.
 15. When a run marks a unit complete, every row of its file is in the total.
+16. No reading is made up for a time that the file has a row for.
 
 ## Other rules
 - A stream's first interval starts with the unit already settled at that reading's load and ambient.
@@ -30,8 +30,10 @@
 - A line ends with LF or CR LF. Blank lines are skipped.
 - A load or an ambient that isn't a finite number, such as `nan` or `1e999`, makes a damaged line.
 - A damaged line, a gap that isn't filled, or a time that's repeated, out of order or between intervals, stops its stream there. If that's at the second reading, the first isn't counted either, since nothing shows that `--interval` is right.
-- A gap is where a row comes two or more whole intervals after the row before it. It's filled if it lacks no more readings than `--fill-gaps`, unless it's straight after the first reading.
-- If the row after such a gap is out of range, the stream stops at the gap's first interval and says so. The row is rejected with the interval that it has once the gap is filled. Only recorded values are ever listed as out of range.
+- A gap is where a row comes two or more whole intervals after the row before it. It's filled if it lacks no more readings than `--fill-gaps`, unless it's straight after the first reading, or a later row has a time after the row before the gap and no later than the row that ends it.
+- A later row counts for that if its time can be read, even if it's damaged, is past a damaged line or has no line break. A line that isn't good CSV is cut at each comma. If it has too many or too few cells, its time is looked for in each cell that it could have moved to.
+- Only a gap that would otherwise have been filled has such a row's line in its message.
+- If the row after a gap that could be filled is out of range, the stream stops at the gap's first interval and says so. The row is rejected with the interval that it has once the gap is filled. Only recorded values are ever listed as out of range.
 - A message about a filled interval has the line of the row after its gap.
 - A gap gets its `filled` line once its first interval is in the total, even if the rest isn't. A run that can't resume the total writes none.
 - Filled readings are counted readings like any others. So a total isn't resumed with a `--fill-gaps` that's too small for one of its gaps, or once a gap's rows have been typed in with other values.

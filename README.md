@@ -28,6 +28,8 @@ A *gap* is where a row comes two or more whole intervals after the row before it
     HARBOR  complete         25     63.925  2026-07-14T17:00:00.000Z  1.19    103.4     136.4
 
 - A longer gap isn't filled at all. Nor is one straight after the first reading, which more likely means a wrong `--interval`.
+- Nor is a gap filled if a later row has a time in it, or the time of the row that ends it. That's a mistyped time or swapped rows, so the stream stops at the gap, and the message gives that row's line too. Mend the file, and it goes on with no `--forget`. If the row only turns up after the gap was counted, the total is kept and isn't resumed.
+- **A wrong time on the last row can't be told from a gap,** so the time up to it is filled if that's short enough.
 - If the row after a gap is out of range, the stream stops at the gap until you mend that row.
 - Keep giving the option: a total isn't resumed with an N that's too small for one of its gaps.
 - If you later type in a filled gap's real readings, start the unit over with `--forget`.
@@ -66,7 +68,7 @@ An interval is *over* if its hot spot, as printed, is above `--hot-spot-limit` (
 - **A stream** is a file named UNIT.csv, with the columns `time`, `load` and `ambient`. Apart from gaps, its readings are one `--interval` apart, which is 15m by default. Intervals are numbered from 1. An ambient has to be from -60 to 60 °C, both ends allowed, or it's rejected like a load that's out of range. A wrong value within the range can't be told from weather, and is counted. Every row has to end with a line break, so that one that's still being written isn't counted. A row is one line, and so is the header. A quoted cell may hold commas and doubled quotes, but a cell can't hold a line break, so a line that doesn't close its own quotes is damaged.
 - **report.json,** in the report folder, has each unit's status, resume point (`resume_at`), aging and hottest interval. Aging is in hours of life at a hot spot of 110 °C. The file is saved every 100,000 intervals (`--save-every`), and at the end. Don't edit it: it has a checksum, and a run refuses a report in which a value has changed.
 
-The C library is in thm/, and follows the exponential model of IEEE C57.91. src/replay.stet is where intervals are stepped and counted, and src/run.stet has the claims that follow a total from one saved report to the next. src/history.stet steps them again for `--show`, and src/gaps.stet fills gaps. [NOTES.md](NOTES.md) has the finer rules.
+The C library is in thm/, and follows the exponential model of IEEE C57.91. src/replay.stet is where intervals are stepped and counted, and src/run.stet has the claims that follow a total from one saved report to the next. src/history.stet steps them again for `--show`, src/gaps.stet fills gaps, and src/late_rows.stet finds the rows that keep one from being filled. [NOTES.md](NOTES.md) has the finer rules.
 
 ## Limits
 - A file's last row needs its line break too, even if the file is finished. Its stream stops there until the break is added.
@@ -79,7 +81,7 @@ The C library is in thm/, and follows the exponential model of IEEE C57.91. src/
 - If the library is killed outside its calls, the run may end with 2 or 101, and so it does if the helper process that restarts the library is killed. What was saved is kept, and another run goes on from there.
 
 ## How far you can trust it
-Here a *bad line* is one that's damaged, has a time that doesn't fit `--interval`, or comes after a gap that isn't filled. A stream is only read as far as its first bad line.
+Here a *bad line* is one that's damaged, has a time that doesn't fit `--interval`, or comes after a gap that isn't filled. A stream's readings are only taken as far as its first bad line.
 
 **Proved,** for any stream, any earlier report and whatever the library answers:
 - **Each interval is counted once.** A unit's readings are stepped in order from the report's resume point. Each report that's saved, partway or at the end, has the earlier total plus the aging of just those intervals, however often a step was tried. Its resume point is the first interval that's missing, and other units' entries are unchanged.
@@ -90,6 +92,7 @@ Here a *bad line* is one that's damaged, has a time that doesn't fit `--interval
 - **Filling never changes or drops a recorded reading.** Apart from the filled ones, a stream's readings are its rows, in order from the first and with none skipped.
 - **A filled load or ambient is never beyond the two recorded ones around it.** If those are from -1,000 to 1,000, it's within 1e-11 of its place on the straight line.
 - **Only short gaps are filled.** A filled gap lacks no more than `--fill-gaps` readings, and isn't straight after the first reading. No part of it is counted if the row after it is out of range.
+- **No reading is made up for the time of a row that was found,** before the first bad line or past it.
 - **Each filled gap in a total is reported once** by a run that starts or resumes that total, unless the run is killed or can't save. No other gap is reported as filled.
 - **The hottest interval** has its own time, load and temperatures. Only a hotter one replaces it, and every hotter one does.
 - **A run starts from the saved report,** less the units that it forgets, and from an empty one only if report.json is missing. A report that has a checksum is only loaded if that matches.
@@ -105,7 +108,7 @@ Here a *bad line* is one that's damaged, has a time that doesn't fit `--interval
 - Before a unit's first row is printed, its intervals' aging is checked to add up exactly to its total in the report.
 
 **Where the proofs stop.** These parts of the rules above are only tested:
-- **Reading a stream:** splitting the file into rows and cells, telling a good line from a bad one, and reading every row up to the first bad line or the file's end. So is filling every gap that's short enough.
+- **Reading a stream:** splitting the file into rows and cells, telling a good line from a bad one, and reading every row up to the first bad line or the file's end. So are finding the times of the rows from that line on, which of them a message names, and filling every gap that may be filled.
 - **The library:** that it gives the range that's in the constants file, and that a crashed load or step is tried again, with the same constants and the same answer. The proofs let any step fail, which stops its stream.
 - **Messages:** that a rejection or a `filled` line is printed as it should be. The proofs only cover which values and gaps get one. They leave out the rejections for a unit that can't be resumed.
 - **From one run to the next:** that a saved report reads back with the same values, that it survives a kill or a power cut, and that two runs can't use it at once.

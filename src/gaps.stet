@@ -128,7 +128,7 @@ pub fn countable(unit: Unit, readings: [Reading]) -> Int {
   end
 }
 
-spec fn begins_gap(readings: [Reading], at: Int) -> Bool {
+pub spec fn begins_gap(readings: [Reading], at: Int) -> Bool {
   0 < at < readings.size and readings[at].is_filled and not readings[at - 1].is_filled
 }
 

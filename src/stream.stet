@@ -2,6 +2,7 @@
 import csv
 import time
 import ./gaps { MaxMissing, is_well_filled }
+import ./late_rows
 
 pub type Interval = Duration where it > 0s, "has to be longer than 0s"
 
@@ -49,16 +50,40 @@ pub fn parse(contents: [u8], interval: Interval, max_missing: MaxMissing = 0) ->
   claim are_first_rows(recorded(result.readings))
   claim if result.damage is none { recorded(result.readings).size == rows_given() }
 
-  var readings = List<Reading>()
-  read_rows(contents, interval, max_missing, edit readings) catch damage {
-    return Stream { readings, damage }
+  // No reading is made up for the time of a row that's past the first bad line.
+  claim every reading in result.readings {
+    not reading.is_filled
+      or result.damage is none
+      or last late_rows.read(source, _, _) returned later
+        and source == contents
+        and every row in later { row.time != reading.time }
+  }
+
+  var rows = csv.named_line_reader(','), readings = List<Reading>()
+  read_rows(contents, edit rows, interval, max_missing, edit readings) catch damage {
+    if not readings.any(reading => reading.is_filled) { return Stream { readings, damage } }
+
+    // Times only rise until the damaged line, so no row before it can belong in an earlier gap.
+    proof late_rows.regular_times_rise(readings, interval)
+    clash = late_rows.first_clash(readings, late_rows.read(contents, rows.names, damage.line))
+      else return Stream { readings, damage }
+    unfilled = unfillable_gap(readings[clash.gap], clash.row)
+    readings.truncate(clash.gap)
+    return Stream { readings, damage: unfilled }
   }
 
   Stream { readings, damage: none }
 }
 
+fn unfillable_gap(first: Reading, late: late_rows.Row) -> Damage {
+  reason = "line {late.line} is for {late.time}"
+  problem = "expected the reading for {first.time}, and can't fill the gap, since {reason}"
+  Damage { line: first.line, problem }
+}
+
 fn read_rows(
   contents: [u8],
+  edit rows: csv.LineReader,
   interval: Interval,
   max_missing: MaxMissing,
   edit readings: List<Reading>,
@@ -68,7 +93,6 @@ fn read_rows(
   claim are_first_rows(recorded(readings))
   claim if succeeds { recorded(readings).size == rows_given() }
 
-  var rows = csv.named_line_reader(',')
   whole_lines = contents.count(byte => byte == '\n')
   for index, line in contents.split('\n') {
     invariant are_first_rows(recorded(readings))

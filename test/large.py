@@ -111,6 +111,13 @@ def check_gaps(gap_count):
         assert tally["resume_at"] == len(readings) + 1
         assert abs(tally["aging_hours"] - hours) <= 1e-9 * len(readings), (hours, tally)
 
+    # A row turns up for every reading from the first gap on, and that gap's own come last.
+    late = [f"{(start + datetime.timedelta(minutes=at)).isoformat()}Z,1,30\n" for at in range(2, len(readings))]
+    Path("G.csv").write_text("time,load,ambient\n" + "".join(rows + late[::-1]))
+    run = subprocess.run([os.environ["PROGRAM"], *options, "G.csv"], capture_output=True, text=True)
+    assert run.returncode == 1 and "can't resume: line 4, interval 3: " in run.stderr, run.stderr
+    assert f"since line {len(rows) + len(late)} is for " in run.stderr, run.stderr
+
 
 check("fleet", unit_count=1000, days=14, minutes=15)
 check("year", unit_count=1, days=365, minutes=1)
