@@ -246,6 +246,35 @@ test "a run with the wrong interval counts nothing, even if the second row is da
   })
 }
 
+const hourly_rows = "time,load,ambient\n2026-07-14T00:00:00Z,1,30\n2026-07-14T01:00:00Z,1,30\n"
+
+const needs_second =
+  "line 2, interval 1: it needs a second reading, to show that --interval is right"
+
+test "a lone row counts nothing, so its stream goes on at the right interval" with scenarios {
+  with_tool(() => {
+    write_file("A.csv", stream_text([1.0]))
+    expect twins("A.csv") == CommandResult {
+      exit_code: 1,
+      stdout: """
+        unit  status   resume at  aging (h)  hottest interval  load  top oil  hot spot
+        A     stopped          1      0.000
+
+        """,
+      stderr: "thermal: A.csv: {needs_second}\n",
+    }
+
+    write_file("A.csv", hourly_rows)
+    expect twins("--interval 1h A.csv") == CommandResult {
+      stdout: """
+        unit  status    resume at  aging (h)  hottest interval          load  top oil  hot spot
+        A     complete          3      2.000  2026-07-14T00:00:00.000Z     1     85.0     110.0
+
+        """,
+    }
+  })
+}
+
 test "a first load that's out of range is rejected, whatever is wrong with the second row"
     with scenarios {
   (second_load, interval) = each((F64.infinity(), "15m"), (1.0, "1m"))
