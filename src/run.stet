@@ -105,7 +105,7 @@ fn run_job(
   // The intervals are worked out in order from the report's resume point.
   claim before replay.work_out(_, _, _, reading, so_far) { is_next(job, start, reading, so_far) }
 
-  // None is worked out at a length that the stream might show to be wrong.
+  // None is worked out at a length that the stream hasn't shown to be right.
   claim before replay.work_out(_, _, length, _, _) { fits_stream(length) }
 
   // None is estimated from a row that's out of range.

@@ -51,14 +51,11 @@ spec fn has_told_all(tally: Tally) -> Bool {
     or not was_resumed() and not gaps.log_filled called
 }
 
-// The stream's first two readings are this far apart, or else one reading is all that it has.
+// The stream has two readings that are this far apart.
 spec fn fits_stream(length: Interval) -> Bool {
   last read_stream(_) returned recorded
-    and if recorded.readings.size >= 2 {
-      recorded.readings[1].time - recorded.readings[0].time == length
-    } else {
-      recorded.damage is none
-    }
+    and recorded.readings.size >= 2
+    and recorded.readings[1].time - recorded.readings[0].time == length
 }
 
 // The stream was read to its end, the total could be resumed, and no reading is missing from it.
