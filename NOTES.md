@@ -30,6 +30,7 @@ None.
 - A line ends with LF or CR LF. Blank lines are skipped.
 - A load or an ambient that isn't a finite number, such as `nan` or `1e999`, makes a damaged line.
 - A damaged line, a gap that isn't filled, or a time that's repeated, out of order or between intervals, stops its stream there. If that's at the second reading, the first isn't counted either, since nothing shows that `--interval` is right.
+- A stream with just one row stops too, for the same reason. If a total already has that row, it's kept, and the unit is stopped until there's a second.
 - A gap is where a row comes two or more whole intervals after the row before it. It's filled if it lacks no more readings than `--fill-gaps`, unless it's straight after the first reading, or a later row has a time after the row before the gap and no later than the row that ends it.
 - A later row counts for that if its time can be read, even if it's damaged, is past a damaged line or has no line break. A line that isn't good CSV is cut at each comma. If it has too many or too few cells, its time is looked for in each cell that it could have moved to.
 - Only a gap that would otherwise have been filled has such a row's line in its message.

@@ -65,7 +65,7 @@ An interval is *over* if its hot spot, as printed, is above `--hot-spot-limit` (
 
 ## Files
 - **The constants file** has a line for each unit, as in [example/constants.txt](example/constants.txt). Temperatures are in °C, time constants are in minutes, and a load is a multiple of the rated load.
-- **A stream** is a file named UNIT.csv, with the columns `time`, `load` and `ambient`. Apart from gaps, its readings are one `--interval` apart, which is 15m by default. Intervals are numbered from 1. An ambient has to be from -60 to 60 °C, both ends allowed, or it's rejected like a load that's out of range. A wrong value within the range can't be told from weather, and is counted. Every row has to end with a line break, so that one that's still being written isn't counted. A row is one line, and so is the header. A quoted cell may hold commas and doubled quotes, but a cell can't hold a line break, so a line that doesn't close its own quotes is damaged.
+- **A stream** is a file named UNIT.csv, with the columns `time`, `load` and `ambient`. Apart from gaps, its readings are one `--interval` apart, which is 15m by default. A stream with just one row counts nothing and is stopped, since it takes a second to show that `--interval` is right. Intervals are numbered from 1. An ambient has to be from -60 to 60 °C, both ends allowed, or it's rejected like a load that's out of range. A wrong value within the range can't be told from weather, and is counted. Every row has to end with a line break, so that one that's still being written isn't counted. A row is one line, and so is the header. A quoted cell may hold commas and doubled quotes, but a cell can't hold a line break, so a line that doesn't close its own quotes is damaged.
 - **report.json,** in the report folder, has each unit's status, resume point (`resume_at`), aging and hottest interval. Aging is in hours of life at a hot spot of 110 °C. The file is saved every 100,000 intervals (`--save-every`), and at the end. Don't edit it: it has a checksum, and a run refuses a report in which a value has changed.
 
 The C library is in thm/, and follows the exponential model of IEEE C57.91. src/replay.stet is where intervals are stepped and counted, and src/run.stet has the claims that follow a total from one saved report to the next. src/history.stet steps them again for `--show`, src/gaps.stet fills gaps, and src/late_rows.stet finds the rows that keep one from being filled. [NOTES.md](NOTES.md) has the finer rules.
@@ -85,8 +85,8 @@ Here a *bad line* is one that's damaged, has a time that doesn't fit `--interval
 
 **Proved,** for any stream, any earlier report and whatever the library answers:
 - **Each interval is counted once.** A unit's readings are stepped in order from the report's resume point. Each report that's saved, partway or at the end, has the earlier total plus the aging of just those intervals, however often a step was tried. Its resume point is the first interval that's missing, and other units' entries are unchanged.
-- **Complete means complete.** A run marks a unit complete exactly when its total could be resumed, no bad line was found, and every row that was read is in the total. A replay only exits with 0 once every stream that you named is complete and the report has been saved.
-- **Counted readings are one `--interval` apart.** The first isn't counted if the second row is a bad line.
+- **Complete means complete.** A run marks a unit complete exactly when its total could be resumed, no bad line was found, the stream isn't a lone row, and every row that was read is in the total. A replay only exits with 0 once every stream that you named is complete and the report has been saved.
+- **Counted readings are one `--interval` apart.** The first isn't counted if the second row is missing or is a bad line.
 - **A total is only resumed with the same interval, constants and counted readings,** as far as their checksums show. Those readings have to be in range, and so does the row after each of their filled gaps. If all of that holds, or nothing has been counted yet, the total is resumed. Otherwise it's kept as it was.
 - **No recorded load or ambient is clamped.** The library is given the numbers in their cells. A load outside the unit's range, or an ambient outside -60 to 60 °C, is never stepped or counted, and one that's in range is never rejected. If the total could be resumed, each such value that was read is rejected with its own line and interval.
 - **Filling never changes or drops a recorded reading.** Apart from the filled ones, a stream's readings are its rows, in order from the first and with none skipped.

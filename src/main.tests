@@ -10,6 +10,7 @@ import ./report
 import ./stream { stream_text, test_readings, weather_text }
 
 pub const options = "--constants testdata/constants.txt --report out"
+pub const needs_second = "interval 1: it needs a second reading, to show that --interval is right"
 
 // Runs a test's commands on a machine that has streams for two units.
 pub fn with_tool(scene: fn()) {
@@ -148,6 +149,11 @@ test "whatever the ambients, each that's out of range is listed, and none is cou
     if expected.is_empty() { good_rows += 1 }
   }
 
+  if weather.size == 1 and good_rows == 1 {
+    expected.push("thermal: T1.csv: line 2, {needs_second}")
+    good_rows = 0
+  }
+
   with_tool(() => {
     write_file("T1.csv", weather_text(weather))
     result = thermal("T1.csv")
@@ -155,12 +161,10 @@ test "whatever the ambients, each that's out of range is listed, and none is cou
     expect result.exit_code == if expected.is_empty() { 0 } else { 1 }
 
     // The total is that of the rows before the first rejection, and it goes on from there.
-    stopped = saved_units("out")["T1"]
-    write_file("T1.csv", weather_text(weather[..good_rows]))
-    expect run_command("--constants testdata/constants.txt --report new T1.csv").exit_code == 0
-    expect stopped.tally == saved_units("new")["T1"].tally
-    write_file("T1.csv", weather_text(weather[..good_rows] + [(1.0, 30.0)]))
-    expect row(thermal("T1.csv"), "T1").starts_with("complete {good_rows + 2} ")
+    good = stream.parse(weather_text(weather[..good_rows]), 15m).readings
+    expect saved_units("out")["T1"].tally == replay.replayed(good)
+    write_file("T1.csv", weather_text(weather[..good_rows] + [(1.0, 30.0), (1.0, 30.0)]))
+    expect row(thermal("T1.csv"), "T1").starts_with("complete {good_rows + 3} ")
   })
 }
 
@@ -193,6 +197,12 @@ test "each rejection has its own line and interval, wherever the report was save
     note = if kind is :with_a_quoted_note { "\"a,b\"" } else { "" }
     text.add("{Moment.epoch() + 15m * interval},{load},30,{note}\n")
     interval += 1
+  }
+
+  if interval == 2
+      and expected.is_empty()
+      and rows.find_where(kind => kind is not :blank) is some(at) {
+    expected.push("thermal: T1.csv: line {at + 2}, {needs_second}")
   }
 
   with_tool(() => {
@@ -246,11 +256,6 @@ test "a run with the wrong interval counts nothing, even if the second row is da
   })
 }
 
-const hourly_rows = "time,load,ambient\n2026-07-14T00:00:00Z,1,30\n2026-07-14T01:00:00Z,1,30\n"
-
-const needs_second =
-  "line 2, interval 1: it needs a second reading, to show that --interval is right"
-
 test "a lone row counts nothing, so its stream goes on at the right interval" with scenarios {
   with_tool(() => {
     write_file("A.csv", stream_text([1.0]))
@@ -261,10 +266,10 @@ test "a lone row counts nothing, so its stream goes on at the right interval" wi
         A     stopped          1      0.000
 
         """,
-      stderr: "thermal: A.csv: {needs_second}\n",
+      stderr: "thermal: A.csv: line 2, {needs_second}\n",
     }
 
-    write_file("A.csv", hourly_rows)
+    write_file("A.csv", timed_text([(0, 1.0, 30.0), (60, 1.0, 30.0)]))
     expect twins("--interval 1h A.csv") == CommandResult {
       stdout: """
         unit  status    resume at  aging (h)  hottest interval          load  top oil  hot spot
@@ -272,6 +277,37 @@ test "a lone row counts nothing, so its stream goes on at the right interval" wi
 
         """,
     }
+  })
+}
+
+// An earlier build saved this, and called A complete.
+const report_with_lone_row: [u8] = embed "../testdata/report-with-lone-row.json"
+
+test "a total that already counts a lone row is kept, and goes on with the second" with scenarios {
+  with_tool(() => {
+    write_file("out/report.json", report_with_lone_row)
+    earlier = saved_units("out")["A"].tally
+    write_file("A.csv", stream_text([1.0]))
+    result = twins("A.csv")
+    expect result.exit_code == 1 and result.stderr == "thermal: A.csv: line 2, {needs_second}\n"
+    expect row(result, "A") == "stopped 2 0.250" and saved_units("out")["A"].tally == earlier
+
+    write_file("A.csv", stream_text([1.0, 1.0]))
+    expect row(twins("A.csv"), "A") == "complete 3 0.500"
+  })
+}
+
+test "a lone row that's out of range is rejected, and a stream with no rows is complete"
+    with scenarios {
+  with_tool(() => {
+    write_file("A.csv", weather_text([(9.6, 999.0)]))
+    write_file("B.csv", stream_text([]))
+    result = twins("A.csv B.csv")
+    expect result.stderr.lines() == [
+      "thermal: A.csv: line 2, interval 1: the load is outside the unit's range (9.6 isn't in 0 to 1.5)",
+      "thermal: A.csv: line 2, interval 1: the ambient is outside the allowed range (999 isn't in -60 to 60)",
+    ]
+    expect row(result, "A") == "stopped 1 0.000" and row(result, "B") == "complete 1 0.000"
   })
 }
 
@@ -358,8 +394,15 @@ test "a stream that's mended or has grown ends as if it had been replayed at onc
   if is_rejected { first_loads += [7.0, 1.0] }
   with_tool(() => {
     write_file("T1.csv", stream_text(first_loads))
-    expect thermal("T1.csv").exit_code == if is_rejected { 1 } else { 0 }
+    expect thermal("T1.csv").exit_code == if is_rejected or first_loads.size == 1 { 1 } else { 0 }
     write_file("T1.csv", stream_text(loads))
+
+    // A first reading that was counted stays so, though a new report wouldn't count it by itself.
+    if loads.size == 1 and first_loads.size == 3 {
+      expect row(thermal("T1.csv"), "T1").starts_with("stopped 2 ")
+      write_file("T1.csv", stream_text(loads + [1.0]))
+    }
+
     at_once = run_command("--constants testdata/constants.txt --report new T1.csv")
     for _ in 0..2 {
       expect thermal("T1.csv") == at_once and saved_report() == read_file("new/report.json")
@@ -487,7 +530,7 @@ test "after a kill, a power loss or a failing disk, the next run reaches the sam
   with_tool(() => {
     streams = "T1.csv wave/T2.csv"
     at_once = run_command("--constants testdata/constants.txt --report new {streams}")
-    write_file("T1.csv", stream_text([1.0]))
+    write_file("T1.csv", stream_text([1.0, 2.5]))
     _ = thermal("T1.csv")
     write_file("T1.csv", stream_text([1.0, 1.0, 1.0, 1.0]))
     exit_code = simulate(() => thermal("--save-every 2 {streams}").exit_code)
@@ -632,7 +675,8 @@ test "a kill, a power loss or a failing disk never mixes a forgotten unit's tota
 
     // The tallies that a new report has after each of the corrected stream's intervals.
     new_tallies = List.filled_by(corrected.size + 1, count => {
-      write_file("T1.csv", stream_text(corrected[..count]))
+      rejected = List.filled(corrected.size - count, 2.5)
+      write_file("T1.csv", stream_text(corrected[..count] + rejected))
       _ = run_command("--constants testdata/constants.txt --report new T1.csv")
       saved_units("new")["T1"].tally
     })
@@ -741,8 +785,12 @@ fn PlainUnit.run(edit self, transformer: Transformer, is_refitted: Bool, fill_ga
     missing = 0
   }
 
-  // A first reading that's followed by a gap isn't counted, unless it already was.
-  if not is_whole and missing > 0 and good.size == 1 and @counted.is_empty() { good.clear() }
+  // A first reading that's alone or is followed by a gap isn't counted, unless it already was.
+  if good.size == 1 and (is_whole or missing > 0) {
+    is_whole = false
+    if @counted.is_empty() { good.clear() }
+  }
+
   can_resume =
     @counted.is_empty() or @constants == constants and good.first_items(@counted.size) == @counted
   @has_entry = true

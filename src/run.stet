@@ -253,9 +253,13 @@ fn replay_stream(
 
   // It takes a second reading to show that --interval is right. A first one that was counted at the
   // wrong length would block a run with the right one.
-  if readings.size == 1 and recorded.damage is some(damage) {
-    if replay.accepts(unit, readings[0]) { fail stop.at_damage(damage, recorded) }
-    fail stop.at_interval(:out_of_range, unit, readings, 0)
+  if readings.size == 1 {
+    if not replay.accepts(unit, readings[0]) {
+      fail stop.at_interval(:out_of_range, unit, readings, 0)
+    }
+
+    if recorded.damage is some(damage) { fail stop.at_damage(damage, recorded) }
+    fail stop.at_lone_row(readings[0])
   }
 
   countable = gaps.countable(unit, readings)

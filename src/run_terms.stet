@@ -58,10 +58,12 @@ spec fn fits_stream(length: Interval) -> Bool {
     and recorded.readings[1].time - recorded.readings[0].time == length
 }
 
-// The stream was read to its end, the total could be resumed, and no reading is missing from it.
+// The stream was read to its end and isn't a lone row, the total could be resumed, and no reading
+// is missing from it.
 spec fn has_whole_stream(tally: Tally) -> Bool {
   last read_stream(_) returned recorded
     and recorded.damage is none
+    and recorded.readings.size != 1
     and was_resumed()
     and tally.resume_at == recorded.readings.size + 1
 }

@@ -4,7 +4,8 @@ import server/scenarios {
   CommandResult, check_concurrent, read_file, run_command, start_command, write_file,
 }
 import ./main {
-  options, report_v1, report_v2, report_with_999, saved_report, saved_units, thermal, with_tool,
+  needs_second, options, report_v1, report_v2, report_with_999, saved_report, saved_units, thermal,
+  with_tool,
 }
 import ./aging { Hours }
 import ./local_time { test_time }
@@ -401,11 +402,18 @@ test "days and spells agree with the intervals, wherever a run was resumed" (
     write_file("T1.csv", "time,load,ambient\n" + lines.first_items(cut).join(""))
     _ = thermal(settings)
     write_file("T1.csv", "time,load,ambient\n" + lines.join(""))
+    is_lone = lines.size == 1
+    ending = if is_lone {
+      CommandResult { exit_code: 1, stderr: "thermal: T1.csv: line 2, {needs_second}\n" }
+    } else {
+      CommandResult {}
+    }
+
     printed = thermal("--show intervals {settings}").stdout
 
     // Each limit is some row's own temperature, so that there are ties.
     unmarked = plain_rows(printed, 0, 0)
-    expect unmarked.size == lines.size
+    expect unmarked.size == if is_lone { 0 } else { lines.size }
     oil_limit = unmarked.get(Int(oil_row) % (lines.size + 1))?.top_oil else 1050
     hot_spot_limit = unmarked.get(Int(hot_spot_row) % (lines.size + 1))?.hot_spot else 1200
     limits = "--top-oil-limit {tenths(oil_limit)} --hot-spot-limit {tenths(hot_spot_limit)}"
@@ -413,8 +421,8 @@ test "days and spells agree with the intervals, wherever a run was resumed" (
     rows = plain_rows(printed, oil_limit, hot_spot_limit)
     expect rows.sum(row => row.aging) == saved_units("out")["T1"].tally.aging_hours
     expect thermal("--show days {limits} {settings}")
-      == CommandResult { stdout: plain_days(rows, hours_each) }
+      == CommandResult { ..ending, stdout: plain_days(rows, hours_each) }
     expect thermal("--show spells {limits} {settings}")
-      == CommandResult { stdout: plain_spells(rows, hours_each) }
+      == CommandResult { ..ending, stdout: plain_spells(rows, hours_each) }
   })
 }

@@ -75,6 +75,11 @@ pub fn at_damage(damage: Damage, recorded: Stream) -> Stopped {
   Stopped { reason: "{place(damage.line, recorded.readings.size)}: {damage.problem}" }
 }
 
+pub fn at_lone_row(reading: Reading) -> Stopped {
+  problem = "it needs a second reading, to show that --interval is right"
+  Stopped { reason: "{place(reading.line, 0)}: {problem}" }
+}
+
 // The interval at this index is in the total, but `--show` can't print it.
 pub fn without_rows(readings: [Reading], index: Int, problem: Str) -> Stopped {
   Stopped { reason: "no rows: {place(readings[index].line, index)}: {problem}" }

@@ -2,7 +2,7 @@
 # Gives the built program, $PROGRAM, each kind of constants file. It runs in an empty folder.
 set -eu
 
-printf 'time,load,ambient\n2026-07-14T00:00:00Z,1,30\n' > T1.csv
+printf 'time,load,ambient\n2026-07-14T00:00:00Z,1,30\n2026-07-14T00:15:00Z,1,30\n' > T1.csv
 
 # Checks the exit code and standard error for a file, which is given as a format for printf.
 check() {
@@ -15,7 +15,7 @@ check() {
   fi
 }
 
-accepted() { check "$1" 0 ''; grep -q '^T1 .* 0.250 .* 85.0  *110.0$' out; }
+accepted() { check "$1" 0 ''; grep -q '^T1 .* 0.500 .* 85.0  *110.0$' out; }
 refused() { check "$1" 2 "thermal: constants: $2"; }
 
 accepted 'T1 55 25 5 0.8 0.8 180 5 0 2'
