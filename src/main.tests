@@ -457,6 +457,51 @@ test "a total isn't continued with other readings, constants or intervals" with 
   })
 }
 
+test "minus zero is the same reading as zero, and no temperature is printed as it" with scenarios {
+  with_tool(() => {
+    write_file(
+      "A.csv",
+      """
+        time,load,ambient
+        2026-07-14T00:00:00Z,1,-0.0
+        2026-07-14T00:15:00Z,-0.0,0
+        2026-07-14T00:30:00Z,9.6,0.5
+
+        """,
+    )
+    write_file("B.csv", weather_text([(0.0, -14.09), (0.0, -14.09)]))
+    summary = twins("A.csv B.csv").stdout
+    write_file(
+      "A.csv",
+      """
+        time,load,ambient
+        2026-07-14T00:00:00Z,1,0
+        2026-07-14T00:15:00Z,0,-0.0
+        2026-07-14T00:30:00Z,0.96,0.5
+
+        """,
+    )
+    expect twins("--show intervals A.csv B.csv") == CommandResult {
+      stdout: """
+        unit,interval,time,load,ambient,top_oil,hot_spot,aging_hours
+        A,1,2026-07-14T00:00:00+00:00,1,0,55.0,80.0,0.008962363
+        A,2,2026-07-14T00:15:00+00:00,0,0,51.7,53.0,0.000264388
+        A,3,2026-07-14T00:30:00+00:00,0.96,0.5,51.8,74.1,0.004361498
+        B,1,2026-07-14T00:00:00+00:00,0,-14.09,0.0,0.0,0.000000035
+        B,2,2026-07-14T00:15:00+00:00,0,-14.09,0.0,0.0,0.000000035
+
+        """,
+    }
+
+    expect summary == """
+      unit  status    resume at  aging (h)  hottest interval          load  top oil  hot spot
+      A     stopped           3      0.009  2026-07-14T00:00:00.000Z     1     55.0      80.0
+      B     complete          3      0.000  2026-07-14T00:00:00.000Z     0      0.0       0.0
+
+      """
+  })
+}
+
 test "a range may be widened, but not narrowed past a load that was counted" with scenarios {
   with_tool(() => {
     write_file("T2.csv", stream_text([1.0, 1.8, 1.0]))

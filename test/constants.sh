@@ -37,6 +37,12 @@ do
 done
 accepted 'T1 55.0 2.5e1 5 0.80 .8 180 5 0 2'
 
+# Minus zero is the same constant as zero.
+rm -r report
+for zero in -0.0 0 -0; do
+  check "T1 $zero $zero $zero 0.8 0.8 180 5 0 2" 0 ''
+done
+
 refused '' 'it declares no units'
 refused '# nothing\n' 'it declares no units'
 refused 'T1 55 25 5 0.8 0.8 180 5 0 2\0005\n' "it has a zero byte, so it isn't text"
