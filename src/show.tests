@@ -303,6 +303,23 @@ test "a spell has no end where its stream stopped, and goes on once that's resum
   })
 }
 
+// With no load, A's oil is about 14.06 degrees above the ambient.
+type Hundredths = Int where -1425 <= it <= -1395
+
+test "the summary and every view print a temperature near zero to the nearest tenth" (
+  ambient: Hundredths,
+) with scenarios {
+  (view, size) = each(("", 2), ("--show intervals", 3), ("--show days", 2), ("--show spells", 2))
+  with_tool(() => {
+    write_file("A.csv", weather_text(List.filled(2, (0.0, F64(ambient) / 100.0))))
+    printed = shown("{view} --top-oil-limit -1 A.csv").stdout.replace(",", " ")
+    peak = saved_units("out")["A"].tally.hottest else panic("two intervals were counted")
+    nearest = (peak.temperatures.top_oil * 10.0).round().to_int() else panic("it's near zero")
+    expected = if nearest < 0 { "-{tenths(-nearest)}" } else { tenths(nearest) }
+    expect printed.lines()[1].words().list().last_items(size)[..2].all(cell => cell == expected)
+  })
+}
+
 test "after a kill, a power loss or a failing disk, the rows and the report are the same"
     with scenarios {
   arguments = "--save-every 2 --show {each(View.all).name} T1.csv wave/T2.csv"

@@ -112,3 +112,11 @@ fn with_reading(earlier: u32, reading: Reading) -> u32 {
 
   checksum
 }
+
+// However a reading is written, it's the same one if its values are equal.
+pub proof fn equal_readings_match(earlier: u32, first: Reading, second: Reading) {
+  require first.time == second.time
+    and first.load == second.load
+    and first.ambient == second.ambient
+  claim with_reading(earlier, first) == with_reading(earlier, second)
+}
