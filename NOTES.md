@@ -53,5 +53,6 @@ None.
 - The header is printed even if there are no rows.
 - `--zone` and the limits are checked even without `--show`. A zone's name is case-sensitive. A limit may be negative, or have any number of decimals.
 - A time that isn't on a whole second is written with its fraction, and an offset that isn't a whole minute with its seconds, as in `1970-01-01T11:15:30.250-00:44:30`.
+- A temperature that rounds to zero is printed as `0.0`, with no sign.
 - `hours`, `hours_over` and `life_percent` are worked out exactly and then rounded, with a half going up.
 - A day has one row, even where the clocks go back across midnight and it begins twice.

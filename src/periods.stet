@@ -3,7 +3,7 @@ import time
 import zone { Zone }
 import ./aging { Aging }
 import ./history { Step, aging_of }
-import ./thermal { Celsius, Temperatures }
+import ./thermal { Celsius, Temperatures, degrees }
 
 // In °C.
 pub data Limits { hot_spot: F64, top_oil: F64 }
@@ -21,9 +21,6 @@ pub data Day { date: time.Date, totals: Totals }
 
 // An unbroken series of intervals that are over. It has no `end` if it may not have finished.
 pub data Spell { start: Moment, end: Moment?, totals: Totals }
-
-// How every view prints a temperature.
-pub fn degrees(temperature: Celsius) -> Text { temperature.to_fixed(1) }
 
 // This goes by the printed figures, so that a reader of the rows would say the same.
 pub fn is_over(temperatures: Temperatures, limits: Limits) -> Bool {

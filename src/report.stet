@@ -3,6 +3,7 @@ import crc
 import json { Json }
 import unicode
 import ./tally { Tally }
+import ./thermal { degrees }
 
 // How a unit's latest replay ended. It stays :unfinished if the run was killed.
 pub type Status = unfinished | complete | stopped(Text)
@@ -111,8 +112,8 @@ fn summary_row(name: Str, entry: Entry) -> List<Text> {
     row += [
       "{peak.time}",
       "{peak.load}",
-      peak.temperatures.top_oil.to_fixed(1),
-      peak.temperatures.hot_spot.to_fixed(1),
+      degrees(peak.temperatures.top_oil),
+      degrees(peak.temperatures.hot_spot),
     ]
   }
 

@@ -5,13 +5,13 @@ import zone { Zone }
 import ./aging { Aging }
 import ./history { Step }
 import ./local_time
-import ./periods { Day, Limits, Spell, degrees }
+import ./periods { Day, Limits, Spell }
 import ./report { Report }
 import ./run { Job, Resumed }
 import ./stop { Stopped }
 import ./stream { Interval, Reading }
 import ./tally { Tally }
-import ./thermal { Model, Unit }
+import ./thermal { Model, Unit, degrees }
 
 pub table View | header: Str {
   intervals    | "unit,interval,time,load,ambient,top_oil,hot_spot,aging_hours"
