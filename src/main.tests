@@ -502,6 +502,33 @@ test "minus zero is the same reading as zero, and no temperature is printed as i
   })
 }
 
+// An earlier build saved this, from the two streams below. Don't write it again.
+const report_with_minus_zero: [u8] = embed "../testdata/report-with-minus-zero.json"
+
+test "an earlier build's total of minus zeros is resumed, and then they may be rewritten"
+    with scenarios {
+  signed = """
+    time,load,ambient
+    2026-07-14T00:00:00Z,1,-0.0
+    2026-07-14T00:15:00Z,-0.0,-0.0
+    2026-07-14T00:45:00Z,0,-0.0
+
+    """
+  growth = each("", "2026-07-14T01:00:00Z,-0.0,1\n")
+  arguments = "--fill-gaps 1 A.csv Z.csv"
+  with_tool(() => {
+    write_file("A.csv", signed + growth)
+    write_file("Z.csv", stream_text([1.0, 1.0]))
+    at_once = run_command("--constants testdata/minus-zero.txt --report new {arguments}")
+    write_file("out/report.json", report_with_minus_zero)
+    expect run_command("--constants testdata/minus-zero.txt --report out {arguments}") == at_once
+    expect at_once.exit_code == 0 and saved_report() == read_file("new/report.json")
+
+    write_file("A.csv", (signed + growth).replace("-0.0", "0"))
+    expect run_command("--constants testdata/minus-zero.txt --report out {arguments}") == at_once
+  })
+}
+
 test "a range may be widened, but not narrowed past a load that was counted" with scenarios {
   with_tool(() => {
     write_file("T2.csv", stream_text([1.0, 1.8, 1.0]))

@@ -157,13 +157,13 @@ fn run_job(
   claim before Store.save(saving) {
     saving.report.units.get(job.unit_name) is some(saved)
       and has_right_basis(job, had, saved)
-      and has_right_checksum(start, saved.tally)
+      and has_right_checksum(saved.tally)
   }
 
   claim if succeeds {
     store.report.units.get(job.unit_name) is some(kept)
       and has_right_basis(job, had, kept)
-      and has_right_checksum(start, kept.tally)
+      and has_right_checksum(kept.tally)
   }
 
   claim if succeeds { has_own_peak(start, tally_in(store.report, job.unit_name)) }
@@ -209,7 +209,7 @@ fn replay_stream(
       and saved.status == old entry.status
       and has_grown(old entry.tally, saved.tally)
       and has_right_basis(job, old entry, saved)
-      and has_right_checksum(old entry.tally, saved.tally)
+      and has_right_checksum(saved.tally)
       and keeps_others(old store.report, saving.report, job.unit_name)
   }
 
@@ -231,7 +231,7 @@ fn replay_stream(
   claim was_resumed() == is_resumable(job, old entry)
   claim keeps_readings(job, old resumed, resumed)
   claim has_right_basis(job, old entry, entry)
-  claim has_right_checksum(old entry.tally, entry.tally)
+  claim has_right_checksum(entry.tally)
   claim has_own_peak(old entry.tally, entry.tally)
   claim fails io.Error(_)
     or not needs_rejections()
@@ -248,6 +248,7 @@ fn replay_stream(
 
   entry.basis = basis
   readings = recorded.readings
+  entry.tally.renew_checksum(readings)
   if job.is_shown { resumed[job.unit_name] = readings }
   gaps.log_filled(job.label, readings, 0, entry.tally.counted())
 
@@ -266,7 +267,7 @@ fn replay_stream(
   while entry.tally.counted() < countable {
     invariant has_grown(old entry.tally, entry.tally)
     invariant keeps_others(old store.report, store.report, job.unit_name)
-    invariant has_right_checksum(old entry.tally, entry.tally)
+    invariant has_right_checksum(entry.tally)
     invariant has_own_peak(old entry.tally, entry.tally)
     invariant has_told_all(entry.tally)
     invariant entry.tally.resume_at <= countable + 1

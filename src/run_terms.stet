@@ -73,7 +73,7 @@ spec fn is_total_of(entry: Entry, basis: Basis, unit: Unit, readings: [Reading])
   entry.basis is some(saved)
     and saved.constants_checksum == basis.constants_checksum
     and saved.interval_seconds == basis.interval_seconds
-    and entry.tally.matches(readings)
+    and entry.tally.is_of(readings)
     and every at in 0..entry.tally.resume_at - 1 { is_sound(unit, readings, at) }
 }
 
@@ -115,11 +115,9 @@ spec fn has_right_basis(job: Job, had: Entry?, entry: Entry) -> Bool {
         or identical(entry.basis, earlier.basis) and identical(entry.tally, earlier.tally))
 }
 
-// The later tally's checksum is that of the readings in its total, if the earlier one's was.
-spec fn has_right_checksum(earlier: Tally, later: Tally) -> Bool {
-  not was_resumed()
-    or last read_stream(_) returned recorded
-      and (not earlier.matches(recorded.readings) or later.matches(recorded.readings))
+// A resumed total has this build's checksum of the readings that are in it.
+spec fn has_right_checksum(tally: Tally) -> Bool {
+  not was_resumed() or last read_stream(_) returned recorded and tally.matches(recorded.readings)
 }
 
 // The hottest interval is the earlier tally's, or has the time and the load of its own reading.

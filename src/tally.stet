@@ -93,18 +93,60 @@ pub spec fn Tally.matches(self, readings: [Reading]) -> Bool {
   @resume_at - 1 <= readings.size and @readings_checksum == checksum_of(readings[..@resume_at - 1])
 }
 
-// Whether the stream still begins with the readings that were counted.
+// Earlier builds' checksums told minus zero from zero.
+spec fn old_checksum_of(readings: [Reading]) -> u32 {
+  last = readings.last() else return 0
+  with_bits(old_checksum_of(readings[..readings.size - 1]), last)
+}
+
+pub spec fn Tally.is_of(self, readings: [Reading]) -> Bool {
+  @matches(readings)
+    or @resume_at - 1 <= readings.size
+      and @readings_checksum == old_checksum_of(readings[..@resume_at - 1])
+}
+
+// Whether the stream still begins with the readings that were counted, by this build or an earlier
+// one.
 pub fn Tally.is_from(self, readings: [Reading]) -> Bool {
-  claim result == @matches(readings)
+  claim result == @is_of(readings)
 
   if readings.size < @counted() { return false }
-  var checksum: u32 = 0
-  for reading in readings[..@counted()] { checksum = with_reading(checksum, reading) }
-  checksum == @readings_checksum
+  counted = readings[..@counted()]
+  if new_checksum(counted) == @readings_checksum { return true }
+
+  var old_checksum: u32 = 0
+  for reading in counted { old_checksum = with_bits(old_checksum, reading) }
+  old_checksum == @readings_checksum
+}
+
+// Replaces an earlier build's checksum, which `count` couldn't carry on.
+pub fn Tally.renew_checksum(edit self, readings: [Reading]) {
+  proved require @resume_at == 1 or @is_of(readings)
+  claim @matches(readings)
+  claim identical(self, Tally { ..old self, readings_checksum: @readings_checksum })
+
+  @readings_checksum = new_checksum(readings[..@counted()])
+}
+
+fn new_checksum(readings: [Reading]) -> u32 {
+  claim result == checksum_of(readings)
+
+  var so_far: u32 = 0
+  for reading in readings { so_far = with_reading(so_far, reading) }
+  so_far
 }
 
 // This covers a reading's values, and not how or where it's written. Saved reports depend on it.
 fn with_reading(earlier: u32, reading: Reading) -> u32 {
+  (load, ambient) = (plain_zero(reading.load), plain_zero(reading.ambient))
+  with_bits(earlier, Reading { ..reading, load, ambient })
+}
+
+fn plain_zero(value: F64) -> F64 {
+  if value == 0.0 { 0.0 } else { value }
+}
+
+fn with_bits(earlier: u32, reading: Reading) -> u32 {
   var checksum = earlier
   for word in [u64.wrap(reading.time.micros()), reading.load.bits(), reading.ambient.bits()] {
     checksum = crc.crc32c(checksum, word.le_bytes())
