@@ -42,7 +42,7 @@ None.
 - A stream also stops if a hot spot is below its top oil, if its total would pass about 9 billion hours, or if a rebuilt library finds other constants for its unit.
 - A run uses the units, constants and ranges that the file had when the run began, even if the file is edited and the library is then rebuilt.
 - A unit isn't resumed if its constants, the interval or a counted reading has changed, if its range no longer covers a counted load, or if an earlier build counted an ambient that's out of range. Its total is kept. Widening its range is allowed.
-- Minus zero is the same load or ambient as zero. A total that an earlier build saved with a minus zero has to be resumed once before that's rewritten.
+- Minus zero is the same load, ambient or constant as zero. A total that an earlier build saved with a minus zero has to be resumed once before that's rewritten.
 - A run takes one stream for each unit. Units that it neither replays nor forgets keep their entries, and are shown in the summary.
 - `--forget` takes a unit's name as the report has it, whether or not the constants file does. Naming a unit twice is the same as once.
 - The report is saved without the forgotten units before any stream is replayed. Their old totals are gone even if their streams then stop, or the run is killed.

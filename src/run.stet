@@ -308,11 +308,12 @@ fn obstacle_to_resuming(entry: Entry, basis: Basis, unit: Unit, recorded: Stream
 
   counted = entry.tally.counted()
   if counted == 0 { return none }
-  if entry.basis?.constants_checksum != basis.constants_checksum {
+  saved_checksum = entry.basis?.constants_checksum
+  if saved_checksum != basis.constants_checksum and saved_checksum != unit.old_checksum {
     return Stopped { reason: "the report's total is from other constants" }
   }
 
-  if entry.basis != basis {
+  if entry.basis?.interval_seconds != basis.interval_seconds {
     return Stopped { reason: "the report's total is from another --interval" }
   }
 

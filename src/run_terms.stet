@@ -71,7 +71,8 @@ spec fn has_whole_stream(tally: Tally) -> Bool {
 // The entry's total is from this basis and these readings, and all that it counts are sound.
 spec fn is_total_of(entry: Entry, basis: Basis, unit: Unit, readings: [Reading]) -> Bool {
   entry.basis is some(saved)
-    and saved.constants_checksum == basis.constants_checksum
+    and (saved.constants_checksum == basis.constants_checksum
+      or saved.constants_checksum == unit.old_checksum)
     and saved.interval_seconds == basis.interval_seconds
     and entry.tally.is_of(readings)
     and every at in 0..entry.tally.resume_at - 1 { is_sound(unit, readings, at) }

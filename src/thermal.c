@@ -62,6 +62,7 @@ static StetOutcome thermal_Model_load(Model *self, TextList names,
       .min_load = unit->min_load,
       .max_load = unit->max_load,
       .constants_checksum = thm_checksum(unit),
+      .old_checksum = thm_bits_checksum(unit),
     }});
   }
   return ok(found);

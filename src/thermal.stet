@@ -6,7 +6,13 @@ import grants
 pub foreign type Model
 
 // A transformer that the constants file declares. A load is a multiple of its rated load.
-pub data Unit { name: Text, min_load: F64, max_load: F64, constants_checksum: u32 }
+pub data Unit {
+  name: Text,
+  min_load: F64,
+  max_load: F64,
+  constants_checksum: u32,
+  old_checksum: u32,  // what earlier builds saved, which differs if a constant is minus zero
+}
 
 // The aging formula takes absolute zero to be -273.
 pub type Celsius = F64 where it > -273.0 and it.is_finite()

@@ -163,6 +163,15 @@ const thm_unit *thm_find(const thm_model *model, const char *name) {
 }
 
 unsigned long thm_checksum(const thm_unit *unit) {
+  thm_unit plain = *unit;
+  int i;
+  for (i = 0; i < THM_CONSTANTS; i++) {
+    if (plain.constants[i] == 0) plain.constants[i] = 0; /* drops the sign */
+  }
+  return thm_bits_checksum(&plain);
+}
+
+unsigned long thm_bits_checksum(const thm_unit *unit) {
   const unsigned char *bytes = (const unsigned char *)unit->constants;
   unsigned long hash = 0x811c9dc5UL; /* FNV-1a */
   size_t i;
