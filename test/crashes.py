@@ -1,6 +1,6 @@
 #!/usr/bin/env python3
 # Crashes the real C library under the built program, $PROGRAM. It runs in an empty folder.
-import datetime, json, os, select, signal, subprocess, time
+import contextlib, datetime, fcntl, json, os, re, signal, subprocess, time
 from pathlib import Path
 
 CONSTANTS = "A 55 25 5 0.8 0.8 180 5 0 1e300\nB 45 35 4.5 0.9 0.8 150 7 0 2\n"
@@ -218,42 +218,40 @@ def rows_end_before_input_that_always_crashes_and_a_pipe_is_read_once():
     assert "no rows" not in finish(run, 1)
 
 
-def open_once_read(run, pipe):
-    """Opens a pipe for writing, once the run has opened it to read."""
-    while True:
+@contextlib.contextmanager
+def loads_held_up():
+    """Takes a lease on the constants file, so that whoever opens it has to wait."""
+    signal.signal(signal.SIGIO, signal.SIG_IGN)
+    with open("constants") as constants:
+        fcntl.fcntl(constants, fcntl.F_SETLEASE, fcntl.F_WRLCK)
+        yield
+
+
+def crash_while_loading(run, times):
+    crashed = set()
+    while len(crashed) < times:
         assert run.poll() is None, f"the run ended with {run.returncode}"
-        try:
-            return os.fdopen(os.open(pipe, os.O_WRONLY | os.O_NONBLOCK), "w")
-        except OSError:
-            time.sleep(0.001)
-
-
-def crash_while_loading(run):
-    with open_once_read(run, "constants") as pipe:
-        crash_library(run)
-        closed = select.poll()
-        closed.register(pipe, select.POLLERR)
-        assert closed.poll(120_000), "the library still has the pipe open"
+        waiting = {int(pid) for pid in re.findall(r"BREAKER +READ +(\d+)", Path("/proc/locks").read_text())}
+        for library in waiting.intersection(descendants(run.pid)) - crashed:
+            os.kill(library, signal.SIGKILL)
+            crashed.add(library)
+        time.sleep(0.001)
 
 
 def a_crash_in_the_first_load_changes_nothing():
-    os.remove("constants")
-    os.mkfifo("constants")
     for crashes in (1, 2):
-        run = start(f"load{crashes}", "A.csv")
-        for _ in range(crashes):
-            crash_while_loading(run)
-        with open_once_read(run, "constants") as pipe:
-            pipe.write(CONSTANTS)
-        finish(run, 0)
+        with loads_held_up():
+            run = start(f"load{crashes}", "A.csv")
+            crash_while_loading(run, crashes)
+        assert finish(run, 0).count("killed by signal") == crashes
         assert units(f"load{crashes}")["A"] == units("quiet")["A"]
 
 
 def a_first_load_that_always_crashes_leaves_the_report_alone():
     earlier = Path("quiet/report.json").read_bytes()
-    run = start("quiet", "A.csv")
-    for _ in range(3):
-        crash_while_loading(run)
+    with loads_held_up():
+        run = start("quiet", "A.csv")
+        crash_while_loading(run, 3)
     assert "thermal: constants: the library failed on each of 3 tries" in finish(run, 2)
     assert Path("quiet/report.json").read_bytes() == earlier
 
@@ -268,6 +266,5 @@ whatever_is_edited_a_crash_gives_the_same_entry_or_says_why_not()
 a_forgotten_unit_is_gone_before_its_stream_is_read()
 a_crash_in_the_first_load_changes_nothing()
 a_first_load_that_always_crashes_leaves_the_report_alone()
-os.remove("constants")
 crashes_change_no_rows()
 rows_end_before_input_that_always_crashes_and_a_pipe_is_read_once()
