@@ -107,6 +107,18 @@ def a_rebuilt_model_has_to_have_the_same_constants():
         assert resume_point(folder, "A") == 1
 
 
+def a_rebuild_doesnt_wait_on_a_pipe_thats_in_the_constants_place():
+    Path("constants").write_text(CONSTANTS)
+    run = start("piped", "pipes/A.csv")
+    with open("pipes/A.csv", "w") as pipe:
+        os.remove("constants")
+        os.mkfifo("constants")
+        crash_library(run)
+        pipe.write(stream([1, 1]))
+    assert "interval 1: the library failed on each of 3 tries" in finish(run, 1)
+    os.remove("constants")
+
+
 def a_crash_between_calls_changes_nothing():
     Path("constants").write_text(CONSTANTS)
     Path("A.csv").write_text(stream([1, 1.3]))
@@ -260,6 +272,7 @@ Path("constants").write_text(CONSTANTS)
 crashes_and_kills_change_nothing()
 input_that_always_crashes_stops_only_its_stream()
 a_rebuilt_model_has_to_have_the_same_constants()
+a_rebuild_doesnt_wait_on_a_pipe_thats_in_the_constants_place()
 a_crash_between_calls_changes_nothing()
 a_later_unit_isnt_counted_with_constants_from_a_rebuild()
 whatever_is_edited_a_crash_gives_the_same_entry_or_says_why_not()
