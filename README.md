@@ -64,7 +64,7 @@ An interval is *over* if its hot spot, as printed, is above `--hot-spot-limit` (
     MILL,2026-07-14T15:00:00+00:00,,3.000,4.527008706,81.5,115.9
 
 ## Files
-- **The constants file** has a line for each unit, as in [example/constants.txt](example/constants.txt). Temperatures are in °C, time constants are in minutes, and a load is a multiple of the rated load.
+- **The constants file** has a line for each unit, as in [example/constants.txt](example/constants.txt). Temperatures are in °C, time constants are in minutes, and a load is a multiple of the rated load. It has to be an ordinary file, or a link to one, since it's read again after a crash. A pipe or standard input is refused, and so is a path that isn't UTF-8.
 - **A stream** is a file named UNIT.csv, with the columns `time`, `load` and `ambient`. Apart from gaps, its readings are one `--interval` apart, which is 15m by default. A stream with just one row counts nothing and is stopped, since it takes a second to show that `--interval` is right. Intervals are numbered from 1. An ambient has to be from -60 to 60 °C, both ends allowed, or it's rejected like a load that's out of range. A wrong value within the range can't be told from weather, and is counted. Every row has to end with a line break, so that one that's still being written isn't counted. A row is one line, and so is the header. A quoted cell may hold commas and doubled quotes, but a cell can't hold a line break, so a line that doesn't close its own quotes is damaged.
 - **report.json,** in the report folder, has each unit's status, resume point (`resume_at`), aging and hottest interval. Aging is in hours of life at a hot spot of 110 °C. The file is saved every 100,000 intervals (`--save-every`), and at the end. Don't edit it: it has a checksum, and a run refuses a report in which a value has changed.
 
@@ -87,7 +87,7 @@ Here a *bad line* is one that's damaged, has a time that doesn't fit `--interval
 - **Each interval is counted once.** A unit's readings are stepped in order from the report's resume point. Each report that's saved, partway or at the end, has the earlier total plus the aging of just those intervals, however often a step was tried. Its resume point is the first interval that's missing, and other units' entries are unchanged.
 - **Complete means complete.** A run marks a unit complete exactly when its total could be resumed, no bad line was found, the stream isn't a lone row, and every row that was read is in the total. A replay only exits with 0 once every stream that you named is complete and the report has been saved.
 - **Counted readings are one `--interval` apart.** The first isn't counted if the second row is missing or is a bad line.
-- **A total is only resumed with the same interval, constants and counted readings,** as far as their checksums show. Those readings have to be in range, and so does the row after each of their filled gaps. If all of that holds, or nothing has been counted yet, the total is resumed. Otherwise it's kept as it was.
+- **A total is only resumed with the same interval, constants and counted readings,** as far as their checksums show. Readings with equal values, such as -0.0 and 0, have the same checksum. The counted readings have to be in range, and so does the row after each of their filled gaps. If all of that holds, or nothing has been counted yet, the total is resumed. Otherwise it's kept as it was.
 - **No recorded load or ambient is clamped.** The library is given the numbers in their cells. A load outside the unit's range, or an ambient outside -60 to 60 °C, is never stepped or counted, and one that's in range is never rejected. If the total could be resumed, each such value that was read is rejected with its own line and interval.
 - **Filling never changes or drops a recorded reading.** Apart from the filled ones, a stream's readings are its rows, in order from the first and with none skipped.
 - **A filled load or ambient is never beyond the two recorded ones around it.** If those are from -1,000 to 1,000, it's within 1e-11 of its place on the straight line.
@@ -109,10 +109,10 @@ Here a *bad line* is one that's damaged, has a time that doesn't fit `--interval
 
 **Where the proofs stop.** These parts of the rules above are only tested:
 - **Reading a stream:** splitting the file into rows and cells, telling a good line from a bad one, and reading every row up to the first bad line or the file's end. So are finding the times of the rows from that line on, which of them a message names, and filling every gap that may be filled.
-- **The library:** that it gives the range that's in the constants file, and that a crashed load or step is tried again, with the same constants and the same answer. The proofs let any step fail, which stops its stream.
+- **The library:** that it only loads an ordinary file, that it gives the range that's in the constants file, and that a crashed load or step is tried again, with the same constants and the same answer. The proofs let any step fail, which stops its stream.
 - **Messages:** that a rejection or a `filled` line is printed as it should be. The proofs only cover which values and gaps get one. They leave out the rejections for a unit that can't be resumed.
 - **From one run to the next:** that a saved report reads back with the same values, that it survives a kill or a power cut, and that two runs can't use it at once.
-- **Checksums:** that a change alters one. They have 32 bits, so they catch accidents and not forgery.
+- **Checksums:** that a change alters one, that equal constants have the same one, and that an earlier build's are still recognized. They have 32 bits, so they catch accidents and not forgery.
 - **`--forget`:** that a replayed unit's entry equals a new report's in every detail.
 - **`--show`:** the printed rows, which units get them, whether an interval is over, which day it starts on, and that days and spells are made from the right unit's intervals. So is that the rows are the same after any runs, kills and crashes, and that the report is the same in every byte without `--show`.
 

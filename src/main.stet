@@ -150,6 +150,19 @@ fn check_forgettable(names: [Text], report: Report, jobs: [Job]) {
   fail Failure { exit_code: 2, message }
 }
 
+// The library opens the constants in a process of its own. That's only given a path as text, and
+// has none of this one's descriptors, such as /dev/stdin. So a file that it can't find may still be
+// there.
+fn explain_no_file(constants: cli.File) -> Text {
+  found = io.stat(constants.path()) catch e { return "{e.reason}" }
+  if found is none { return "No such file or directory" }
+  if found?.kind == :file and constants.setting().exact_bytes().utf8() is none {
+    return "its path isn't UTF-8, so the library can't open it. Rename it, or give a link to it"
+  }
+
+  "the constants must be an ordinary file, and not a pipe, a device or standard input"
+}
+
 // Returns whether every stream was replayed to its end, and got any rows that were asked for.
 fn run_all(options: Options) -> Bool {
   claim before run.run_jobs(_, units, jobs, store, _) {
@@ -199,6 +212,7 @@ fn run_all(options: Options) -> Bool {
     problem = match e {
       glue.LibraryError(mistake) => mistake.message
       replay.Halt(halt) => stop.explain(halt)
+      thermal.NoFile(_) => explain_no_file(options.constants)
     }
 
     fail Failure { exit_code: 2, message: "{options.constants.text()}: {problem}" }

@@ -1,9 +1,11 @@
 // The C side of thermal.stet.
 // files: thm
 // cc: -Ithm thm/load.c thm/step.c -lm -pthread
+#include <errno.h>
 #include <pthread.h>
 #include <stdlib.h>
 #include <string.h>
+#include <sys/stat.h>
 
 #include "stet.h"
 #include "thm.h"
@@ -27,10 +29,23 @@ static void thermal_free_Model(Model *self) {
   free(self);
 }
 
+static const char no_file[] = "there's no ordinary file of constants";
+
+// The library would wait on a pipe, and couldn't read it again after a crash. It has its own words
+// for a folder, and for a path that it can't follow.
+static int lacks_file(const char *path) {
+  struct stat found;
+  if (stat(path, &found) != 0) return errno == ENOENT || errno == ENAMETOOLONG;
+  return !S_ISREG(found.st_mode) && !S_ISDIR(found.st_mode);
+}
+
 // Returns NULL if the file can't be loaded, and then the next call tries again.
 static const thm_model *loaded_model(Model *self, thm_error *error) {
   pthread_mutex_lock(&loading);
-  if (!self->loaded) self->loaded = thm_load(self->path, error);
+  if (!self->loaded) {
+    if (lacks_file(self->path)) *error = (thm_error){.message = no_file};
+    else self->loaded = thm_load(self->path, error);
+  }
   const thm_model *model = self->loaded;
   pthread_mutex_unlock(&loading);
   return model;
@@ -50,6 +65,7 @@ static StetOutcome thermal_Model_load(Model *self, TextList names,
                                       StetOutcome ok(TextUnitMap result)) {
   thm_error error;
   const thm_model *model = loaded_model(self, &error);
+  if (!model && error.message == no_file) return fail_with_NoFile((NoFile){0});
   if (!model) return fail_to_load(error);
 
   TextUnitMap found = {0};

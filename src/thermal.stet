@@ -28,6 +28,9 @@ pub data Temperatures { top_oil: Celsius, hot_spot: Celsius }
 // The model was rebuilt from a file that no longer has the constants that the Unit was found with.
 pub data ConstantsChanged {}
 
+// The library's process finds nothing at the path, or a pipe or a device.
+pub data NoFile {}
+
 pub port Thermal {
   // Only notes where the file is, and runs none of the library. `reopen` needs a Model to be made
   // by main's own task, which can't catch a crash. The next call loads it, as it does after a
@@ -35,7 +38,7 @@ pub port Thermal {
   Model.open(constants: grants.Readable) readonly -> Model
 
   // Loads the file, and returns each of these units that it declares.
-  Model.load(self, names: [Text]) readonly -> Map<Text, Unit> fails glue.LibraryError
+  Model.load(self, names: [Text]) readonly -> Map<Text, Unit> fails glue.LibraryError | NoFile
 
   // Returns the temperatures at the end of an interval. With no `start`, the unit has already
   // settled at this load and ambient. The library keeps nothing from one step to the next.

@@ -73,7 +73,8 @@ for opened in (filled_pipe, lambda: os.open("file", os.O_RDONLY)):
 # A file is still ordinary if it's also the standard input.
 check("file", None, stdin=os.open("file", os.O_RDONLY))
 
-for name, reason in [("Sév".encode(), None), ("Sév".encode("latin-1"), "its path isn't UTF-8")]:
+NOT_UTF8 = "its path isn't UTF-8"
+for name, reason in [("Sév".encode(), None), (b"S\xe9v", NOT_UTF8), (b"\xe9" * 200, NOT_UTF8)]:
     os.mkdir(name)
     for path in (name + b"/file", name + b".txt"):
         os.link("file", path)
