@@ -238,6 +238,10 @@ fn replay_stream(
     or fails Stopped(stopped) and rejects_each_bad_value(stopped)
   claim not fails io.Error(_) or Store.save failed _
   claim if not fails io.Error(_) { succeeds == has_whole_stream(entry.tally) }
+  claim if succeeds {
+    last read_stream(_) returned recorded
+      and every reading in recorded.readings { -60.0 <= reading.ambient <= 60.0 }
+  }
 
   unit = find_unit(units, job.unit_name)
   recorded = read_stream(job)
@@ -264,6 +268,7 @@ fn replay_stream(
   }
 
   countable = gaps.countable(unit, readings)
+  prove every at in 0..countable { is_in_range(unit, readings[at]) }
   while entry.tally.counted() < countable {
     invariant has_grown(old entry.tally, entry.tally)
     invariant keeps_others(old store.report, store.report, job.unit_name)
@@ -271,12 +276,12 @@ fn replay_stream(
     invariant has_own_peak(old entry.tally, entry.tally)
     invariant has_told_all(entry.tally)
     invariant entry.tally.resume_at <= countable + 1
-    invariant every at in 0..entry.tally.resume_at - 1 { is_in_range(unit, readings[at]) }
 
     counted = entry.tally.counted()
     end = counted + min(countable - counted, store.intervals_until_save())
     spec earlier = entry.tally
     replay.replay(model, unit, job.interval, readings[..end], edit entry.tally) catch halt {
+      prove has_told(counted) and counted <= entry.tally.resume_at - 1
       prove has_own_peak(earlier, entry.tally)
       prove has_own_peak(old entry.tally, entry.tally)
       gaps.log_filled(job.label, readings, counted, entry.tally.counted())
