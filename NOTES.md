@@ -49,7 +49,7 @@ None.
 - A run needs a stream or a `--forget`. With no stream, it still needs a good constants file.
 - A report is damaged if any value in it has changed since it was saved, which its checksum shows. Its spacing may change. A report from before there were checksums is taken on trust, and gets one when it's next saved.
 - A device, or a descriptor's name such as /dev/fd/3, is refused as constants like a pipe, even if the descriptor is open on an ordinary file. A link whose own path is UTF-8 may lead to a file whose path isn't.
-- Constants that aren't an ordinary file, a mistake anywhere in them, a first load that crashes on all three tries, a `--fill-gaps` that isn't a whole number from 0 to 100, a damaged report, another run in the same report folder, or a `--forget` of a unit with neither an entry nor a stream ends the run with 2, before it forgets or counts anything.
+- A constants file that isn't an ordinary one or has a mistake anywhere, a first load that crashes on all three tries, a `--fill-gaps` that isn't a whole number from 0 to 100, a damaged report, another run in the same report folder, or a `--forget` of a unit with neither an entry nor a stream ends the run with 2, before it forgets or counts anything.
 - `--show` steps each unit's counted intervals again, once the report has been saved, from the readings that the run has already read. A unit gets no rows if one of those steps fails, or if their aging doesn't add up exactly to its total. Its entry stays as it was saved, even if that says complete.
 - Nor does a unit get rows if one of its intervals starts outside the years 0 to 9999 in `--zone`.
 - The header is printed even if there are no rows.

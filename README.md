@@ -64,8 +64,8 @@ An interval is *over* if its hot spot, as printed, is above `--hot-spot-limit` (
     MILL,2026-07-14T15:00:00+00:00,,3.000,4.527008706,81.5,115.9
 
 ## Files
-- **The constants file** has a line for each unit, as in [example/constants.txt](example/constants.txt). Temperatures are in °C, time constants are in minutes, and a load is a multiple of the rated load. It has to be an ordinary file, or a link to one, since it's read again after a crash. A pipe or standard input is refused, and so is a path that isn't UTF-8.
-- **A stream** is a file named UNIT.csv, with the columns `time`, `load` and `ambient`. Apart from gaps, its readings are one `--interval` apart, which is 15m by default. A stream with just one row counts nothing and is stopped, since it takes a second to show that `--interval` is right. Intervals are numbered from 1. An ambient has to be from -60 to 60 °C, both ends allowed, or it's rejected like a load that's out of range. A wrong value within the range can't be told from weather, and is counted. Every row has to end with a line break, so that one that's still being written isn't counted. A row is one line, and so is the header. A quoted cell may hold commas and doubled quotes, but a cell can't hold a line break, so a line that doesn't close its own quotes is damaged.
+- **The constants file** has a line for each unit, as in [example/constants.txt](example/constants.txt). Temperatures are in °C, time constants are in minutes, and a load is a multiple of the rated load. The file is read again after a crash, so it has to be an ordinary file, or a link to one. A pipe or standard input is refused, and so is a path that isn't UTF-8.
+- **A stream** is a file named UNIT.csv, with the columns `time`, `load` and `ambient`. Apart from gaps, its readings are one `--interval` apart, which is 15m by default. A stream with just one row counts nothing and is stopped, since only a second reading can show that `--interval` is right. Intervals are numbered from 1. An ambient has to be from -60 to 60 °C, both ends allowed, or it's rejected like a load that's out of range. A wrong value within the range can't be told from weather, and is counted. Every row has to end with a line break, so that one that's still being written isn't counted. A row is one line, and so is the header. A quoted cell may hold commas and doubled quotes, but a cell can't hold a line break, so a line that doesn't close its own quotes is damaged.
 - **report.json,** in the report folder, has each unit's status, resume point (`resume_at`), aging and hottest interval. Aging is in hours of life at a hot spot of 110 °C. The file is saved every 100,000 intervals (`--save-every`), and at the end. Don't edit it: it has a checksum, and a run refuses a report in which a value has changed.
 
 The C library is in thm/, and follows the exponential model of IEEE C57.91. src/replay.stet is where intervals are stepped and counted, and src/run.stet has the claims that follow a total from one saved report to the next. src/history.stet steps them again for `--show`, src/gaps.stet fills gaps, and src/late_rows.stet finds the rows that keep one from being filled. [NOTES.md](NOTES.md) has the finer rules.

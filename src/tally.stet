@@ -99,6 +99,7 @@ spec fn old_checksum_of(readings: [Reading]) -> u32 {
   with_bits(old_checksum_of(readings[..readings.size - 1]), last)
 }
 
+// As `matches`, but the checksum may be an earlier build's.
 pub spec fn Tally.is_of(self, readings: [Reading]) -> Bool {
   @matches(readings)
     or @resume_at - 1 <= readings.size
