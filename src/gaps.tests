@@ -1,16 +1,8 @@
 import csv
 import server/scenarios { CommandResult, check_concurrent, read_file, run_command, write_file }
-import ./local_time { test_time }
 import ./main { options, row, saved_report, saved_units, thermal, with_tool }
 import ./stream
-
-// Returns a stream's text. Each row has its minutes after midnight, its load and its ambient.
-pub fn timed_text(rows: [(Int, F64, F64)]) -> Text {
-  start = test_time("2026-07-14T00:00:00Z")
-  var text = "time,load,ambient\n"
-  for (minutes, load, ambient) in rows { text.add("{start + 1m * minutes},{load},{ambient}\n") }
-  text
-}
+import ./testing/streams { stream_text, test_time, timed_text }
 
 fn parsed(minutes: [Int], max_missing: MaxMissing) -> stream.Stream {
   stream.parse(timed_text(minutes.map(minute => (minute, 1.0, 30.0))), 15m, max_missing)
@@ -281,7 +273,7 @@ test "other faults still stop their streams, at the file's own lines" with scena
     ]))
     write_file("B.csv", timed_text([0, 15, 15, 30].map(minute => (minute, 1.0, 30.0))))
     write_file("C.csv", timed_text([0, 60, 120].map(minute => (minute, 1.0, 30.0))))
-    write_file("D.csv", stream.stream_text([0.5, 0.75, 7.0, 1.0]).replace(",7,", ",,"))
+    write_file("D.csv", stream_text([0.5, 0.75, 7.0, 1.0]).replace(",7,", ",,"))
     expect filling("--fill-gaps 4 A.csv B.csv C.csv D.csv") == CommandResult {
       exit_code: 1,
       stdout: """
@@ -385,7 +377,7 @@ test "a total with a filled gap is only resumed with the same readings there" wi
     ),
     (
       "--fill-gaps 1",
-      stream.stream_text([1.0, 1.0, 1.1, 1.0]),
+      stream_text([1.0, 1.0, 1.1, 1.0]),
       "the report's total is from other readings",
     ),
   )
@@ -399,7 +391,7 @@ test "a total with a filled gap is only resumed with the same readings there" wi
 
     write_file("T1.csv", gapped)
     expect thermal("--fill-gaps 1 T1.csv") == first
-    write_file("T1.csv", stream.stream_text([1.0, 1.0, 1.0, 1.0]))
+    write_file("T1.csv", stream_text([1.0, 1.0, 1.0, 1.0]))
     expect thermal("T1.csv") == CommandResult { stdout: first.stdout }
   })
 }

@@ -1,10 +1,8 @@
 import sim
 import ./aging
 import ./replay { FaultList, Faults, FaultyLibrary, replayed }
-import ./stream { test_readings }
+import ./testing/streams { Percent, loads_of, test_readings }
 import ./thermal { Thermal, test_model, test_unit }
-
-type Percent = Int where 0 <= it <= 200
 
 fn retraced(readings: [Reading], saved: Tally) -> List<Step> {
   retrace(test_model(), test_unit("T1"), 15m, readings, saved)
@@ -14,7 +12,7 @@ test "each counted interval is retraced as it was counted, and no later one is" 
   percents: List<Percent>,
   cut: u8,
 ) {
-  readings = test_readings(percents.map(percent => F64(percent) / 100.0))
+  readings = test_readings(loads_of(percents))
   saved = replayed(readings.first_items(cut))
   steps = retraced(readings, saved)
   expect steps.map(step => step.reading) == readings.first_items(cut)

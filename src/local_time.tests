@@ -1,8 +1,7 @@
 import tzdata
+import ./testing/streams { test_time }
 
 pub fn test_zone(name: Str) -> Zone { tzdata.load(name) else panic("that's a zone") }
-
-pub fn test_time(written: Str) -> Moment { time.parse(written) else panic("that's a time") }
 
 test "a time is written with the offset that its zone had then" {
   (name, moment, expected) = each(

@@ -5,9 +5,8 @@ import server/scenarios {
   CommandResult, check_concurrent, read_file, run_command, start_command, write_file,
 }
 import ./aging
-import ./gaps { timed_text }
 import ./report
-import ./stream { stream_text, test_readings, weather_text }
+import ./testing/streams { Percent, loads_of, stream_text, test_readings, timed_text, weather_text }
 
 pub const options = "--constants testdata/constants.txt --report out"
 pub const needs_second = "interval 1: it needs a second reading, to show that --interval is right"
@@ -224,10 +223,7 @@ test "a damaged line stops its stream there" with scenarios {
 
 test "the interval sets how long each reading lasts" with scenarios {
   with_tool(() => {
-    write_file(
-      "T1.csv",
-      "time,load,ambient\n2026-07-14T00:00:00Z,1,30\n2026-07-14T02:00:00Z,1,30\n",
-    )
+    write_file("T1.csv", stream_text([1.0, 1.0], minutes_apart: 120))
     expect row(thermal("--interval 2h T1.csv"), "T1") == "complete 3 4.000"
   })
 }
@@ -269,7 +265,7 @@ test "a lone row counts nothing, so its stream goes on at the right interval" wi
       stderr: "thermal: A.csv: line 2, {needs_second}\n",
     }
 
-    write_file("A.csv", timed_text([(0, 1.0, 30.0), (60, 1.0, 30.0)]))
+    write_file("A.csv", stream_text([1.0, 1.0], minutes_apart: 60))
     expect twins("--interval 1h A.csv") == CommandResult {
       stdout: """
         unit  status    resume at  aging (h)  hottest interval          load  top oil  hot spot
@@ -382,14 +378,12 @@ test "the report has the total, the resume point and why a stream stopped" with 
   })
 }
 
-type Percent = Int where 0 <= it <= 200
-
 test "a stream that's mended or has grown ends as if it had been replayed at once" (
   percents: List<Percent>,
   cut: u8,
   is_rejected: Bool,
 ) with scenarios {
-  loads = percents.map(percent => F64(percent) / 100.0)
+  loads = loads_of(percents)
   var first_loads = copy loads[..Int(cut) % (loads.size + 1)]
   if is_rejected { first_loads += [7.0, 1.0] }
   with_tool(() => {
@@ -674,16 +668,7 @@ test "a corrected unit is started over, and a mistyped one is removed" with scen
     expect twins("--forget AA") == CommandResult { stdout: header + b + a }
     expect saved_units("out").keys() == ["B", "A"]
 
-    write_file(
-      "B.csv",
-      """
-        time,load,ambient
-        2026-07-14T00:00:00Z,1.2,35
-        2026-07-14T01:00:00Z,1.3,36
-        2026-07-14T02:00:00Z,1.1,34
-
-        """,
-    )
+    write_file("B.csv", weather_text([(1.2, 35.0), (1.3, 36.0), (1.1, 34.0)], minutes_apart: 60))
     expect twins("--forget B --interval 1h B.csv")
       == CommandResult { stdout: header + hourly_b + a }
   })

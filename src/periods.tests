@@ -1,5 +1,6 @@
-import ./local_time { test_time, test_zone }
+import ./local_time { test_zone }
 import ./stream { Reading }
+import ./testing/streams { test_time }
 
 const usual = Limits { hot_spot: 120.0, top_oil: 105.0 }
 

@@ -1,8 +1,6 @@
 import sim
-import ./stream { test_readings, weather_text }
+import ./testing/streams { Percent, loads_of, test_readings, weather_text }
 import ./thermal { test_model, test_unit }
-
-type Percent = Int where 0 <= it <= 200
 
 pub fn replayed(readings: [Reading], unit_name: Str = "T1") -> Tally {
   var tally = Tally.new()
@@ -31,14 +29,14 @@ test "a day at rated load and 30 degrees uses a day of life" {
 }
 
 test "the total matches a plain model" (percents: List<Percent>) {
-  loads = percents.map(percent => F64(percent) / 100.0)
+  loads = loads_of(percents)
   total = F64(replayed(test_readings(loads)).aging_hours.units) / 1e9
   expected = plain_aging(loads)
   expect (total - expected).abs() <= 1e-9 * (F64(loads.size) + expected)
 }
 
 test "stopping anywhere and going on gives the same tally" (percents: List<Percent>, cut: u8) {
-  readings = test_readings(percents.map(percent => F64(percent) / 100.0))
+  readings = test_readings(loads_of(percents))
   var tally = replayed(readings.first_items(cut))
   for _ in 0..2 {
     replay(test_model(), test_unit("T1"), 15m, readings, edit tally)
@@ -132,7 +130,7 @@ fn replayed_with(faults: [Fault], readings: [Reading]) -> (Tally, Halt?) {
 type Crashes = Int where 0 <= it < max_tries
 
 test "crashes change nothing in the tally" (steps: List<(Percent, Crashes, Bool)>) {
-  readings = test_readings(steps.map(step => F64(step.0) / 100.0))
+  readings = test_readings(loads_of(steps.map(step => step.0)))
   var faults = List<Fault>()
   for (_, crashes, is_late) in steps {
     faults.grow_by(crashes, if is_late { :crashes_after_stepping } else { :crashes_first })

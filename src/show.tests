@@ -8,8 +8,7 @@ import ./main {
   with_tool,
 }
 import ./aging { Hours }
-import ./local_time { test_time }
-import ./stream { stream_text, weather_text }
+import ./testing/streams { stream_text, weather_text }
 
 fn shown(arguments: Str) -> CommandResult {
   run_command("--constants testdata/shown.txt --report out {arguments}")
@@ -119,10 +118,7 @@ test "a unit whose rows wouldn't add up to its total gets none, and keeps its to
 
 test "a unit with a time that can't be written in the zone gets no rows" with scenarios {
   with_tool(() => {
-    write_file(
-      "T1.csv",
-      "time,load,ambient\n9999-12-31T14:45:00Z,1,30\n9999-12-31T15:00:00Z,1,30\n",
-    )
+    write_file("T1.csv", stream_text([1.0, 1.0], start: "9999-12-31T14:45:00Z"))
     expect thermal("--show intervals T1.csv").exit_code == 0
     expect thermal("--show intervals --zone Asia/Tokyo T1.csv") == CommandResult {
       exit_code: 1,
@@ -182,7 +178,7 @@ test "a reader that goes away doesn't cost the report" with scenarios {
 
 // Hourly streams for H and O, across the night when California's clocks go back.
 fn write_autumn_streams() {
-  write_hourly("H.csv", [
+  h = [
     (1.0, 30.0),
     (1.25, 30.0),
     (1.3, 29.0),
@@ -211,15 +207,11 @@ fn write_autumn_streams() {
     (1.1, 30.0),
     (1.3, 30.0),
     (1.3, 30.0),
-  ])
-  write_hourly("O.csv", [(1.0, 38.0), (1.1, 40.0), (1.1, 40.0), (0.8, 36.0), (0.7, 34.0)])
-}
-
-fn write_hourly(path: Str, rows: [(F64, F64)]) {
-  start = test_time("2026-11-01T05:00:00Z")
-  var text = "time,load,ambient\n"
-  for index, (load, ambient) in rows { text.add("{start + 1h * index},{load},{ambient}\n") }
-  write_file(path, text)
+  ]
+  o = [(1.0, 38.0), (1.1, 40.0), (1.1, 40.0), (0.8, 36.0), (0.7, 34.0)]
+  start = "2026-11-01T05:00:00Z"
+  write_file("H.csv", weather_text(h, minutes_apart: 60, start: start))
+  write_file("O.csv", weather_text(o, minutes_apart: 60, start: start))
 }
 
 test "days are those of the zone, and one has 25 hours" with scenarios {
@@ -410,16 +402,13 @@ test "days and spells agree with the intervals, wherever a run was resumed" (
   zones = tzdata.names()
   zone = zones[Int(zone_number) % zones.size]
   settings = "--interval {hours_each}h --zone {zone} T1.csv"
-  start = test_time("2026-10-31T20:00:00Z")
-  lines = List.filled_by(
-    load_tenths.size,
-    at => "{start + 1h * hours_each * at},{tenths(load_tenths[at])},30\n",
-  )
+  start = "2026-10-31T20:00:00Z"
+  loads = load_tenths.map(count => F64(count) / 10.0)
   with_tool(() => {
-    write_file("T1.csv", "time,load,ambient\n" + lines.first_items(cut).join(""))
+    write_file("T1.csv", stream_text(loads.first_items(cut), 60 * hours_each, start))
     _ = thermal(settings)
-    write_file("T1.csv", "time,load,ambient\n" + lines.join(""))
-    is_lone = lines.size == 1
+    write_file("T1.csv", stream_text(loads, 60 * hours_each, start))
+    is_lone = loads.size == 1
     ending = if is_lone {
       CommandResult { exit_code: 1, stderr: "thermal: T1.csv: line 2, {needs_second}\n" }
     } else {
@@ -430,9 +419,9 @@ test "days and spells agree with the intervals, wherever a run was resumed" (
 
     // Each limit is some row's own temperature, so that there are ties.
     unmarked = plain_rows(printed, 0, 0)
-    expect unmarked.size == if is_lone { 0 } else { lines.size }
-    oil_limit = unmarked.get(Int(oil_row) % (lines.size + 1))?.top_oil else 1050
-    hot_spot_limit = unmarked.get(Int(hot_spot_row) % (lines.size + 1))?.hot_spot else 1200
+    expect unmarked.size == if is_lone { 0 } else { loads.size }
+    oil_limit = unmarked.get(Int(oil_row) % (loads.size + 1))?.top_oil else 1050
+    hot_spot_limit = unmarked.get(Int(hot_spot_row) % (loads.size + 1))?.hot_spot else 1200
     limits = "--top-oil-limit {tenths(oil_limit)} --hot-spot-limit {tenths(hot_spot_limit)}"
 
     rows = plain_rows(printed, oil_limit, hot_spot_limit)

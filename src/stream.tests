@@ -1,17 +1,6 @@
+import ./testing/streams { stream_text, test_readings }
+
 const first_rows = "time,load,ambient\n2026-07-13T23:45:00Z,1,30\n2026-07-14T00:00:00Z,0.8,31.5\n"
-
-// Returns a stream's text, with a load and an ambient every 15 minutes.
-pub fn weather_text(rows: [(F64, F64)]) -> Text {
-  start = time.parse("2026-07-14T00:00:00Z") else panic("that's a time")
-  var text = "time,load,ambient\n"
-  for index, (load, ambient) in rows { text.add("{start + 15m * index},{load},{ambient}\n") }
-  text
-}
-
-// The same, at an ambient of 30.
-pub fn stream_text(loads: [F64]) -> Text { weather_text(loads.map(load => (load, 30.0))) }
-
-pub fn test_readings(loads: [F64]) -> List<Reading> { parse(stream_text(loads), 15m).readings }
 
 test "each load is read exactly as it was written" (loads: List<F64>) {
   stream = parse(stream_text(loads), 15m)

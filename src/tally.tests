@@ -1,4 +1,4 @@
-import ./stream { test_readings }
+import ./testing/streams { test_readings }
 import ./thermal { Celsius }
 
 fn tally_of(readings: [Reading], hot_spots: [Celsius]) -> Tally {
