@@ -1,7 +1,7 @@
 import csv
-import server/scenarios { CommandResult, check_concurrent, read_file, run_command, write_file }
-import ./main { options, row, saved_report, saved_units, thermal, with_tool }
+import server/scenarios { CommandResult, read_file, write_file }
 import ./stream
+import ./testing/commands { check_runs_at_once, row, saved_report, saved_units, thermal, with_tool }
 import ./testing/streams { stream_text, test_time, timed_text }
 
 fn parsed(minutes: [Int], max_missing: MaxMissing) -> stream.Stream {
@@ -183,10 +183,6 @@ test "whatever rows come later, a gap is filled exactly when none has a time in 
 
 // The rest of this file runs the real main on a simulated machine, as main.tests does.
 
-fn filling(arguments: Str) -> CommandResult {
-  run_command("--constants testdata/gaps.txt --report out {arguments}")
-}
-
 test "a run fills each short gap and says so, and so does one that resumes its total"
     with scenarios {
   stderr = """
@@ -202,7 +198,7 @@ test "a run fills each short gap and says so, and so does one that resumes its t
       (75, 1.25, 34.0),
       (90, 0.75, 33.0),
     ]))
-    expect filling("--fill-gaps 1 A.csv") == CommandResult {
+    expect thermal("--fill-gaps 1 A.csv") == CommandResult {
       stdout: """
         unit  status    resume at  aging (h)  hottest interval          load  top oil  hot spot
         A     complete          8      9.399  2026-07-14T00:45:00.000Z   1.5     90.3     137.5
@@ -211,7 +207,7 @@ test "a run fills each short gap and says so, and so does one that resumes its t
       stderr,
     }
 
-    expect filling("--fill-gaps 100 --show intervals A.csv") == CommandResult {
+    expect thermal("--fill-gaps 100 --show intervals A.csv") == CommandResult {
       stdout: """
         unit,interval,time,load,ambient,top_oil,hot_spot,aging_hours
         A,1,2026-07-14T00:00:00+00:00,1,30,85.0,110.0,0.250000000
@@ -236,7 +232,7 @@ test "a unit that stopped at a gap goes on once --fill-gaps is large enough" wit
       (75, 0.5, 36.0),
       (90, 0.5, 36.0),
     ]))
-    expect filling("{each("", "--fill-gaps 0", "--fill-gaps 2")} A.csv") == CommandResult {
+    expect thermal("{each("", "--fill-gaps 0", "--fill-gaps 2")} A.csv") == CommandResult {
       exit_code: 1,
       stdout: """
         unit  status   resume at  aging (h)  hottest interval          load  top oil  hot spot
@@ -246,7 +242,7 @@ test "a unit that stopped at a gap goes on once --fill-gaps is large enough" wit
       stderr: "thermal: A.csv: line 4, interval 3: expected the reading for 2026-07-14T00:30:00.000Z, 900s after the one before\n",
     }
 
-    expect filling("--fill-gaps 3 --show intervals A.csv") == CommandResult {
+    expect thermal("--fill-gaps 3 --show intervals A.csv") == CommandResult {
       stdout: """
         unit,interval,time,load,ambient,top_oil,hot_spot,aging_hours
         A,1,2026-07-14T00:00:00+00:00,1.25,31,105.5,141.2,4.769814744
@@ -274,7 +270,7 @@ test "other faults still stop their streams, at the file's own lines" with scena
     write_file("B.csv", timed_text([0, 15, 15, 30].map(minute => (minute, 1.0, 30.0))))
     write_file("C.csv", timed_text([0, 60, 120].map(minute => (minute, 1.0, 30.0))))
     write_file("D.csv", stream_text([0.5, 0.75, 7.0, 1.0]).replace(",7,", ",,"))
-    expect filling("--fill-gaps 4 A.csv B.csv C.csv D.csv") == CommandResult {
+    expect thermal("--fill-gaps 4 A.csv B.csv C.csv D.csv") == CommandResult {
       exit_code: 1,
       stdout: """
         unit  status   resume at  aging (h)  hottest interval          load  top oil  hot spot
@@ -307,29 +303,29 @@ test "filled intervals are in their days, and a run that leaves their unit alone
       (29, 0.25, 22.0),
     ]
     write_file(
-      "B.csv",
+      "R.csv",
       timed_text(hourly.map(((hour, load, ambient)) => (hour * 60, load, ambient))),
     )
-    expect filling("--interval 1h --fill-gaps 3 --show days B.csv") == CommandResult {
+    expect thermal("--interval 1h --fill-gaps 3 --show days R.csv") == CommandResult {
       stdout: """
         unit,day,hours,hours_over,aging_hours,life_percent,max_top_oil,max_hot_spot
-        B,2026-07-14,3.000,2.000,74.641618091,0.041468,106.3,150.9
-        B,2026-07-15,6.000,3.000,111.929812445,0.062183,110.7,151.5
+        R,2026-07-14,3.000,2.000,74.641618091,0.041468,106.3,150.9
+        R,2026-07-15,6.000,3.000,111.929812445,0.062183,110.7,151.5
 
         """,
       stderr: """
-        thermal: B.csv: line 4, interval 3: filled 3 missing readings before this line
-        thermal: B.csv: line 6, interval 8: filled 1 missing reading before this line
+        thermal: R.csv: line 4, interval 3: filled 3 missing readings before this line
+        thermal: R.csv: line 6, interval 8: filled 1 missing reading before this line
 
         """,
     }
 
     write_file("A.csv", timed_text([0, 60, 180].map(minute => (minute, 1.0, 30.0))))
-    expect filling("--interval 1h A.csv") == CommandResult {
+    expect thermal("--interval 1h A.csv") == CommandResult {
       exit_code: 1,
       stdout: """
         unit  status    resume at  aging (h)  hottest interval            load  top oil  hot spot
-        B     complete         10    186.571  2026-07-15T00:00:00.000Z  -1.375    109.9     151.5
+        R     complete         10    186.571  2026-07-15T00:00:00.000Z  -1.375    109.9     151.5
         A     stopped           3      2.000  2026-07-14T00:00:00.000Z       1     85.0     110.0
 
         """,
@@ -436,13 +432,13 @@ test "past a rejected row, recorded values are listed across gaps, and filled on
 test "a range may not be narrowed past the end of a gap that was counted" with scenarios {
   with_tool(() => {
     write_file("T2.csv", timed_text([(0, 1.0, 30.0), (15, 1.0, 30.0), (75, 1.9, 30.0)]))
-    _ = run_command("--constants testdata/refitted.txt --report out --fill-gaps 3 T2.csv")
-    earlier = saved_units("out")["T2"].tally
+    _ = thermal("--fill-gaps 3 T2.csv", constants: "refitted")
+    earlier = saved_units()["T2"].tally
     expect thermal("--fill-gaps 3 T2.csv").stderr.lines() == [
       "thermal: T2.csv: can't resume: line 4, interval 3: the gap before this line ends in a reading that's out of range",
       "thermal: T2.csv: line 4, interval 6: the load is outside the unit's range (1.9 isn't in 0.1 to 1.5)",
     ]
-    expect saved_units("out")["T2"].tally == earlier and earlier.resume_at == 7
+    expect saved_units()["T2"].tally == earlier and earlier.resume_at == 7
   })
 }
 
@@ -468,7 +464,7 @@ test "a gap isn't filled if a later row has a time in it, and the mended stream 
       (30, 1.25, 30.0),
     ]
     write_file("E.csv", timed_text(with_blank).replace(",7,", ",,"))
-    expect filling(arguments) == CommandResult {
+    expect thermal(arguments) == CommandResult {
       exit_code: 1,
       stdout: """
         unit  status   resume at  aging (h)  hottest interval          load  top oil  hot spot
@@ -496,7 +492,7 @@ test "a gap isn't filled if a later row has a time in it, and the mended stream 
     write_loads("C", [(0, 0.75), (15, 0.75), (45, 1.25), (60, 1.5), (75, 1.0)])
     write_loads("D", [(0, 0.5), (15, 1.0), (45, 1.5), (60, 1.25), (75, 1.0)])
     write_loads("E", [(0, 0.75), (15, 1.0), (30, 1.25), (45, 1.0), (60, 1.0)])
-    expect filling(arguments) == CommandResult {
+    expect thermal(arguments) == CommandResult {
       stdout: """
         unit  status    resume at  aging (h)  hottest interval          load  top oil  hot spot
         B     complete          6      3.803  2026-07-14T00:30:00.000Z   1.4     89.0     131.5
@@ -519,14 +515,14 @@ test "a total isn't resumed once a row turns up for a gap that it has counted" w
   rows: List<(Int, F64)> = [(0, 0.5), (15, 1.0), (45, 1.5), (60, 1.25), (75, 1.0)]
   with_tool(() => {
     write_loads("D", rows)
-    _ = filling("--fill-gaps 100 D.csv")
-    earlier = saved_units("out")["D"].tally
+    _ = thermal("--fill-gaps 100 D.csv")
+    earlier = saved_units()["D"].tally
     write_loads("D", rows + [(90, 1.0), (30, 1.4)])
-    result = filling("--fill-gaps 100 D.csv")
+    result = thermal("--fill-gaps 100 D.csv")
     expect result.exit_code == 1 and row(result, "D") == "stopped 7 0.686"
     expect result.stderr
       == "thermal: D.csv: can't resume: line 4, interval 3: expected the reading for 2026-07-14T00:30:00.000Z, and can't fill the gap, since line 8 is for 2026-07-14T00:30:00.000Z\n"
-    expect saved_units("out")["D"].tally == earlier
+    expect saved_units()["D"].tally == earlier
   })
 }
 
@@ -566,7 +562,7 @@ test "ditto marks stop a stream at the first, and other quotes still work" with 
         """,
     )
     unclosed = csv.ErrorKind.unclosed_quote.message()
-    expect filling("--fill-gaps 2 A.csv B.csv C.csv") == CommandResult {
+    expect thermal("--fill-gaps 2 A.csv B.csv C.csv") == CommandResult {
       exit_code: 1,
       stdout: """
         unit  status    resume at  aging (h)  hottest interval          load  top oil  hot spot
@@ -596,10 +592,10 @@ test "after a kill, a power loss or a failing disk inside a gap, the next run en
   arguments = "--fill-gaps 2 --save-every 3 T1.csv"
   with_tool(() => {
     write_file("T1.csv", timed_text(two_gaps))
-    at_once = run_command("--constants testdata/constants.txt --report new --fill-gaps 2 T1.csv")
+    at_once = thermal("--fill-gaps 2 T1.csv", folder: "new")
     rough = simulate(() => thermal(arguments))
     if rough.exit_code == 0 { expect rough == at_once }
-    expect thermal(arguments) == at_once and saved_report() == read_file("new/report.json")
+    expect thermal(arguments) == at_once and saved_report() == saved_report("new")
     expect read_file("T1.csv") == timed_text(two_gaps)
   })
 }
@@ -608,6 +604,6 @@ test "a run that fills gaps and another run act as if one ran after the other" w
   second = each("T1.csv", "--fill-gaps 2 T1.csv")
   with_tool(() => {
     write_file("T1.csv", timed_text(two_gaps))
-    check_concurrent("{options} --fill-gaps 2 T1.csv", "{options} {second}", busy: ["another run"])
+    check_runs_at_once("--fill-gaps 2 T1.csv", second)
   })
 }

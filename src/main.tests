@@ -1,30 +1,17 @@
 // These tests run the real main on a simulated machine, with the real library.
 import csv
 import json
-import server/scenarios {
-  CommandResult, check_concurrent, read_file, run_command, start_command, write_file,
-}
+import server/scenarios { CommandResult, start_command, write_file }
 import ./aging
 import ./report
+import ./testing/commands {
+  check_runs_at_once, command_line, needs_second, row, saved_report, saved_units, thermal,
+  with_tool,
+}
+import ./testing/old_reports {
+  report_v1, report_v2, report_with_999, report_with_lone_row, report_with_minus_zero,
+}
 import ./testing/streams { Percent, loads_of, stream_text, test_readings, timed_text, weather_text }
-
-pub const options = "--constants testdata/constants.txt --report out"
-pub const needs_second = "interval 1: it needs a second reading, to show that --interval is right"
-
-// Runs a test's commands on a machine that has streams for two units.
-pub fn with_tool(scene: fn()) {
-  t1 = stream_text([1.0, 1.0, 1.0, 1.0])
-  t2 = stream_text([0.8, 1.4, 1.5, 0.6])
-  scenarios.run(main, autostart: false, files: [("T1.csv", t1), ("wave/T2.csv", t2)], scene)
-}
-
-pub fn thermal(arguments: Str) -> CommandResult { run_command("{options} {arguments}") }
-
-// Returns the status, the resume point and the aging from a unit's row in the summary.
-pub fn row(result: CommandResult, unit: Str) -> Text {
-  line = result.stdout.lines().first_where(line => line.starts_with("{unit} ")) else return "no row"
-  line.words().list()[1..4].join(" ")
-}
 
 test "the summary has each unit's total and its hottest interval, most aged first" with scenarios {
   with_tool(() => {
@@ -75,16 +62,11 @@ test "a stream in Fahrenheit counts nothing" with scenarios {
   })
 }
 
-// Runs on the units A and B, which have the same constants.
-fn twins(arguments: Str) -> CommandResult {
-  run_command("--constants testdata/twins.txt --report out {arguments}")
-}
-
 test "ambients are listed among the loads, and -999 is rejected like any other" with scenarios {
   with_tool(() => {
     write_file("A.csv", weather_text([(1.0, -60.0), (1.2, 60.0), (1.0, 60.1), (9.6, -60.1)]))
     write_file("B.csv", weather_text([(1.0, 30.0), (1.0, -999.0), (1.0, 30.0)]))
-    expect twins("A.csv B.csv") == CommandResult {
+    expect thermal("A.csv B.csv") == CommandResult {
       exit_code: 1,
       stdout: """
         unit  status   resume at  aging (h)  hottest interval          load  top oil  hot spot
@@ -103,22 +85,19 @@ test "ambients are listed among the loads, and -999 is rejected like any other" 
   })
 }
 
-// An earlier build saved this. A's total counts an ambient of 999, and AA is a mistyped name.
-pub const report_with_999: [u8] = embed "../testdata/report-with-999.json"
-
 test "a total that already counts an impossible ambient is kept, and its unit stops"
     with scenarios {
   with_tool(() => {
     write_file("out/report.json", report_with_999)
-    earlier = saved_units("out")["A"]
+    earlier = saved_units()["A"]
     write_file("A.csv", weather_text([(1.0, 30.0), (1.0, 999.0), (1.0, 30.0), (1.0, 86.0)]))
-    result = twins("A.csv")
+    result = thermal("A.csv")
     expect result.exit_code == 1 and row(result, "A") == "stopped 4 298.755"
     expect result.stderr.lines() == [
       "thermal: A.csv: can't resume: line 3, interval 2: the ambient is outside the allowed range (999 isn't in -60 to 60)",
       "thermal: A.csv: line 5, interval 4: the ambient is outside the allowed range (86 isn't in -60 to 60)",
     ]
-    expect saved_units("out")["A"].tally == earlier.tally
+    expect saved_units()["A"].tally == earlier.tally
   })
 }
 
@@ -161,7 +140,7 @@ test "whatever the ambients, each that's out of range is listed, and none is cou
 
     // The total is that of the rows before the first rejection, and it goes on from there.
     good = stream.parse(weather_text(weather[..good_rows]), 15m).readings
-    expect saved_units("out")["T1"].tally == replay.replayed(good)
+    expect saved_units()["T1"].tally == replay.replayed(good)
     write_file("T1.csv", weather_text(weather[..good_rows] + [(1.0, 30.0), (1.0, 30.0)]))
     expect row(thermal("T1.csv"), "T1").starts_with("complete {good_rows + 3} ")
   })
@@ -255,7 +234,7 @@ test "a run with the wrong interval counts nothing, even if the second row is da
 test "a lone row counts nothing, so its stream goes on at the right interval" with scenarios {
   with_tool(() => {
     write_file("A.csv", stream_text([1.0]))
-    expect twins("A.csv") == CommandResult {
+    expect thermal("A.csv") == CommandResult {
       exit_code: 1,
       stdout: """
         unit  status   resume at  aging (h)  hottest interval  load  top oil  hot spot
@@ -266,7 +245,7 @@ test "a lone row counts nothing, so its stream goes on at the right interval" wi
     }
 
     write_file("A.csv", stream_text([1.0, 1.0], minutes_apart: 60))
-    expect twins("--interval 1h A.csv") == CommandResult {
+    expect thermal("--interval 1h A.csv") == CommandResult {
       stdout: """
         unit  status    resume at  aging (h)  hottest interval          load  top oil  hot spot
         A     complete          3      2.000  2026-07-14T00:00:00.000Z     1     85.0     110.0
@@ -276,20 +255,17 @@ test "a lone row counts nothing, so its stream goes on at the right interval" wi
   })
 }
 
-// An earlier build saved this, and called A complete.
-const report_with_lone_row: [u8] = embed "../testdata/report-with-lone-row.json"
-
 test "a total that already counts a lone row is kept, and goes on with the second" with scenarios {
   with_tool(() => {
     write_file("out/report.json", report_with_lone_row)
-    earlier = saved_units("out")["A"].tally
+    earlier = saved_units()["A"].tally
     write_file("A.csv", stream_text([1.0]))
-    result = twins("A.csv")
+    result = thermal("A.csv")
     expect result.exit_code == 1 and result.stderr == "thermal: A.csv: line 2, {needs_second}\n"
-    expect row(result, "A") == "stopped 2 0.250" and saved_units("out")["A"].tally == earlier
+    expect row(result, "A") == "stopped 2 0.250" and saved_units()["A"].tally == earlier
 
     write_file("A.csv", stream_text([1.0, 1.0]))
-    expect row(twins("A.csv"), "A") == "complete 3 0.500"
+    expect row(thermal("A.csv"), "A") == "complete 3 0.500"
   })
 }
 
@@ -298,7 +274,7 @@ test "a lone row that's out of range is rejected, and a stream with no rows is c
   with_tool(() => {
     write_file("A.csv", weather_text([(9.6, 999.0)]))
     write_file("B.csv", stream_text([]))
-    result = twins("A.csv B.csv")
+    result = thermal("A.csv B.csv")
     expect result.stderr.lines() == [
       "thermal: A.csv: line 2, interval 1: the load is outside the unit's range (9.6 isn't in 0 to 1.5)",
       "thermal: A.csv: line 2, interval 1: the ambient is outside the allowed range (999 isn't in -60 to 60)",
@@ -344,7 +320,7 @@ test "a mistake in the command line or the constants ends the run with 2" with s
     expect thermal("").exit_code == 2 and thermal("--interval 0s T1.csv").exit_code == 2
     expect thermal("T1.csv wave/T1.csv")
       == CommandResult { exit_code: 2, stderr: "thermal: there's more than one stream for T1\n" }
-    expect run_command("--constants testdata/duplicate.txt --report out T1.csv") == CommandResult {
+    expect thermal("T1.csv", constants: "duplicate") == CommandResult {
       exit_code: 2,
       stderr: "thermal: testdata/duplicate.txt: line 3: this unit is already declared\n",
     }
@@ -353,16 +329,10 @@ test "a mistake in the command line or the constants ends the run with 2" with s
 
 test "a reader that goes away ends the tool with 141" with scenarios {
   with_tool(() => {
-    process = start_command("{options} T1.csv")
+    process = start_command(command_line("T1.csv"))
     process.close_output()
     expect process.wait_for_exit(1m) == 141
   })
-}
-
-pub fn saved_report() -> Text { read_file("out/report.json") else "no report" }
-
-pub fn saved_units(folder: Str) -> Map<Text, report.Entry> {
-  report.Report.decode(read_file("{folder}/report.json") else "no report").units
 }
 
 test "the report has the total, the resume point and why a stream stopped" with scenarios {
@@ -397,9 +367,9 @@ test "a stream that's mended or has grown ends as if it had been replayed at onc
       write_file("T1.csv", stream_text(loads + [1.0]))
     }
 
-    at_once = run_command("--constants testdata/constants.txt --report new T1.csv")
+    at_once = thermal("T1.csv", folder: "new")
     for _ in 0..2 {
-      expect thermal("T1.csv") == at_once and saved_report() == read_file("new/report.json")
+      expect thermal("T1.csv") == at_once and saved_report() == saved_report("new")
     }
   })
 }
@@ -428,21 +398,18 @@ test "a unit that isn't named keeps its entry" with scenarios {
 
 test "a total isn't continued with other readings, constants or intervals" with scenarios {
   whole = stream_text([1.0, 1.0, 1.0, 1.0])
-  (arguments, text, obstacle) = each(
-    (options, stream_text([1.0, 1.1, 1.0, 1.0, 1.0]), "the report's total is from other readings"),
-    (options, stream_text([1.0, 1.0]), "the report's total is from other readings"),
-    (options, whole.replace(",1,", ",x,"), "line 2, interval 1: the load isn't a number"),
-    ("{options} --interval 5m", whole, "the report's total is from another --interval"),
-    (
-      "--constants testdata/refitted.txt --report out",
-      whole,
-      "the report's total is from other constants",
-    ),
+  is_from = "the report's total is from"
+  (option, constants, text, obstacle) = each(
+    ("", "constants", stream_text([1.0, 1.1, 1.0, 1.0, 1.0]), "{is_from} other readings"),
+    ("", "constants", stream_text([1.0, 1.0]), "{is_from} other readings"),
+    ("", "constants", whole.replace(",1,", ",x,"), "line 2, interval 1: the load isn't a number"),
+    ("--interval 5m", "constants", whole, "{is_from} another --interval"),
+    ("", "refitted", whole, "{is_from} other constants"),
   )
   with_tool(() => {
     first = thermal("T1.csv")
     write_file("T1.csv", text)
-    result = run_command("{arguments} T1.csv")
+    result = thermal("{option} T1.csv", constants)
     expect result.exit_code == 1 and result.stderr == "thermal: T1.csv: can't resume: {obstacle}\n"
     expect row(result, "T1") == "stopped 5 1.000"
 
@@ -464,7 +431,7 @@ test "minus zero is the same reading as zero, and no temperature is printed as i
         """,
     )
     write_file("B.csv", weather_text([(0.0, -14.09), (0.0, -14.09)]))
-    summary = twins("A.csv B.csv").stdout
+    summary = thermal("A.csv B.csv").stdout
     write_file(
       "A.csv",
       """
@@ -475,7 +442,7 @@ test "minus zero is the same reading as zero, and no temperature is printed as i
 
         """,
     )
-    expect twins("--show intervals A.csv B.csv") == CommandResult {
+    expect thermal("--show intervals A.csv B.csv") == CommandResult {
       stdout: """
         unit,interval,time,load,ambient,top_oil,hot_spot,aging_hours
         A,1,2026-07-14T00:00:00+00:00,1,0,55.0,80.0,0.008962363
@@ -496,9 +463,6 @@ test "minus zero is the same reading as zero, and no temperature is printed as i
   })
 }
 
-// An earlier build saved this, from the two streams below. Don't write it again.
-const report_with_minus_zero: [u8] = embed "../testdata/report-with-minus-zero.json"
-
 test "an earlier build's total of minus zeros is resumed, and then they may be rewritten"
     with scenarios {
   signed = """
@@ -513,13 +477,13 @@ test "an earlier build's total of minus zeros is resumed, and then they may be r
   with_tool(() => {
     write_file("A.csv", signed + growth)
     write_file("Z.csv", stream_text([1.0, 1.0]))
-    at_once = run_command("--constants testdata/minus-zero.txt --report new {arguments}")
+    at_once = thermal(arguments, constants: "minus-zero", folder: "new")
     write_file("out/report.json", report_with_minus_zero)
-    expect run_command("--constants testdata/minus-zero.txt --report out {arguments}") == at_once
-    expect at_once.exit_code == 0 and saved_report() == read_file("new/report.json")
+    expect thermal(arguments, constants: "minus-zero") == at_once
+    expect at_once.exit_code == 0 and saved_report() == saved_report("new")
 
     write_file("A.csv", (signed + growth).replace("-0.0", "0"))
-    expect run_command("--constants testdata/minus-zero.txt --report out {arguments}") == at_once
+    expect thermal(arguments, constants: "minus-zero") == at_once
   })
 }
 
@@ -527,7 +491,7 @@ test "a range may be widened, but not narrowed past a load that was counted" wit
   with_tool(() => {
     write_file("T2.csv", stream_text([1.0, 1.8, 1.0]))
     expect row(thermal("T2.csv"), "T2").starts_with("stopped 2")
-    widened = run_command("--constants testdata/refitted.txt --report out T2.csv")
+    widened = thermal("T2.csv", constants: "refitted")
     expect row(widened, "T2").starts_with("complete 4")
     expect thermal("T2.csv").stderr
       .starts_with("thermal: T2.csv: can't resume: line 3, interval 2: the load is outside")
@@ -537,7 +501,7 @@ test "a range may be widened, but not narrowed past a load that was counted" wit
 test "a range that was narrowed rejects every load outside it, counted or not" with scenarios {
   with_tool(() => {
     write_file("T2.csv", stream_text([1.0, 1.8, 1.9]))
-    _ = run_command("--constants testdata/refitted.txt --report out T2.csv")
+    _ = thermal("T2.csv", constants: "refitted")
     write_file("T2.csv", stream_text([1.0, 1.8, 1.9, 1.0, 1.7]))
     outside = "the load is outside the unit's range"
     expect thermal("T2.csv").stderr.lines() == [
@@ -571,43 +535,38 @@ test "a damaged report is refused and left as it is" with scenarios {
   })
 }
 
-// Both were saved by a run on two intervals at rated load. Don't write them again: if a build can't
-// resume them, it can't resume its users' reports.
-pub const report_v1: [u8] = embed "../testdata/report-v1.json"
-pub const report_v2: [u8] = embed "../testdata/report-v2.json"
-
 test "a report that an earlier build saved is resumed" with scenarios {
   earlier = each(report_v1, report_v2)
   with_tool(() => {
-    at_once = run_command("--constants testdata/constants.txt --report new T1.csv")
+    at_once = thermal("T1.csv", folder: "new")
     write_file("out/report.json", earlier)
-    expect thermal("T1.csv") == at_once and saved_report() == read_file("new/report.json")
+    expect thermal("T1.csv") == at_once and saved_report() == saved_report("new")
     expect Thermal.step.calls.size == 4 + 2
   })
 }
 
 test "two runs at once act as if one ran after the other" with scenarios {
   second = each("T1.csv", "wave/T2.csv")
-  with_tool(() => check_concurrent("{options} T1.csv", "{options} {second}", busy: ["another run"]))
+  with_tool(() => check_runs_at_once("T1.csv", second))
 }
 
 test "after a kill, a power loss or a failing disk, the next run reaches the same report"
     with scenarios {
   with_tool(() => {
     streams = "T1.csv wave/T2.csv"
-    at_once = run_command("--constants testdata/constants.txt --report new {streams}")
+    at_once = thermal(streams, folder: "new")
     write_file("T1.csv", stream_text([1.0, 2.5]))
     _ = thermal("T1.csv")
     write_file("T1.csv", stream_text([1.0, 1.0, 1.0, 1.0]))
     exit_code = simulate(() => thermal("--save-every 2 {streams}").exit_code)
-    if exit_code == 0 { expect saved_report() == read_file("new/report.json") }
+    if exit_code == 0 { expect saved_report() == saved_report("new") }
 
     // Each of T1's intervals is a quarter of an hour at the normal rate.
-    saved = report.Report.decode(saved_report()).units["T1"]
+    saved = saved_units()["T1"]
     expect saved.tally.counted() >= 1
       and saved.tally.aging_hours == aging.Hours.units(250_000_000) * saved.tally.counted()
 
-    expect thermal(streams) == at_once and saved_report() == read_file("new/report.json")
+    expect thermal(streams) == at_once and saved_report() == saved_report("new")
   })
 }
 
@@ -657,58 +616,58 @@ test "a corrected unit is started over, and a mistyped one is removed" with scen
   with_tool(() => {
     write_file("out/report.json", report_with_999)
     write_file("A.csv", stream_text([1.0, 1.0, 1.0]))
-    expect twins("A.csv").stderr.contains("the report's total is from other readings")
-    expect twins("--forget A A.csv") == CommandResult { stdout: header + b + a + aa }
+    expect thermal("A.csv").stderr.contains("the report's total is from other readings")
+    expect thermal("--forget A A.csv") == CommandResult { stdout: header + b + a + aa }
 
-    expect twins("--forget B --forget NOPE") == CommandResult {
+    expect thermal("--forget B --forget NOPE") == CommandResult {
       exit_code: 2,
       stderr: "thermal: can't forget NOPE: no entry in the report, and no stream in this run\n",
     }
 
-    expect twins("--forget AA") == CommandResult { stdout: header + b + a }
-    expect saved_units("out").keys() == ["B", "A"]
+    expect thermal("--forget AA") == CommandResult { stdout: header + b + a }
+    expect saved_units().keys() == ["B", "A"]
 
     write_file("B.csv", weather_text([(1.2, 35.0), (1.3, 36.0), (1.1, 34.0)], minutes_apart: 60))
-    expect twins("--forget B --interval 1h B.csv")
+    expect thermal("--forget B --interval 1h B.csv")
       == CommandResult { stdout: header + hourly_b + a }
   })
 }
 
 test "a forgotten unit gets the entry that a new report would, even if its stream stops"
     with scenarios {
-  arguments = each(
-    "--constants testdata/refitted.txt T1.csv",
-    "--constants testdata/twins.txt T1.csv",
-    "--constants testdata/constants.txt --interval 1h T1.csv",
-    "--constants testdata/constants.txt missing/T1.csv",
+  (arguments, constants) = each(
+    ("T1.csv", "refitted"),
+    ("T1.csv", "without-t1"),
+    ("--interval 1h T1.csv", "constants"),
+    ("missing/T1.csv", "constants"),
   )
   with_tool(() => {
     _ = thermal("T1.csv")
-    expect run_command("--report out --forget T1 --forget T1 {arguments}")
-      == run_command("--report new {arguments}")
-    expect saved_report() == read_file("new/report.json")
+    expect thermal("--forget T1 --forget T1 {arguments}", constants)
+      == thermal(arguments, constants, folder: "new")
+    expect saved_report() == saved_report("new")
   })
 }
 
 test "a unit may be forgotten if it has just a stream, or just an entry" with scenarios {
   with_tool(() => {
     expect row(thermal("--forget T1 T1.csv"), "T1") == "complete 5 1.000"
-    expect thermal("--forget T1 --forget T1").exit_code == 0 and saved_units("out").is_empty()
+    expect thermal("--forget T1 --forget T1").exit_code == 0 and saved_units().is_empty()
     expect thermal("--forget T1").exit_code == 2
   })
 }
 
 test "a run that can't start forgets nothing" with scenarios {
-  (arguments, problem) = each(
-    ("{options} --forget T8 --forget T2 --forget T9 --forget T8 T1.csv", "forget T8, T2, T9: "),
-    ("{options} T1.csv wave/T1.csv", "more than one stream"),
-    ("{options} --interval 0s", "longer than 0s"),
-    ("--constants testdata/duplicate.txt --report out", "already declared"),
+  (arguments, constants, problem) = each(
+    ("--forget T8 --forget T2 --forget T9 --forget T8 T1.csv", "constants", "forget T8, T2, T9: "),
+    ("T1.csv wave/T1.csv", "constants", "more than one stream"),
+    ("--interval 0s", "constants", "longer than 0s"),
+    ("", "duplicate", "already declared"),
   )
   with_tool(() => {
     _ = thermal("T1.csv")
     earlier = saved_report()
-    result = run_command("--forget T1 {arguments}")
+    result = thermal("--forget T1 {arguments}", constants)
     expect result.exit_code == 2 and result.stdout == "" and result.stderr.contains(problem)
     expect saved_report() == earlier
   })
@@ -728,18 +687,18 @@ test "a kill, a power loss or a failing disk never mixes a forgotten unit's tota
   corrected = [1.2, 0.9, 1.1]
   with_tool(() => {
     _ = thermal("T1.csv wave/T2.csv")
-    earlier = saved_units("out")
+    earlier = saved_units()
 
     // The tallies that a new report has after each of the corrected stream's intervals.
     new_tallies = List.filled_by(corrected.size + 1, count => {
       rejected = List.filled(corrected.size - count, 2.5)
       write_file("T1.csv", stream_text(corrected[..count] + rejected))
-      _ = run_command("--constants testdata/constants.txt --report new T1.csv")
+      _ = thermal("T1.csv", folder: "new")
       saved_units("new")["T1"].tally
     })
 
     exit_code = simulate(() => thermal("--forget T1 --save-every 1 T1.csv").exit_code)
-    later = saved_units("out")
+    later = saved_units()
     expect later["T2"] == earlier["T2"]
     if exit_code == 0 { expect later["T1"] == saved_units("new")["T1"] }
     if later.get("T1") is some(entry) {
@@ -748,7 +707,7 @@ test "a kill, a power loss or a failing disk never mixes a forgotten unit's tota
 
     // Once the old entry is gone, a plain run finishes the work.
     again = if later.get("T1") == earlier["T1"] { "--forget T1 T1.csv" } else { "T1.csv" }
-    expect thermal(again).exit_code == 0 and saved_units("out")["T1"] == saved_units("new")["T1"]
+    expect thermal(again).exit_code == 0 and saved_units()["T1"] == saved_units("new")["T1"]
   })
 }
 
@@ -756,7 +715,7 @@ test "a run that forgets a unit and another run act as if one ran after the othe
   second = each("T1.csv", "wave/T2.csv", "--forget T1")
   with_tool(() => {
     _ = thermal("T1.csv")
-    check_concurrent("{options} --forget T1", "{options} {second}", busy: ["another run"])
+    check_runs_at_once("--forget T1", second)
   })
 }
 
@@ -955,7 +914,7 @@ test "after any edits and runs, the report and the rows agree with a plain model
 
       if named.is_empty() and forgotten is none { continue }
       constants = if is_refitted { "refitted" } else { "constants" }
-      var command = "--constants testdata/{constants}.txt --report out --save-every {save_every}"
+      var command = "--save-every {save_every}"
       if fill_gaps > 0 { command.add(" --fill-gaps {fill_gaps}") }
       if is_shown { command.add(" --show intervals") }
       if forgotten is some(which) {
@@ -963,7 +922,7 @@ test "after any edits and runs, the report and the rows agree with a plain model
         if not units[Int(which)].has_entry and not named.has(which) {
           earlier = saved_report()
           streams = named.map(other => " {other.unit_name}.csv").join("")
-          expect run_command(command + streams).exit_code == 2 and saved_report() == earlier
+          expect thermal(command + streams, constants).exit_code == 2 and saved_report() == earlier
           continue
         }
 
@@ -977,13 +936,13 @@ test "after any edits and runs, the report and the rows agree with a plain model
       }
 
       is_complete = named.all(which => units[Int(which)].is_complete)
-      result = run_command(command)
+      result = thermal(command, constants)
       expect result.exit_code == if is_complete { 0 } else { 1 }
-      saved = report.Report.decode(saved_report())
+      saved = saved_units()
       for which in Transformer.all {
         plain = units[Int(which)]
-        expect saved.units.has(which.unit_name) == plain.has_entry
-        if plain.has_entry { expect_entry(saved.units[which.unit_name], plain) }
+        expect saved.has(which.unit_name) == plain.has_entry
+        if plain.has_entry { expect_entry(saved[which.unit_name], plain) }
       }
 
       resumed = named.filter(which => units[Int(which)].was_resumed)
@@ -998,7 +957,7 @@ test "after any edits and runs, the report and the rows agree with a plain model
         plain = units[Int(which)]
         own = rows[next..next + plain.counted.size]
         expect own.all(cells => cells[0] == which.unit_name)
-        expect_rows(own, saved.units[which.unit_name], plain)
+        expect_rows(own, saved[which.unit_name], plain)
         next += own.size
       }
 

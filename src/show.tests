@@ -1,18 +1,12 @@
 // These tests run the real main on a simulated machine, as those in main.tests do.
 import tzdata
-import server/scenarios {
-  CommandResult, check_concurrent, read_file, run_command, start_command, write_file,
-}
-import ./main {
-  needs_second, options, report_v1, report_v2, report_with_999, saved_report, saved_units, thermal,
-  with_tool,
-}
+import server/scenarios { CommandResult, start_command, write_file }
 import ./aging { Hours }
-import ./testing/streams { stream_text, weather_text }
-
-fn shown(arguments: Str) -> CommandResult {
-  run_command("--constants testdata/shown.txt --report out {arguments}")
+import ./testing/commands {
+  check_runs_at_once, command_line, needs_second, saved_report, saved_units, thermal, with_tool,
 }
+import ./testing/old_reports { report_v1, report_v2, report_with_999 }
+import ./testing/streams { stream_text, weather_text }
 
 const intervals_header = "unit,interval,time,load,ambient,top_oil,hot_spot,aging_hours\n"
 
@@ -22,7 +16,7 @@ test "intervals come in the streams' order, up to the resume point, and include 
     mistyped = weather_text([(0.8, 28.0), (1.1, 29.0), (9.6, 29.0), (1.25, 30.5)])
     write_file("C,2.csv", mistyped)
     write_file("A.csv", weather_text([(1.0, 30.0), (1.2, 31.5), (0.9, 30.0)]))
-    expect shown("--show intervals C,2.csv A.csv") == CommandResult {
+    expect thermal("--show intervals C,2.csv A.csv") == CommandResult {
       exit_code: 1,
       stdout: """
         unit,interval,time,load,ambient,top_oil,hot_spot,aging_hours
@@ -37,7 +31,7 @@ test "intervals come in the streams' order, up to the resume point, and include 
     }
 
     write_file("C,2.csv", mistyped.replace("9.6", "0.96"))
-    expect shown("--show intervals --zone Asia/Kolkata C,2.csv") == CommandResult {
+    expect thermal("--show intervals --zone Asia/Kolkata C,2.csv") == CommandResult {
       stdout: """
         unit,interval,time,load,ambient,top_oil,hot_spot,aging_hours
         "C,2",1,2026-07-14T05:30:00+05:30,0.8,28,60.9,85.4,0.016929601
@@ -55,7 +49,7 @@ test "a total that can't be resumed gets no rows, and other units get theirs" wi
     write_file("out/report.json", report_with_999)
     write_file("A.csv", weather_text([(1.0, 30.0), (1.0, 999.0), (1.0, 30.0)]))
     write_file("B.csv", weather_text([(1.2, 35.0), (1.1, 35.0), (1.0, 34.0)]))
-    expect shown("--show intervals A.csv B.csv") == CommandResult {
+    expect thermal("--show intervals A.csv B.csv") == CommandResult {
       exit_code: 1,
       stdout: """
         unit,interval,time,load,ambient,top_oil,hot_spot,aging_hours
@@ -71,28 +65,28 @@ test "a total that can't be resumed gets no rows, and other units get theirs" wi
 
 test "whatever keeps a total from being resumed, the unit gets the usual message and no rows"
     with scenarios {
-  arguments = each(
-    "{options} changed/T1.csv",
-    "{options} short/T1.csv",
-    "{options} missing/T1.csv",
-    "{options} --interval 5m T1.csv",
-    "--constants testdata/refitted.txt --report out T1.csv",
-    "--constants testdata/twins.txt --report out T1.csv",
+  (arguments, constants) = each(
+    ("changed/T1.csv", "constants"),
+    ("short/T1.csv", "constants"),
+    ("missing/T1.csv", "constants"),
+    ("--interval 5m T1.csv", "constants"),
+    ("T1.csv", "refitted"),
+    ("T1.csv", "without-t1"),
   )
   with_tool(() => {
     _ = thermal("T1.csv")
     write_file("changed/T1.csv", stream_text([1.0, 1.0, 1.0, 1.1]))
     write_file("short/T1.csv", stream_text([1.0, 1.0]))
-    result = run_command("--show intervals {arguments}")
+    result = thermal("--show intervals {arguments}", constants)
     expect result.exit_code == 1 and result.stderr.contains("T1.csv: ")
-    expect result == CommandResult { ..run_command(arguments), stdout: intervals_header }
+    expect result == CommandResult { ..thermal(arguments, constants), stdout: intervals_header }
   })
 }
 
 test "a report that an earlier build saved has all its rows" with scenarios {
   earlier = each(report_v1, report_v2)
   with_tool(() => {
-    at_once = run_command("--constants testdata/constants.txt --report new --show intervals T1.csv")
+    at_once = thermal("--show intervals T1.csv", folder: "new")
     write_file("out/report.json", earlier)
     expect thermal("--show intervals T1.csv") == at_once and at_once.stdout.lines().size == 5
   })
@@ -111,8 +105,8 @@ test "a unit whose rows wouldn't add up to its total gets none, and keeps its to
       stderr: "thermal: T1.csv: no rows: they'd add up to 1.000000000 hours, but the report has 1.000000001\n",
     }
 
-    plain = run_command("--constants testdata/constants.txt --report plain T1.csv wave/T2.csv")
-    expect plain.exit_code == 0 and saved_report() == read_file("plain/report.json")
+    plain = thermal("T1.csv wave/T2.csv", folder: "plain")
+    expect plain.exit_code == 0 and saved_report() == saved_report("plain")
   })
 }
 
@@ -169,10 +163,10 @@ test "no rows are printed if the report can't be saved" with scenarios {
 
 test "a reader that goes away doesn't cost the report" with scenarios {
   with_tool(() => {
-    _ = run_command("--constants testdata/constants.txt --report plain T1.csv wave/T2.csv")
-    process = start_command("{options} --show intervals T1.csv wave/T2.csv")
+    _ = thermal("T1.csv wave/T2.csv", folder: "plain")
+    process = start_command(command_line("--show intervals T1.csv wave/T2.csv"))
     process.close_output()
-    expect process.wait_for_exit(1m) == 141 and saved_report() == read_file("plain/report.json")
+    expect process.wait_for_exit(1m) == 141 and saved_report() == saved_report("plain")
   })
 }
 
@@ -217,7 +211,7 @@ fn write_autumn_streams() {
 test "days are those of the zone, and one has 25 hours" with scenarios {
   with_tool(() => {
     write_autumn_streams()
-    expect shown("--interval 1h --show days --zone America/Los_Angeles H.csv O.csv")
+    expect thermal("--interval 1h --show days --zone America/Los_Angeles H.csv O.csv")
       == CommandResult {
         stdout: """
           unit,day,hours,hours_over,aging_hours,life_percent,max_top_oil,max_hot_spot
@@ -230,12 +224,12 @@ test "days are those of the zone, and one has 25 hours" with scenarios {
           """,
       }
 
-    refused = shown("--interval 1h --forget O --show days --zone America/Nowhere H.csv")
+    refused = thermal("--interval 1h --forget O --show days --zone America/Nowhere H.csv")
     expect refused.exit_code == 2 and refused.stdout == "" and refused.stderr.contains("Nowhere")
 
     // Without --show, the other settings change nothing.
     settings = each("", "--zone Asia/Tokyo --hot-spot-limit -5 --top-oil-limit 0")
-    expect shown("--interval 1h {settings} H.csv") == CommandResult {
+    expect thermal("--interval 1h {settings} H.csv") == CommandResult {
       stdout: """
         unit  status    resume at  aging (h)  hottest interval          load  top oil  hot spot
         H     complete         29     74.893  2026-11-01T22:00:00.000Z   1.4     95.7     138.6
@@ -258,7 +252,7 @@ test "spells cross midnight and clock changes, and the limits may change between
   with_tool(() => {
     write_autumn_streams()
     spells = "--interval 1h --show spells H.csv O.csv"
-    expect shown("{spells} --zone America/Los_Angeles") == CommandResult {
+    expect thermal("{spells} --zone America/Los_Angeles") == CommandResult {
       stdout: """
         unit,start,end,hours,aging_hours,max_top_oil,max_hot_spot
         H,2026-10-31T23:00:00-07:00,2026-11-01T02:00:00-08:00,4.000,31.900147631,97.9,133.4
@@ -269,7 +263,7 @@ test "spells cross midnight and clock changes, and the limits may change between
         """,
     }
 
-    expect shown("{spells} --hot-spot-limit 133.4 --top-oil-limit 115") == CommandResult {
+    expect thermal("{spells} --hot-spot-limit 133.4 --top-oil-limit 115") == CommandResult {
       stdout: """
         unit,start,end,hours,aging_hours,max_top_oil,max_hot_spot
         H,2026-11-01T22:00:00+00:00,2026-11-01T23:00:00+00:00,1.000,15.139382418,95.7,138.6
@@ -304,8 +298,8 @@ test "the summary and every view print a temperature near zero to the nearest te
   (view, size) = each(("", 2), ("--show intervals", 3), ("--show days", 2), ("--show spells", 2))
   with_tool(() => {
     write_file("A.csv", weather_text(List.filled(2, (0.0, F64(ambient) / 100.0))))
-    printed = shown("{view} --top-oil-limit -1 A.csv").stdout.replace(",", " ")
-    peak = saved_units("out")["A"].tally.hottest else panic("two intervals were counted")
+    printed = thermal("{view} --top-oil-limit -1 A.csv").stdout.replace(",", " ")
+    peak = saved_units()["A"].tally.hottest else panic("two intervals were counted")
     nearest = (peak.temperatures.top_oil * 10.0).round().to_int() else panic("it's near zero")
     expected = if nearest < 0 { "-{tenths(-nearest)}" } else { tenths(nearest) }
     expect printed.lines()[1].words().list().last_items(size)[..2].all(cell => cell == expected)
@@ -316,11 +310,11 @@ test "after a kill, a power loss or a failing disk, the rows and the report are 
     with scenarios {
   arguments = "--save-every 2 --show {each(View.all).name} T1.csv wave/T2.csv"
   with_tool(() => {
-    at_once = run_command("--constants testdata/constants.txt --report new {arguments}")
-    _ = run_command("--constants testdata/constants.txt --report plain T1.csv wave/T2.csv")
+    at_once = thermal(arguments, folder: "new")
+    _ = thermal("T1.csv wave/T2.csv", folder: "plain")
     rough = simulate(() => thermal(arguments))
     if rough.exit_code == 0 { expect rough == at_once }
-    expect thermal(arguments) == at_once and saved_report() == read_file("plain/report.json")
+    expect thermal(arguments) == at_once and saved_report() == saved_report("plain")
   })
 }
 
@@ -328,7 +322,7 @@ test "a run that shows a unit and another run act as if one ran after the other"
   second = each("--show spells wave/T2.csv", "--forget T1")
   with_tool(() => {
     _ = thermal("T1.csv")
-    check_concurrent("{options} --show days T1.csv", "{options} {second}", busy: ["another run"])
+    check_runs_at_once("--show days T1.csv", second)
   })
 }
 
@@ -425,7 +419,7 @@ test "days and spells agree with the intervals, wherever a run was resumed" (
     limits = "--top-oil-limit {tenths(oil_limit)} --hot-spot-limit {tenths(hot_spot_limit)}"
 
     rows = plain_rows(printed, oil_limit, hot_spot_limit)
-    expect rows.sum(row => row.aging) == saved_units("out")["T1"].tally.aging_hours
+    expect rows.sum(row => row.aging) == saved_units()["T1"].tally.aging_hours
     expect thermal("--show days {limits} {settings}")
       == CommandResult { ..ending, stdout: plain_days(rows, hours_each) }
     expect thermal("--show spells {limits} {settings}")
