@@ -1,4 +1,4 @@
-// These tests run the real main on a simulated machine, as those in main.tests do.
+// These tests run the real main, as those in scenarios/ do.
 import tzdata
 import server/scenarios { CommandResult, start_command, write_file }
 import ./aging { Hours }
