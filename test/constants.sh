@@ -1,5 +1,6 @@
 #!/bin/sh
-# Gives the built program, $PROGRAM, each kind of constants file. It runs in an empty folder.
+# Gives the built program, $PROGRAM, constants files with all kinds of contents. It runs in an empty
+# folder. constants_paths.py tries each kind of file and path.
 set -eu
 
 printf 'time,load,ambient\n2026-07-14T00:00:00Z,1,30\n2026-07-14T00:15:00Z,1,30\n' > T1.csv
@@ -59,25 +60,3 @@ refused 'T1 55 25 5 0.8 0 180 5 0 2\n' "line 1: an exponent isn't above 0"
 refused 'T1 55 25 5 0.8 0.8 0 5 0 2\n' "line 1: a time constant isn't above 0"
 refused 'T1 55 25 5 0.8 0.8 180 0 0 2\n' "line 1: a time constant isn't above 0"
 refused 'T1 55 25 5 0.8 0.8 180 5 2 0\n' 'line 1: the lowest load is above the highest'
-
-# Checks that the constants at this path are refused at once, and why.
-refused_path() {
-  code=0
-  timeout 20 "$PROGRAM" --constants "$1" --report report T1.csv > out 2> err || code=$?
-  if [ "$code" != 2 ] || ! grep -q "$2" err; then
-    echo "$1: expected 2 and '$2', but got $code and '$(cat err)'"
-    exit 1
-  fi
-}
-
-echo 'T1 55 25 5 0.8 0.8 180 5 0 2' > constants
-cat constants | refused_path /dev/fd/9 'ordinary file' 9<&0 < /dev/null  # as from <(cat constants)
-cat constants | refused_path /dev/stdin 'ordinary file'
-refused_path /dev/stdin 'ordinary file' < constants
-mkfifo pipe
-refused_path pipe 'ordinary file'
-
-latin1=$(printf 'S\351v')
-mkdir "$latin1"
-cp constants "$latin1"
-refused_path "$latin1/constants" "its path isn't UTF-8"
