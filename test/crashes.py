@@ -4,6 +4,12 @@ import contextlib, datetime, fcntl, json, os, re, signal, subprocess, time
 from pathlib import Path
 
 CONSTANTS = "A 55 25 5 0.8 0.8 180 5 0 1e300\nB 45 35 4.5 0.9 0.8 150 7 0 2\n"
+TESTS = []
+
+
+def test(function):
+    TESTS.append(function)
+    return function
 
 
 def stream(loads):
@@ -57,6 +63,7 @@ def wait_for_progress(run, folder):
         time.sleep(0.001)
 
 
+@test
 def crashes_and_kills_change_nothing():
     Path("A.csv").write_text(stream([0.5 + at % 97 / 100 for at in range(400_000)]))
     finish(start("calm", "A.csv"), 0)
@@ -75,6 +82,7 @@ def crashes_and_kills_change_nothing():
     assert units("rough") == units("calm")
 
 
+@test
 def input_that_always_crashes_stops_only_its_stream():
     Path("A.csv").write_text(stream([1, 1, 1e200, 1]))
     Path("B.csv").write_text(stream([1, 1.2]))
@@ -88,9 +96,8 @@ def input_that_always_crashes_stops_only_its_stream():
     assert units("odd")["B"] == units("even")["B"]
 
 
+@test
 def a_rebuilt_model_has_to_have_the_same_constants():
-    os.mkdir("pipes")
-    os.mkfifo("pipes/A.csv")
     for folder, edited, problem in [
         ("refitted", CONSTANTS.replace("55", "56"), "the unit's constants changed during the run"),
         ("emptied", "", "the library failed on each of 3 tries"),
@@ -107,8 +114,8 @@ def a_rebuilt_model_has_to_have_the_same_constants():
         assert resume_point(folder, "A") == 1
 
 
+@test
 def a_rebuild_doesnt_wait_on_a_pipe_thats_in_the_constants_place():
-    Path("constants").write_text(CONSTANTS)
     run = start("piped", "pipes/A.csv")
     with open("pipes/A.csv", "w") as pipe:
         os.remove("constants")
@@ -116,11 +123,10 @@ def a_rebuild_doesnt_wait_on_a_pipe_thats_in_the_constants_place():
         crash_library(run)
         pipe.write(stream([1, 1]))
     assert "interval 1: the library failed on each of 3 tries" in finish(run, 1)
-    os.remove("constants")
 
 
+@test
 def a_crash_between_calls_changes_nothing():
-    Path("constants").write_text(CONSTANTS)
     Path("A.csv").write_text(stream([1, 1.3]))
     Path("B.csv").write_text(stream([1, 1.2]))
     finish(start("quiet", "A.csv", "B.csv"), 0)
@@ -149,6 +155,7 @@ def run_while_editing(folder, edited, crashes):
     return finish(run, 1)  # C wasn't declared when the run began.
 
 
+@test
 def a_later_unit_isnt_counted_with_constants_from_a_rebuild():
     Path("B.csv").write_text(stream([1, 1.8]))
     errors = run_while_editing("later", CONSTANTS.replace("B 45", "B 65"), crashes=True)
@@ -156,6 +163,7 @@ def a_later_unit_isnt_counted_with_constants_from_a_rebuild():
     assert "B.csv: line 2, interval 1: the unit's constants changed during the run" in errors
 
 
+@test
 def whatever_is_edited_a_crash_gives_the_same_entry_or_says_why_not():
     Path("B.csv").write_text(stream([1, 1.8, 2.05]))
     lines = [line.split() for line in CONSTANTS.splitlines()]
@@ -176,8 +184,10 @@ def whatever_is_edited_a_crash_gives_the_same_entry_or_says_why_not():
             assert entry == calm or is_refused, (edit, unit, entry["status"])
 
 
+@test
 def a_forgotten_unit_is_gone_before_its_stream_is_read():
-    Path("constants").write_text(CONSTANTS)
+    Path("A.csv").write_text(stream([1, 1.3]))
+    Path("B.csv").write_text(stream([1, 1.8, 2.05]))
     finish(start("forgotten", "A.csv", "B.csv"), 1)
     earlier = units("forgotten")
     run = start("forgotten", "--forget", "A", "pipes/A.csv")
@@ -191,8 +201,8 @@ def show(folder, *streams):
     return start(folder, "--show", "intervals", *streams, stdout=subprocess.PIPE)
 
 
+@test
 def crashes_change_no_rows():
-    Path("constants").write_text(CONSTANTS)
     for unit in "AB":
         Path(f"{unit}.csv").write_text(stream([0.5 + at % 97 / 100 for at in range(50_000)]))
     run = show("calm_rows", "A.csv", "B.csv")
@@ -222,8 +232,8 @@ def crashes_change_no_rows():
     assert units("refitted_rows") == units("calm_rows")
 
 
+@test
 def rows_end_before_input_that_always_crashes_and_a_pipe_is_read_once():
-    Path("constants").write_text(CONSTANTS)
     run = show("odd_rows", "pipes/A.csv")
     Path("pipes/A.csv").write_text(stream([1, 1, 1e200, 1]))
     assert [row[:4] for row in run.stdout.readlines()[1:]] == [b"A,1,", b"A,2,"]
@@ -250,7 +260,10 @@ def crash_while_loading(run, times):
         time.sleep(0.001)
 
 
+@test
 def a_crash_in_the_first_load_changes_nothing():
+    Path("A.csv").write_text(stream([1, 1.3]))
+    finish(start("quiet", "A.csv"), 0)
     for crashes in (1, 2):
         with loads_held_up():
             run = start(f"load{crashes}", "A.csv")
@@ -259,7 +272,10 @@ def a_crash_in_the_first_load_changes_nothing():
         assert units(f"load{crashes}")["A"] == units("quiet")["A"]
 
 
+@test
 def a_first_load_that_always_crashes_leaves_the_report_alone():
+    Path("A.csv").write_text(stream([1, 1.3]))
+    finish(start("quiet", "A.csv"), 0)
     earlier = Path("quiet/report.json").read_bytes()
     with loads_held_up():
         run = start("quiet", "A.csv")
@@ -268,16 +284,11 @@ def a_first_load_that_always_crashes_leaves_the_report_alone():
     assert Path("quiet/report.json").read_bytes() == earlier
 
 
-Path("constants").write_text(CONSTANTS)
-crashes_and_kills_change_nothing()
-input_that_always_crashes_stops_only_its_stream()
-a_rebuilt_model_has_to_have_the_same_constants()
-a_rebuild_doesnt_wait_on_a_pipe_thats_in_the_constants_place()
-a_crash_between_calls_changes_nothing()
-a_later_unit_isnt_counted_with_constants_from_a_rebuild()
-whatever_is_edited_a_crash_gives_the_same_entry_or_says_why_not()
-a_forgotten_unit_is_gone_before_its_stream_is_read()
-a_crash_in_the_first_load_changes_nothing()
-a_first_load_that_always_crashes_leaves_the_report_alone()
-crashes_change_no_rows()
-rows_end_before_input_that_always_crashes_and_a_pipe_is_read_once()
+# Each test starts in a folder of its own, with just the constants and a named pipe for A's stream.
+for run_test in TESTS:
+    os.makedirs(f"{run_test.__name__}/pipes")
+    os.chdir(run_test.__name__)
+    os.mkfifo("pipes/A.csv")
+    Path("constants").write_text(CONSTANTS)
+    run_test()
+    os.chdir("..")
