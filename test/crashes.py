@@ -1,6 +1,6 @@
 #!/usr/bin/env python3
 # Crashes the real C library under the built program, $PROGRAM. It runs in an empty folder.
-import contextlib, datetime, fcntl, json, os, re, signal, subprocess, time
+import contextlib, datetime, fcntl, itertools, json, os, re, signal, subprocess, time
 from pathlib import Path
 
 CONSTANTS = "A 55 25 5 0.8 0.8 180 5 0 1e300\nB 45 35 4.5 0.9 0.8 150 7 0 2\n"
@@ -12,10 +12,11 @@ def test(function):
     return function
 
 
-def stream(loads):
+def stream(loads, ambients=itertools.repeat(35)):
     start = datetime.datetime(2026, 7, 14)
     times = (start + datetime.timedelta(minutes=15 * at) for at in range(len(loads)))
-    return "time,load,ambient\n" + "".join(f"{t.isoformat()}Z,{k},35\n" for t, k in zip(times, loads))
+    rows = (f"{t.isoformat()}Z,{load},{ambient}\n" for t, load, ambient in zip(times, loads, ambients))
+    return "time,load,ambient\n" + "".join(rows)
 
 
 def start(folder, *arguments, stdout=subprocess.DEVNULL):
@@ -94,6 +95,20 @@ def input_that_always_crashes_stops_only_its_stream():
     finish(start("even", "A.csv", "B.csv"), 0)
     assert units("odd")["A"]["tally"] == units("even")["A"]["tally"]
     assert units("odd")["B"] == units("even")["B"]
+
+
+@test
+def the_summary_has_what_was_saved_before_input_that_always_crashes():
+    Path("constants").write_text("A 55 25 4.5 0.8 0.8 180 5 0 1e+300\nB 55 25 4.5 0.8 0.8 180 5 0 1.5\n")
+    Path("A.csv").write_text(stream([1, 1.2, 1e299, 1], [30, 31, 31, 30]))
+    Path("B.csv").write_text(stream([0.8, 1.3, 1.1], [29, 30, 30]))
+    run = start("odd", "--save-every", "1", "A.csv", "B.csv", stdout=subprocess.PIPE)
+    assert run.stdout.read().decode().splitlines() == [
+        "unit  status    resume at  aging (h)  hottest interval          load  top oil  hot spot",
+        "A     stopped           3      0.886  2026-07-14T00:15:00.000Z   1.2     86.3     119.4",
+        "B     complete          4      0.435  2026-07-14T00:15:00.000Z   1.3     73.6     110.7",
+    ]
+    assert "line 4, interval 3: the library failed on each of 3 tries" in finish(run, 1)
 
 
 @test

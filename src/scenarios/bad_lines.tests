@@ -2,7 +2,7 @@
 import csv
 import server/scenarios { CommandResult, write_file }
 import ../testing/commands { needs_second, row, thermal, with_tool }
-import ../testing/streams { stream_text }
+import ../testing/streams { stream_text, weather_text }
 
 test "a damaged line stops its stream there" with scenarios {
   with_tool(() => {
@@ -124,6 +124,52 @@ test "a lone row counts nothing, so its stream goes on at the right interval" wi
       stdout: """
         unit  status    resume at  aging (h)  hottest interval          load  top oil  hot spot
         A     complete          3      2.000  2026-07-14T00:00:00.000Z     1     85.0     110.0
+
+        """,
+    }
+  })
+}
+
+test "a spreadsheet's export goes on once its last row ends, and the other entries are kept"
+    with scenarios {
+  unended = [
+    "\u{feff}ambient,note,time,load",
+    "",
+    "31,ok,2026-07-13T17:00:00-07:00,0.9",
+    "32.5,ok,2026-07-13T17:15:00-07:00,1.25",
+    "33,ok,2026-07-13T17:30:00-07:00,1.1",
+    "34,ok,2026-07-13T17:45:00-07:00,1.4",
+  ].join("\r\n")
+  with_tool(() => {
+    write_file("wave/A.csv", unended)
+    write_file("B.csv", stream_text([]))
+    write_file("X.csv", weather_text([(0.9, 31.0), (1.25, 32.5), (1.1, 33.0), (1.4, 34.0)]))
+    expect thermal("wave/A.csv B.csv C.csv X.csv") == CommandResult {
+      exit_code: 1,
+      stdout: """
+        unit  status    resume at  aging (h)  hottest interval          load  top oil  hot spot
+        A     stopped           4      0.860  2026-07-14T00:15:00.000Z  1.25     81.3     116.3
+        B     complete          1      0.000
+        C     stopped           1      0.000
+        X     stopped           1      0.000
+
+        """,
+      stderr: """
+        thermal: wave/A.csv: line 6, interval 4: it has no line break, so it may be cut short
+        thermal: C.csv: no such file or folder
+        thermal: X.csv: the constants file has no unit named X
+
+        """,
+    }
+
+    write_file("wave/A.csv", unended + "\r\n")
+    expect thermal("wave/A.csv") == CommandResult {
+      stdout: """
+        unit  status    resume at  aging (h)  hottest interval          load  top oil  hot spot
+        A     complete          5      2.269  2026-07-14T00:45:00.000Z   1.4     85.5     127.7
+        B     complete          1      0.000
+        C     stopped           1      0.000
+        X     stopped           1      0.000
 
         """,
     }

@@ -1,9 +1,10 @@
 // Runs that start from a report that an earlier build saved.
-import server/scenarios { write_file }
+import server/scenarios { CommandResult, write_file }
 import ../thermal as library { Thermal }
 import ../testing/commands { needs_second, row, saved_report, saved_units, thermal, with_tool }
 import ../testing/old_reports {
   report_v1, report_v2, report_with_999, report_with_lone_row, report_with_minus_zero,
+  report_with_minus_zero_ambient,
 }
 import ../testing/streams { stream_text, weather_text }
 
@@ -68,5 +69,34 @@ test "a total that already counts a lone row is kept, and goes on with the secon
 
     write_file("A.csv", stream_text([1.0, 1.0]))
     expect row(thermal("A.csv"), "A") == "complete 3 0.500"
+  })
+}
+
+test "once an earlier build's total is resumed, a constant of minus zero may be rewritten too"
+    with scenarios {
+  with_tool(() => {
+    write_file("out/report.json", report_with_minus_zero_ambient)
+    signed = weather_text([(1.25, 7.0), (1.5, 0.5), (1.5, 1.0)]).replace(",7\n", ",-0.0\n")
+    write_file("A.csv", signed)
+    write_file("Z.csv", weather_text([(1.0, 30.0), (1.1, 31.0)]))
+    expect thermal("A.csv Z.csv", constants: "minus-zero") == CommandResult {
+      stdout: """
+        unit  status    resume at  aging (h)  hottest interval          load  top oil  hot spot
+        A     complete          4      2.380  2026-07-14T00:30:00.000Z   1.5     78.0     125.8
+        Z     complete          3      0.625  2026-07-14T00:15:00.000Z   1.1     85.1     114.0
+
+        """,
+    }
+
+    write_file("A.csv", weather_text([(1.25, 0.0), (1.5, 0.5), (1.5, 1.0), (1.0, 2.0)]))
+    write_file("Z.csv", weather_text([(1.0, 30.0), (1.1, 31.0), (1.2, 32.0)]))
+    expect thermal("A.csv Z.csv") == CommandResult {
+      stdout: """
+        unit  status    resume at  aging (h)  hottest interval          load  top oil  hot spot
+        A     complete          5      2.493  2026-07-14T00:30:00.000Z   1.5     78.0     125.8
+        Z     complete          4      1.208  2026-07-14T00:30:00.000Z   1.2     85.2     118.5
+
+        """,
+    }
   })
 }

@@ -3,7 +3,7 @@ import server/scenarios { CommandResult, read_file, write_file }
 import ../testing/commands {
   check_runs_at_once, row, saved_report, saved_units, thermal, with_tool,
 }
-import ../testing/streams { stream_text, timed_text }
+import ../testing/streams { stream_text, timed_text, weather_text }
 
 test "a run fills each short gap and says so, and so does one that resumes its total"
     with scenarios {
@@ -248,6 +248,50 @@ test "past a rejected row, recorded values are listed across gaps, and filled on
       "thermal: T1.csv: line 3, interval 2: the load is outside the unit's range (9.6 isn't in 0 to 2)",
       "thermal: T1.csv: line 5, interval 8: the ambient is outside the allowed range (999 isn't in -60 to 60)",
     ]
+  })
+}
+
+test "widening a range lets a gap be filled, while a unit that was refitted with it stops"
+    with scenarios {
+  arguments = "--fill-gaps 2 A.csv B.csv"
+  with_tool(() => {
+    write_file("A.csv", timed_text([
+      (0, 1.0, 30.0),
+      (15, 1.0, 30.0),
+      (60, 1.75, 33.0),
+      (75, 1.0, 33.0),
+    ]))
+    write_file("B.csv", weather_text([(0.75, 28.0), (1.25, 29.0)]))
+    expect thermal(arguments) == CommandResult {
+      exit_code: 1,
+      stdout: """
+        unit  status    resume at  aging (h)  hottest interval          load  top oil  hot spot
+        A     stopped           3      0.500  2026-07-14T00:00:00.000Z     1     85.0     110.0
+        B     complete          3      0.150  2026-07-14T00:15:00.000Z  1.25     69.5     104.3
+
+        """,
+      stderr: """
+        thermal: A.csv: line 4, interval 3: the gap before this line ends in a reading that's out of range
+        thermal: A.csv: line 4, interval 5: the load is outside the unit's range (1.75 isn't in 0 to 1.5)
+
+        """,
+    }
+
+    write_file("B.csv", weather_text([(0.75, 28.0), (1.25, 29.0), (1.0, 30.0)]))
+    expect thermal(arguments, constants: "refitted") == CommandResult {
+      exit_code: 1,
+      stdout: """
+        unit  status    resume at  aging (h)  hottest interval          load  top oil  hot spot
+        A     complete          7     21.618  2026-07-14T01:00:00.000Z  1.75     95.1     155.6
+        B     stopped           3      0.150  2026-07-14T00:15:00.000Z  1.25     69.5     104.3
+
+        """,
+      stderr: """
+        thermal: A.csv: line 4, interval 3: filled 2 missing readings before this line
+        thermal: B.csv: can't resume: the report's total is from other constants
+
+        """,
+    }
   })
 }
 

@@ -3,7 +3,7 @@ import server/scenarios { CommandResult, write_file }
 import ../testing/commands {
   check_runs_at_once, row, saved_report, saved_units, thermal, with_tool,
 }
-import ../testing/old_reports { report_with_999 }
+import ../testing/old_reports { report_with_999, report_with_minus_zero_ambient }
 import ../testing/streams { stream_text, weather_text }
 
 test "a corrected unit is started over, and a mistyped one is removed" with scenarios {
@@ -117,5 +117,19 @@ test "a run that forgets a unit and another run act as if one ran after the othe
   with_tool(() => {
     _ = thermal("T1.csv")
     check_runs_at_once("--forget T1", second)
+  })
+}
+
+test "forgetting the unit whose entry was edited doesn't get past a damaged report" with scenarios {
+  // A's entry comes first.
+  (head, some(tail)) = report_with_minus_zero_ambient.cut_bytes(`"resume_at": 3`)
+    else panic("A has counted two intervals")
+  damaged = concat([head, `"resume_at": 2`, tail]).utf8_lossy()
+  with_tool(() => {
+    write_file("out/report.json", damaged)
+    write_file("A.csv", stream_text([1.25, 1.5]))
+    result = thermal("--forget A A.csv")
+    expect result.exit_code == 2 and result.stdout == "" and saved_report() == damaged
+    expect result.stderr.contains("doesn't match its checksum")
   })
 }

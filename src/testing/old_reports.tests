@@ -13,3 +13,7 @@ pub const report_with_lone_row: [u8] = embed "../../testdata/report-with-lone-ro
 
 // A's readings and Z's constants have minus zeros, and so their checksums aren't today's.
 pub const report_with_minus_zero: [u8] = embed "../../testdata/report-with-minus-zero.json"
+
+// The same, except that A's only minus zero is its first ambient.
+pub const report_with_minus_zero_ambient: [u8] =
+  embed "../../testdata/report-with-minus-zero-ambient.json"
