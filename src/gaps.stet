@@ -1,8 +1,5 @@
 // Estimates the readings that a logger dropped, on a straight line between those on either side.
-import ./replay { is_in_range }
-import ./stop
 import ./stream { Interval, Reading }
-import ./thermal { Unit }
 
 // The most readings that a gap may lack, and still be filled.
 pub type MaxMissing = Int where 0 <= it <= 100
@@ -98,58 +95,6 @@ fn along(from: F64, to: F64, step: Int, steps: Int) -> F64 {
   on_line.clamp(min(from, to), max(from, to))
 }
 
-// The reading at this index is in range. If it's filled, so are the rest of its gap and the row
-// after that.
-pub spec fn is_sound(unit: Unit, readings: [Reading], at: Int) -> Bool {
-  0 <= at < readings.size and is_in_range(unit, readings[at]) and every end in at..readings.size {
-    is_in_range(unit, readings[end]) or any between in at..end { not readings[between].is_filled }
-  }
-}
-
-// Returns how many of the readings may be counted. They end before the first that's out of range,
-// and before any gap that leads to it, whose estimates would each hold a share of the bad value.
-pub fn countable(unit: Unit, readings: [Reading]) -> Int {
-  claim 0 <= result <= readings.size
-  claim every at in 0..result { is_sound(unit, readings, at) }
-  claim result == readings.size or not is_sound(unit, readings, result)
-
-  // Only a recorded value can hold a stream up, and it only holds up its own gap.
-  claim if result < readings.size and is_well_filled(readings, 100) {
-    any bad in result..readings.size {
-      not readings[bad].is_filled
-        and not is_in_range(unit, readings[bad])
-        and every at in result..bad { readings[at].is_filled }
-    }
-  }
-
-  var end =
-    readings.find_where(reading => not replay.accepts(unit, reading)) else return readings.size
-  while end > 0 and readings[end - 1].is_filled { end -= 1 }
-  end
-}
-
 pub spec fn begins_gap(readings: [Reading], at: Int) -> Bool {
   0 < at < readings.size and readings[at].is_filled and not readings[at - 1].is_filled
-}
-
-// Writes a line for each filled gap that begins at an index in from..to.
-pub fn log_filled(label: Str, readings: [Reading], from: Int, to: Int) {
-  claim every at in from..to { not begins_gap(readings, at) or log_gap(label, _, at) called }
-  claim before log_gap(_, given, at) {
-    identical(given, readings)
-      and from <= at < to
-      and begins_gap(readings, at)
-      and not log_gap(_, _, at) called
-  }
-
-  for at in from..to {
-    if readings[at].is_filled and not readings[at - 1].is_filled { log_gap(label, readings, at) }
-  }
-}
-
-fn log_gap(label: Str, readings: [Reading], first: Int) {
-  missing = readings[first..].find_where(reading => not reading.is_filled)
-    else panic("a gap has a row after it")
-  count = missing.with_noun("missing reading", "missing readings")
-  stop.log_line(label, "{stop.place(readings[first].line, first)}: filled {count} before this line")
 }

@@ -2,6 +2,7 @@
 import runtime
 import tasks
 import ./aging
+import ./ranges { is_in_range }
 import ./stream { Interval, Reading }
 import ./tally { Outcome, Tally }
 import ./thermal { Model, Temperatures, Thermal, Unit }
@@ -17,10 +18,6 @@ pub type Halt =
 // A crash that comes back this often is caused by the input, and more tries wouldn't get past it.
 pub const max_tries = 3
 
-// In °C. Anything beyond these is a logger's code or another scale, and not weather.
-pub const min_ambient = -60.0
-pub const max_ambient = 60.0
-
 // Looks up all of a run's units in one call. If one were looked up later, it might come from a
 // model that a crash had rebuilt from an edited file.
 pub fn load_units(model: Model, names: [Text]) -> Map<Text, Unit> {
@@ -30,24 +27,6 @@ pub fn load_units(model: Model, names: [Text]) -> Map<Text, Unit> {
 
   despite_crashes(() => model.load(names))
 }
-
-pub spec fn is_in_range(unit: Unit, reading: Reading) -> Bool {
-  unit.min_load <= reading.load <= unit.max_load and -60.0 <= reading.ambient <= 60.0
-}
-
-pub fn accepts(unit: Unit, reading: Reading) -> Bool {
-  claim result == is_in_range(unit, reading)
-
-  accepts_load(unit, reading.load) and accepts_ambient(reading.ambient)
-}
-
-pub fn accepts_load(unit: Unit, load: F64) -> Bool {
-  claim result == (unit.min_load <= load <= unit.max_load)
-
-  load >= unit.min_load and load <= unit.max_load
-}
-
-pub fn accepts_ambient(ambient: F64) -> Bool { ambient >= min_ambient and ambient <= max_ambient }
 
 // How many intervals have been worked out so far, and their aging in billionths of an hour.
 pub spec fn intervals_worked_out() -> Int { work_out.calls.count(call => call.result is not none) }
@@ -182,7 +161,7 @@ fn work_out(
   claim if succeeds { result.temperatures.hot_spot >= result.temperatures.top_oil }
   claim (fails Halt.out_of_range) == not is_in_range(unit, reading)
 
-  if not accepts(unit, reading) { fail Halt.out_of_range }
+  if not ranges.accepts(unit, reading) { fail Halt.out_of_range }
   temperatures = despite_crashes(() => {
     model.step(
       unit, tally.latest, reading.load, reading.ambient, interval,

@@ -1,7 +1,9 @@
 // Takes each stream from its file to its entry in the report.
 import io
-import ./gaps { MaxMissing, is_sound }
-import ./replay { aging_worked_out, intervals_worked_out, is_in_range }
+import ./gaps { MaxMissing }
+import ./messages
+import ./ranges { is_in_range, is_sound }
+import ./replay { aging_worked_out, intervals_worked_out }
 import ./report { Basis, Entry, Report, Status }
 import ./stop { Stopped }
 import ./store { Store }
@@ -112,7 +114,7 @@ fn run_job(
   claim before replay.work_out(_, unit, _, _, so_far) { has_sound_next(unit, so_far) }
 
   // The filled gaps that are told of are those in a total that was resumed, each once.
-  claim before gaps.log_filled(label, readings, from, to) {
+  claim before messages.log_filled(label, readings, from, to) {
     tells_next(job, label, readings, from, to)
   }
 
@@ -221,7 +223,7 @@ fn replay_stream(
       and has_sound_next(unit, so_far)
   }
 
-  claim before gaps.log_filled(label, readings, from, to) {
+  claim before messages.log_filled(label, readings, from, to) {
     tells_next(job, label, readings, from, to)
   }
 
@@ -254,12 +256,12 @@ fn replay_stream(
   readings = recorded.readings
   entry.tally.renew_checksum(readings)
   if job.is_shown { resumed[job.unit_name] = readings }
-  gaps.log_filled(job.label, readings, 0, entry.tally.counted())
+  messages.log_filled(job.label, readings, 0, entry.tally.counted())
 
   // It takes a second reading to show that --interval is right. A first one that was counted at the
   // wrong length would block a run with the right one.
   if readings.size == 1 {
-    if not replay.accepts(unit, readings[0]) {
+    if not ranges.accepts(unit, readings[0]) {
       fail stop.at_interval(:out_of_range, unit, readings, 0)
     }
 
@@ -267,7 +269,7 @@ fn replay_stream(
     fail stop.at_lone_row(readings[0])
   }
 
-  countable = gaps.countable(unit, readings)
+  countable = ranges.countable(unit, readings)
   prove every at in 0..countable { is_in_range(unit, readings[at]) }
   while entry.tally.counted() < countable {
     invariant has_grown(old entry.tally, entry.tally)
@@ -284,11 +286,11 @@ fn replay_stream(
       prove has_told(counted) and counted <= entry.tally.resume_at - 1
       prove has_own_peak(earlier, entry.tally)
       prove has_own_peak(old entry.tally, entry.tally)
-      gaps.log_filled(job.label, readings, counted, entry.tally.counted())
+      messages.log_filled(job.label, readings, counted, entry.tally.counted())
       fail stop.at_interval(halt, unit, readings, entry.tally.counted())
     }
 
-    gaps.log_filled(job.label, readings, counted, end)
+    messages.log_filled(job.label, readings, counted, end)
     store.put(job.unit_name, entry)
   }
 
@@ -330,7 +332,7 @@ fn obstacle_to_resuming(entry: Entry, basis: Basis, unit: Unit, recorded: Stream
     return Stopped { reason: "the report's total is from other readings" }
   }
 
-  countable = gaps.countable(unit, recorded.readings)
+  countable = ranges.countable(unit, recorded.readings)
   if counted <= countable { return none }
   stop.at_interval(:out_of_range, unit, recorded.readings, countable)
 }

@@ -34,21 +34,21 @@ spec fn has_sound_next(unit: Unit, so_far: Tally) -> Bool {
 
 // The latest search for filled gaps to tell of ended after this many intervals.
 spec fn has_told(count: Int) -> Bool {
-  last gaps.log_filled(_, _, _, to) returned _ and to == count
+  last messages.log_filled(_, _, _, to) returned _ and to == count
 }
 
 // A search of the job's own readings starts at the first, or where the one before ended.
 spec fn tells_next(job: Job, label: Str, readings: [Reading], from: Int, to: Int) -> Bool {
   label == job.label
     and from <= to
-    and (has_told(from) or from == 0 and not gaps.log_filled called)
+    and (has_told(from) or from == 0 and not messages.log_filled called)
     and last read_stream(_) returned recorded
     and identical(readings, recorded.readings)
 }
 
 spec fn has_told_all(tally: Tally) -> Bool {
   was_resumed() and has_told(tally.resume_at - 1)
-    or not was_resumed() and not gaps.log_filled called
+    or not was_resumed() and not messages.log_filled called
 }
 
 // The stream has two readings that are this far apart.

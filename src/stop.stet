@@ -1,5 +1,6 @@
 // Why a stream wasn't replayed to its end, in the words that the user sees.
-import system
+import ./messages { log_line, place }
+import ./ranges
 import ./replay { Halt }
 import ./stream { Damage, Reading, Stream }
 import ./thermal { Unit }
@@ -49,7 +50,7 @@ pub spec fn Stopped.lists_each_bad_value(self, unit: Unit, readings: [Reading], 
 pub fn at_interval(halt: Halt, unit: Unit, readings: [Reading], index: Int) -> Stopped {
   require 0 <= index < readings.size
   proved require readings[index].is_filled
-    or (halt is :out_of_range) == not replay.is_in_range(unit, readings[index])
+    or (halt is :out_of_range) == not ranges.is_in_range(unit, readings[index])
   claim result.reason.starts_with("line {readings[index].line}, interval {index + 1}: ")
   claim result.lists_each_bad_value(unit, readings, index)
   claim rejections(unit, readings, index)
@@ -93,12 +94,6 @@ pub fn Stopped.log(self, label: Str) {
   for other in @others { log_line(label, other) }
 }
 
-pub fn log_line(label: Str, message: Str) {
-  claim Log.line.calls.size == 1
-
-  Log.line("thermal: {system.unquoted_line("{label}: {message}")}")
-}
-
 fn rejections(unit: Unit, readings: [Reading], from: Int) -> List<Text> {
   require 0 <= from <= readings.size
 
@@ -116,19 +111,19 @@ fn rejections(unit: Unit, readings: [Reading], from: Int) -> List<Text> {
     }
   }
 
-  var messages = List<Text>()
+  var listed = List<Text>()
   for at in from..readings.size {
     if readings[at].is_filled { continue }
-    if not replay.accepts_load(unit, readings[at].load) {
-      messages.push(load_rejection(unit, readings, at))
+    if not ranges.accepts_load(unit, readings[at].load) {
+      listed.push(load_rejection(unit, readings, at))
     }
 
-    if not replay.accepts_ambient(readings[at].ambient) {
-      messages.push(ambient_rejection(readings, at))
+    if not ranges.accepts_ambient(readings[at].ambient) {
+      listed.push(ambient_rejection(readings, at))
     }
   }
 
-  messages
+  listed
 }
 
 fn load_rejection(unit: Unit, readings: [Reading], index: Int) -> Text {
@@ -143,11 +138,9 @@ fn ambient_rejection(readings: [Reading], index: Int) -> Text {
   claim rejects(result, readings, index, :ambient)
 
   reading = readings[index]
-  detail = "{reading.ambient} isn't in {replay.min_ambient} to {replay.max_ambient}"
+  detail = "{reading.ambient} isn't in {ranges.min_ambient} to {ranges.max_ambient}"
   "{place(reading.line, index)}: the ambient is outside the allowed range ({detail})"
 }
-
-pub fn place(line: Int, index: Int) -> Text { "line {line}, interval {index + 1}" }
 
 pub fn explain(halt: Halt) -> Text {
   match halt {
