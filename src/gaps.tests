@@ -23,7 +23,7 @@ test "a gap at the limit is filled, and one that's longer isn't filled at all" {
 
 test "a gap after the first reading, or a time that makes no gap, is as it is without filling" {
   minutes: List<Int> = each([0, 30, 45], [0, 15, 15], [0, 15, -15], [0, 15, 20], [0, 15, 50])
-  expect parsed(minutes, 100) == parsed(minutes, 0) and parsed(minutes, 100).damage is not none
+  expect parsed(minutes, 100) == parsed(minutes, 0) and parsed(minutes, 100).bad_line is not none
 }
 
 test "nothing is filled toward a row that's damaged or cut short" {
@@ -64,7 +64,7 @@ test "whichever rows are dropped, those that are left are kept, and the rest are
     List.filled_by(rows.size, at => at > 0 and rows[at].0 > if at == 1 { 0 } else { max_missing })
   good = is_too_long.find(true) else rows.size
   found = stream.parse(timed_text(written), 15m, max_missing)
-  expect found.damage?.line == if good < rows.size { good + 2 } else { none }
+  expect found.bad_line?.line == if good < rows.size { good + 2 } else { none }
 
   start = test_time("2026-07-14T00:00:00Z")
   var next = 0

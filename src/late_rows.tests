@@ -86,8 +86,8 @@ test "whatever rows come later, a gap is filled exactly when none has a time in 
   }
 
   expect found.readings.size == rows[good - 1].0 / 15 + 1
-  expect found.damage?.line == if good < rows.size { good + 2 } else { none }
+  expect found.bad_line?.line == if good < rows.size { good + 2 } else { none }
   if late_line is some(line) {
-    expect found.damage is some(damage) and damage.problem.contains("line {line} ")
+    expect found.bad_line is some(bad_line) and bad_line.problem.contains("line {line} ")
   }
 }

@@ -265,7 +265,7 @@ fn replay_stream(
       fail stop.at_interval(:out_of_range, unit, readings, 0)
     }
 
-    if recorded.damage is some(damage) { fail stop.at_damage(damage, recorded) }
+    if recorded.bad_line is some(bad_line) { fail stop.at_bad_line(bad_line, recorded) }
     fail stop.at_lone_row(readings[0])
   }
 
@@ -298,7 +298,7 @@ fn replay_stream(
     fail stop.at_interval(:out_of_range, unit, readings, countable)
   }
 
-  if recorded.damage is some(damage) { fail stop.at_damage(damage, recorded) }
+  if recorded.bad_line is some(bad_line) { fail stop.at_bad_line(bad_line, recorded) }
 }
 
 fn basis_of(unit: Unit, interval: Interval) -> Basis {
@@ -324,8 +324,8 @@ fn obstacle_to_resuming(entry: Entry, basis: Basis, unit: Unit, recorded: Stream
     return Stopped { reason: "the report's total is from another --interval" }
   }
 
-  if recorded.readings.size < counted and recorded.damage is some(damage) {
-    return stop.at_damage(damage, recorded)
+  if recorded.readings.size < counted and recorded.bad_line is some(bad_line) {
+    return stop.at_bad_line(bad_line, recorded)
   }
 
   if not entry.tally.is_from(recorded.readings) {

@@ -62,7 +62,7 @@ spec fn fits_stream(length: Interval) -> Bool {
 // is missing from it.
 spec fn has_whole_stream(tally: Tally) -> Bool {
   last read_stream(_) returned recorded
-    and recorded.damage is none
+    and recorded.bad_line is none
     and recorded.readings.size != 1
     and was_resumed()
     and tally.resume_at == recorded.readings.size + 1

@@ -2,7 +2,7 @@
 import ./messages { log_line, place }
 import ./ranges
 import ./replay { Halt }
-import ./stream { Damage, Reading, Stream }
+import ./stream { BadLine, Reading, Stream }
 import ./thermal { Unit }
 
 // `others` are faults that lie further on.
@@ -72,8 +72,8 @@ pub fn at_interval(halt: Halt, unit: Unit, readings: [Reading], index: Int) -> S
   Stopped { reason, others }
 }
 
-pub fn at_damage(damage: Damage, recorded: Stream) -> Stopped {
-  Stopped { reason: "{place(damage.line, recorded.readings.size)}: {damage.problem}" }
+pub fn at_bad_line(bad_line: BadLine, recorded: Stream) -> Stopped {
+  Stopped { reason: "{place(bad_line.line, recorded.readings.size)}: {bad_line.problem}" }
 }
 
 pub fn at_lone_row(reading: Reading) -> Stopped {

@@ -13,12 +13,13 @@ pub data Reading { line: Int, time: Moment, load: F64, ambient: F64, is_filled: 
 
 pub spec fn Reading.is_finite(self) -> Bool { @load.is_finite() and @ambient.is_finite() }
 
-// A line that isn't the next interval's reading.
-pub data Damage { line: Int, problem: Text }
+// A line that's damaged, has a time that doesn't fit the interval, or comes after a gap that isn't
+// filled.
+pub data BadLine { line: Int, problem: Text }
 
-// The readings before the first damaged line. Nothing after that line can be replayed, since each
+// The readings before the first bad line. Nothing after that line can be replayed, since each
 // interval starts from the temperatures of the one before.
-pub data Stream { readings: List<Reading>, damage: Damage? }
+pub data Stream { readings: List<Reading>, bad_line: BadLine? }
 
 const columns: List<Text> = ["time", "load", "ambient"]
 
@@ -48,37 +49,37 @@ pub fn parse(contents: [u8], interval: Interval, max_missing: MaxMissing = 0) ->
   // Apart from filled ones, the readings are the rows as they were read, in order, and none is
   // skipped in silence.
   claim are_first_rows(recorded(result.readings))
-  claim if result.damage is none { recorded(result.readings).size == rows_given() }
+  claim if result.bad_line is none { recorded(result.readings).size == rows_given() }
 
   // No reading is made up for the time of a row that's past the first bad line.
   claim every reading in result.readings {
     not reading.is_filled
-      or result.damage is none
+      or result.bad_line is none
       or last late_rows.read(source, _, _) returned later
         and source == contents
         and every row in later { row.time != reading.time }
   }
 
   var rows = csv.named_line_reader(','), readings = List<Reading>()
-  read_rows(contents, edit rows, interval, max_missing, edit readings) catch damage {
-    if not readings.any(reading => reading.is_filled) { return Stream { readings, damage } }
+  read_rows(contents, edit rows, interval, max_missing, edit readings) catch bad_line {
+    if not readings.any(reading => reading.is_filled) { return Stream { readings, bad_line } }
 
-    // Times only rise until the damaged line, so no row before it can belong in an earlier gap.
+    // Times only rise until the bad line, so no row before it can belong in an earlier gap.
     proof late_rows.regular_times_rise(readings, interval)
-    clash = late_rows.first_clash(readings, late_rows.read(contents, rows.names, damage.line))
-      else return Stream { readings, damage }
+    clash = late_rows.first_clash(readings, late_rows.read(contents, rows.names, bad_line.line))
+      else return Stream { readings, bad_line }
     unfilled = unfillable_gap(readings[clash.gap], clash.row)
     readings.truncate(clash.gap)
-    return Stream { readings, damage: unfilled }
+    return Stream { readings, bad_line: unfilled }
   }
 
-  Stream { readings, damage: none }
+  Stream { readings, bad_line: none }
 }
 
-fn unfillable_gap(first: Reading, late: late_rows.Row) -> Damage {
+fn unfillable_gap(first: Reading, late: late_rows.Row) -> BadLine {
   reason = "line {late.line} is for {late.time}"
   problem = "expected the reading for {first.time}, and can't fill the gap, since {reason}"
-  Damage { line: first.line, problem }
+  BadLine { line: first.line, problem }
 }
 
 fn read_rows(
@@ -102,16 +103,16 @@ fn read_rows(
     match rows.add_line(line.strip_suffix("\r") else line) {
       // A number that has lost its last digits is still a number, so nothing else would show it.
       :row if index == whole_lines => {
-        fail Damage { line: rows.line, problem: "it has no line break, so it may be cut short" }
+        fail BadLine { line: rows.line, problem: "it has no line break, so it may be cut short" }
       }
       :row => add_reading(edit readings, read_row(rows), interval, max_missing)
       :need_input => {}
-      :invalid(reason) => fail Damage { line: rows.line, problem: "{reason.message()}" }
+      :invalid(reason) => fail BadLine { line: rows.line, problem: "{reason.message()}" }
     }
 
     // A row is one line. CSV would let an open quote take the rows after it into its cell.
     if rows.end() is :invalid(reason) {
-      fail Damage { line: rows.line, problem: "{reason.message()}" }
+      fail BadLine { line: rows.line, problem: "{reason.message()}" }
     }
   }
 
@@ -151,7 +152,7 @@ fn add_reading(
   // At the second reading, the interval is likelier to be wrong than the stream.
   if readings.size == 1 {
     problem = "this reading is {gap} after the first, but --interval is {interval}"
-    fail Damage { line: reading.line, problem }
+    fail BadLine { line: reading.line, problem }
   }
 
   if gaps.missing_between(previous, reading, interval) is some(missing) and missing <= max_missing {
@@ -160,11 +161,11 @@ fn add_reading(
   }
 
   problem = "expected the reading for {previous.time + interval}, {interval} after the one before"
-  fail Damage { line: reading.line, problem }
+  fail BadLine { line: reading.line, problem }
 }
 
-fn bad_header() -> Damage {
-  Damage { line: 1, problem: "expected a header with the columns time, load and ambient" }
+fn bad_header() -> BadLine {
+  BadLine { line: 1, problem: "expected a header with the columns time, load and ambient" }
 }
 
 fn cell(rows: csv.LineReader, column: Str) -> Str {
@@ -187,12 +188,12 @@ fn read_row(rows: csv.LineReader) -> Reading {
 
   line = rows.line
   start = time.parse(cell(rows, "time"))
-    else fail Damage { line, problem: "the time isn't written like 2026-07-14T15:00:00Z" }
+    else fail BadLine { line, problem: "the time isn't written like 2026-07-14T15:00:00Z" }
 
   load = finite_number(cell(rows, "load"))
-    else fail Damage { line, problem: "the load isn't a number" }
+    else fail BadLine { line, problem: "the load isn't a number" }
   ambient = finite_number(cell(rows, "ambient"))
-    else fail Damage { line, problem: "the ambient isn't a number" }
+    else fail BadLine { line, problem: "the ambient isn't a number" }
   Reading { line, time: start, load, ambient }
 }
 

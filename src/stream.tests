@@ -6,13 +6,13 @@ test "each load is read exactly as it was written" (loads: List<F64>) {
   stream = parse(stream_text(loads), 15m)
   good = loads.find_where(load => not load.is_finite()) else loads.size
   expect stream.readings.map(reading => reading.load) == loads[..good]
-  expect stream.damage?.line == if good < loads.size { good + 2 } else { none }
+  expect stream.bad_line?.line == if good < loads.size { good + 2 } else { none }
 }
 
 test "a spreadsheet's export is read, with its columns in any order" {
   text = "\u{feff}ambient,note,time,load\r\n\r\n-3,\"a, b\",2026-07-14T02:00:00+02:00, 1.25\r\n"
   stream = parse(text, 15m)
-  expect stream.damage is none
+  expect stream.bad_line is none
   expect stream.readings
     == [Reading { line: 3, time: test_readings([1.0])[0].time, load: 1.25, ambient: -3.0 }]
 }
@@ -20,9 +20,9 @@ test "a spreadsheet's export is read, with its columns in any order" {
 // Returns what's wrong with a stream's third reading, and checks that only the first two are kept.
 fn problem_with(row: [u8]) -> Text {
   stream = parse(concat([first_rows, row, "\n2026-07-14T00:30:00Z,1,30\n"]), 15m)
-  damage = stream.damage else return "nothing"
-  expect stream.readings.size == 2 and damage.line == 4
-  damage.problem
+  bad_line = stream.bad_line else return "nothing"
+  expect stream.readings.size == 2 and bad_line.line == 4
+  bad_line.problem
 }
 
 test "a repeated, missing or earlier reading ends the stream" {
@@ -50,16 +50,16 @@ test "a damaged row ends the stream" {
 }
 
 test "a stream needs its header, though it may have no readings yet" {
-  expect parse("time,load,ambient\n", 15m) == Stream { readings: [], damage: none }
+  expect parse("time,load,ambient\n", 15m) == Stream { readings: [], bad_line: none }
   text =
     each("", "time,load\n", "time,load\n2026-07-14T00:00:00Z,1\n", "2026-07-14T00:00:00Z,1,30\n")
-  expect parse(text, 15m) == Stream { readings: [], damage: bad_header() }
+  expect parse(text, 15m) == Stream { readings: [], bad_line: bad_header() }
 }
 
 test "a header's quote doesn't take in the rows after it" {
   text = "time,load,ambient,\"\n2026-07-14T00:00:00Z,9.6,30,\"\n"
   problem = "{csv.ErrorKind.unclosed_quote.message()}"
-  expect parse(text, 15m) == Stream { readings: [], damage: Damage { line: 1, problem } }
+  expect parse(text, 15m) == Stream { readings: [], bad_line: BadLine { line: 1, problem } }
 }
 
 table Mark | written: Str {
@@ -97,7 +97,7 @@ test "whatever the notes are, each line is a reading, up to the first whose note
   stream = parse(text, 15m, each(0, 100))
   expect stream.readings.map(reading => (reading.line, reading.load))
     == List.filled_by(good, at => (at + 2, F64(at)))
-  expect stream.damage?.line == if good < notes.size { good + 2 } else { none }
+  expect stream.bad_line?.line == if good < notes.size { good + 2 } else { none }
 }
 
 test "whatever byte is damaged, the readings are one interval apart" (position: u16, byte: u8) {
@@ -138,6 +138,6 @@ test "wherever a stream is cut, it has just the readings whose lines are whole" 
 
   // A row that's begun but not ended is reported, and not left out in silence.
   if text[..size].contains("\n") {
-    expect (stream.damage is none) == text[..size].ends_with("\n")
+    expect (stream.bad_line is none) == text[..size].ends_with("\n")
   }
 }
