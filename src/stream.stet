@@ -60,20 +60,30 @@ pub fn parse(contents: [u8], interval: Interval, max_missing: MaxMissing = 0) ->
         and every row in later { row.time != reading.time }
   }
 
-  var rows = csv.named_line_reader(','), readings = List<Reading>()
-  read_rows(contents, edit rows, interval, max_missing, edit readings) catch bad_line {
-    if not readings.any(reading => reading.is_filled) { return Stream { readings, bad_line } }
-
-    // Times only rise until the bad line, so no row before it can belong in an earlier gap.
-    proof late_rows.regular_times_rise(readings, interval)
-    clash = late_rows.first_clash(readings, late_rows.read(contents, rows.names, bad_line.line))
-      else return Stream { readings, bad_line }
-    unfilled = unfillable_gap(readings[clash.gap], clash.row)
-    readings.truncate(clash.gap)
-    return Stream { readings, bad_line: unfilled }
+  var rows = csv.named_line_reader(','), stream = Stream { readings: [], bad_line: none }
+  read_rows(contents, edit rows, interval, max_missing, edit stream.readings) catch bad_line {
+    stream.bad_line = bad_line
   }
 
-  Stream { readings, bad_line: none }
+  proof late_rows.regular_times_rise(stream.readings, interval)
+  stream.end_at_false_gap(contents, rows.names)
+  stream
+}
+
+// A gap is really a wrong time if a later row has a time in it. So the stream ends at the first
+// such gap, whose estimates are taken back. `names` are those in the header.
+fn Stream.end_at_false_gap(edit self, contents: [u8], names: [Text]) {
+  proved require late_rows.is_rising(@readings)
+  proved require @readings.first() is not some(first) or not first.is_filled
+
+  // Times only rise until the bad line, so no row before it can belong in an earlier gap.
+  bad_line = @bad_line else return
+  if not @readings.any(reading => reading.is_filled) { return }
+
+  later = late_rows.read(contents, names, bad_line.line)
+  clash = late_rows.first_clash(@readings, later) else return
+  @bad_line = unfillable_gap(@readings[clash.gap], clash.row)
+  @readings.truncate(clash.gap)
 }
 
 fn unfillable_gap(first: Reading, late: late_rows.Row) -> BadLine {
@@ -107,13 +117,11 @@ fn read_rows(
       }
       :row => add_reading(edit readings, read_row(rows), interval, max_missing)
       :need_input => {}
-      :invalid(reason) => fail BadLine { line: rows.line, problem: "{reason.message()}" }
+      :invalid(reason) => fail bad_csv(rows, reason)
     }
 
     // A row is one line. CSV would let an open quote take the rows after it into its cell.
-    if rows.end() is :invalid(reason) {
-      fail BadLine { line: rows.line, problem: "{reason.message()}" }
-    }
+    if rows.end() is :invalid(reason) { fail bad_csv(rows, reason) }
   }
 
   if not columns.all(column => rows.names.has(column)) { fail bad_header() }
@@ -162,6 +170,10 @@ fn add_reading(
 
   problem = "expected the reading for {previous.time + interval}, {interval} after the one before"
   fail BadLine { line: reading.line, problem }
+}
+
+fn bad_csv(rows: csv.LineReader, reason: csv.ErrorKind) -> BadLine {
+  BadLine { line: rows.line, problem: "{reason.message()}" }
 }
 
 fn bad_header() -> BadLine {
