@@ -88,7 +88,7 @@ pub fn replay(
   }
 
   // The checksum keeps up with the total, so the same stream can always be resumed.
-  claim if (old tally).matches(readings) { tally.matches(readings) }
+  claim if (old tally).has_current_checksum(readings) { tally.has_current_checksum(readings) }
 
   // No reading that's out of range is counted or stepped, and a rejection points at such a one.
   claim every at in old tally.resume_at - 1..tally.resume_at - 1 { is_in_range(unit, readings[at]) }

@@ -254,7 +254,7 @@ fn replay_stream(
 
   entry.basis = basis
   readings = recorded.readings
-  entry.tally.renew_checksum(readings)
+  entry.tally.make_checksum_current(readings)
   if job.is_shown { resumed[job.unit_name] = readings }
   messages.log_filled(job.label, readings, 0, entry.tally.counted())
 
@@ -316,7 +316,7 @@ fn obstacle_to_resuming(entry: Entry, basis: Basis, unit: Unit, recorded: Stream
   counted = entry.tally.counted()
   if counted == 0 { return none }
   saved_checksum = entry.basis?.constants_checksum
-  if saved_checksum != basis.constants_checksum and saved_checksum != unit.old_checksum {
+  if saved_checksum != basis.constants_checksum and saved_checksum != unit.legacy_checksum {
     return Stopped { reason: "the report's total is from other constants" }
   }
 
@@ -328,7 +328,7 @@ fn obstacle_to_resuming(entry: Entry, basis: Basis, unit: Unit, recorded: Stream
     return stop.at_bad_line(bad_line, recorded)
   }
 
-  if not entry.tally.is_from(recorded.readings) {
+  if not entry.tally.has_current_or_legacy_checksum(recorded.readings) {
     return Stopped { reason: "the report's total is from other readings" }
   }
 

@@ -72,9 +72,9 @@ spec fn has_whole_stream(tally: Tally) -> Bool {
 spec fn is_total_of(entry: Entry, basis: Basis, unit: Unit, readings: [Reading]) -> Bool {
   entry.basis is some(saved)
     and (saved.constants_checksum == basis.constants_checksum
-      or saved.constants_checksum == unit.old_checksum)
+      or saved.constants_checksum == unit.legacy_checksum)
     and saved.interval_seconds == basis.interval_seconds
-    and entry.tally.is_of(readings)
+    and (entry.tally.has_current_checksum(readings) or entry.tally.has_legacy_checksum(readings))
     and every at in 0..entry.tally.resume_at - 1 { is_sound(unit, readings, at) }
 }
 
@@ -116,9 +116,10 @@ spec fn has_right_basis(job: Job, had: Entry?, entry: Entry) -> Bool {
         or identical(entry.basis, earlier.basis) and identical(entry.tally, earlier.tally))
 }
 
-// A resumed total has this build's checksum of the readings that are in it.
+// A resumed total has the current checksum of the readings that are in it.
 spec fn has_right_checksum(tally: Tally) -> Bool {
-  not was_resumed() or last read_stream(_) returned recorded and tally.matches(recorded.readings)
+  not was_resumed()
+    or last read_stream(_) returned recorded and tally.has_current_checksum(recorded.readings)
 }
 
 // The hottest interval is the earlier tally's, or has the time and the load of its own reading.

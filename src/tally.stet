@@ -1,7 +1,7 @@
 // A unit's total, together with its resume point. Only `count` changes either, and it changes both.
-import crc
 import json { Json }
 import ./aging { Aging }
+import ./checksum
 import ./stream { Reading }
 import ./thermal { Temperatures }
 
@@ -33,7 +33,7 @@ pub Tally is Json
 
 pub fn Tally.new() -> Tally {
   claim result.resume_at == 1 and result.aging_hours == 0
-  claim every readings: List<Reading> { result.matches(readings) }
+  claim every readings: List<Reading> { result.has_current_checksum(readings) }
 
   Tally { resume_at: 1, aging_hours: 0, latest: none, hottest: none, readings_checksum: 0 }
 }
@@ -52,7 +52,7 @@ pub fn Tally.count(edit self, reading: Reading, outcome: Outcome) {
   claim @resume_at == old @resume_at + 1
   claim @aging_hours == old @aging_hours + outcome.aging
   claim @latest is some(last) and identical(last, outcome.temperatures)
-  claim @readings_checksum == with_reading(old @readings_checksum, reading)
+  claim @readings_checksum == checksum.extend_current(old @readings_checksum, reading)
 
   // Only a hotter interval replaces the peak, and it replaces all of it.
   claim if old @hottest is some(earlier)
@@ -79,87 +79,38 @@ pub fn Tally.count(edit self, reading: Reading, outcome: Outcome) {
 
   @latest = temperatures
   @aging_hours += outcome.aging
-  @readings_checksum = with_reading(@readings_checksum, reading)
+  @readings_checksum = checksum.extend_current(@readings_checksum, reading)
   @resume_at += 1
 }
 
-spec fn checksum_of(readings: [Reading]) -> u32 {
-  last = readings.last() else return 0
-  with_reading(checksum_of(readings[..readings.size - 1]), last)
+// The stream begins with the readings that were counted, as far as the current checksum can tell.
+pub spec fn Tally.has_current_checksum(self, readings: [Reading]) -> Bool {
+  @resume_at - 1 <= readings.size
+    and @readings_checksum == checksum.current_of(readings[..@resume_at - 1])
 }
 
-// The stream begins with the readings that were counted, as far as a checksum can tell.
-pub spec fn Tally.matches(self, readings: [Reading]) -> Bool {
-  @resume_at - 1 <= readings.size and @readings_checksum == checksum_of(readings[..@resume_at - 1])
+// The same, for a total that an earlier build saved.
+pub spec fn Tally.has_legacy_checksum(self, readings: [Reading]) -> Bool {
+  @resume_at - 1 <= readings.size
+    and @readings_checksum == checksum.legacy_of(readings[..@resume_at - 1])
 }
 
-// Earlier builds' checksums told minus zero from zero.
-spec fn old_checksum_of(readings: [Reading]) -> u32 {
-  last = readings.last() else return 0
-  with_bits(old_checksum_of(readings[..readings.size - 1]), last)
-}
-
-// As `matches`, but the checksum may be an earlier build's.
-pub spec fn Tally.is_of(self, readings: [Reading]) -> Bool {
-  @matches(readings)
-    or @resume_at - 1 <= readings.size
-      and @readings_checksum == old_checksum_of(readings[..@resume_at - 1])
-}
-
-// Whether the stream still begins with the readings that were counted, by this build or an earlier
-// one.
-pub fn Tally.is_from(self, readings: [Reading]) -> Bool {
-  claim result == @is_of(readings)
+// Whether the stream still begins with the readings that were counted.
+pub fn Tally.has_current_or_legacy_checksum(self, readings: [Reading]) -> Bool {
+  claim result == (@has_current_checksum(readings) or @has_legacy_checksum(readings))
 
   if readings.size < @counted() { return false }
   counted = readings[..@counted()]
-  if new_checksum(counted) == @readings_checksum { return true }
-
-  var old_checksum: u32 = 0
-  for reading in counted { old_checksum = with_bits(old_checksum, reading) }
-  old_checksum == @readings_checksum
+  @readings_checksum == checksum.current(counted) or @readings_checksum == checksum.legacy(counted)
 }
 
-// Replaces an earlier build's checksum, which `count` couldn't carry on.
-pub fn Tally.renew_checksum(edit self, readings: [Reading]) {
-  proved require @resume_at == 1 or @is_of(readings)
-  claim @matches(readings)
+// `count` can only extend a current checksum.
+pub fn Tally.make_checksum_current(edit self, readings: [Reading]) {
+  proved require @resume_at == 1
+    or @has_current_checksum(readings)
+    or @has_legacy_checksum(readings)
+  claim @has_current_checksum(readings)
   claim identical(self, Tally { ..old self, readings_checksum: @readings_checksum })
 
-  @readings_checksum = new_checksum(readings[..@counted()])
-}
-
-fn new_checksum(readings: [Reading]) -> u32 {
-  claim result == checksum_of(readings)
-
-  var so_far: u32 = 0
-  for reading in readings { so_far = with_reading(so_far, reading) }
-  so_far
-}
-
-// This covers a reading's values, and not how or where it's written. Saved reports depend on it.
-fn with_reading(earlier: u32, reading: Reading) -> u32 {
-  (load, ambient) = (plain_zero(reading.load), plain_zero(reading.ambient))
-  with_bits(earlier, Reading { ..reading, load, ambient })
-}
-
-fn plain_zero(value: F64) -> F64 {
-  if value == 0.0 { 0.0 } else { value }
-}
-
-fn with_bits(earlier: u32, reading: Reading) -> u32 {
-  var checksum = earlier
-  for word in [u64.wrap(reading.time.micros()), reading.load.bits(), reading.ambient.bits()] {
-    checksum = crc.crc32c(checksum, word.le_bytes())
-  }
-
-  checksum
-}
-
-// However a reading is written, it's the same one if its values are equal.
-pub proof fn equal_readings_match(earlier: u32, first: Reading, second: Reading) {
-  require first.time == second.time
-    and first.load == second.load
-    and first.ambient == second.ambient
-  claim with_reading(earlier, first) == with_reading(earlier, second)
+  @readings_checksum = checksum.current(readings[..@counted()])
 }

@@ -23,14 +23,21 @@ test "the peak is the first of the hottest intervals, with its own load and top 
   expect tally.resume_at == 5 and tally.aging_hours == 0.4
 }
 
+fn can_resume(tally: Tally, readings: [Reading]) -> Bool {
+  tally.has_current_or_legacy_checksum(readings)
+}
+
 test "a stream may grow, but what was counted may not change" {
   readings = test_readings([0.5, 1.2])
   tally = tally_of(readings, [80.0, 120.0])
-  expect tally.is_from(readings) and tally.is_from(test_readings([0.5, 1.2, 9.0]))
-  expect tally.is_from([readings[0], Reading { ..readings[1], line: 40 }])
+  expect can_resume(tally, readings) and can_resume(tally, test_readings([0.5, 1.2, 9.0]))
+  expect can_resume(tally, [readings[0], Reading { ..readings[1], line: 40 }])
 
-  expect not tally.is_from(readings[..1])
-  expect not tally.is_from(test_readings([1.2, 0.5]))
-  expect not tally.is_from([readings[0], Reading { ..readings[1], ambient: 31.0 }])
-  expect not tally.is_from(readings.map(reading => Reading { ..reading, time: reading.time + 24h }))
+  expect not can_resume(tally, readings[..1])
+  expect not can_resume(tally, test_readings([1.2, 0.5]))
+  expect not can_resume(tally, [readings[0], Reading { ..readings[1], ambient: 31.0 }])
+  expect not can_resume(tally, readings.map(reading => Reading {
+    ..reading,
+    time: reading.time + 24h,
+  }))
 }

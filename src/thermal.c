@@ -78,7 +78,7 @@ static StetOutcome thermal_Model_load(Model *self, TextList names,
       .min_load = unit->min_load,
       .max_load = unit->max_load,
       .constants_checksum = thm_checksum(unit),
-      .old_checksum = thm_bits_checksum(unit),
+      .legacy_checksum = thm_legacy_checksum(unit),
     }});
   }
   return ok(found);

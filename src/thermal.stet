@@ -11,7 +11,7 @@ pub data Unit {
   min_load: F64,
   max_load: F64,
   constants_checksum: u32,
-  old_checksum: u32,  // what earlier builds saved, which differs if a constant is minus zero
+  legacy_checksum: u32,  // what earlier builds saved, which differs if a constant is minus zero
 }
 
 // The aging formula takes absolute zero to be -273.

@@ -168,10 +168,10 @@ unsigned long thm_checksum(const thm_unit *unit) {
   for (i = 0; i < THM_CONSTANTS; i++) {
     if (plain.constants[i] == 0) plain.constants[i] = 0; /* drops the sign */
   }
-  return thm_bits_checksum(&plain);
+  return thm_legacy_checksum(&plain);
 }
 
-unsigned long thm_bits_checksum(const thm_unit *unit) {
+unsigned long thm_legacy_checksum(const thm_unit *unit) {
   const unsigned char *bytes = (const unsigned char *)unit->constants;
   unsigned long hash = 0x811c9dc5UL; /* FNV-1a */
   size_t i;

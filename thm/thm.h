@@ -49,8 +49,8 @@ const thm_unit *thm_find(const thm_model *model, const char *name);
 /* A 32-bit checksum of the unit's constants, without its name or its range. */
 unsigned long thm_checksum(const thm_unit *unit);
 
-/* The same, except that it tells minus zero from zero. */
-unsigned long thm_bits_checksum(const thm_unit *unit);
+/* The checksum of earlier builds, which tells minus zero from zero. */
+unsigned long thm_legacy_checksum(const thm_unit *unit);
 
 /* The temperatures at which the unit settles under this load and ambient.
  * Aborts if the load is so large that they overflow. */

@@ -11,7 +11,7 @@ pub const report_with_999: [u8] = embed "../../testdata/report-with-999.json"
 // A is called complete, with just one row.
 pub const report_with_lone_row: [u8] = embed "../../testdata/report-with-lone-row.json"
 
-// A's readings and Z's constants have minus zeros, and so their checksums aren't today's.
+// A's readings and Z's constants have minus zeros, and so they have legacy checksums.
 pub const report_with_minus_zero: [u8] = embed "../../testdata/report-with-minus-zero.json"
 
 // The same, except that A's only minus zero is its first ambient.
