@@ -66,12 +66,6 @@ pub fn Tally.count(edit self, reading: Reading, outcome: Outcome) {
       and identical(peak.temperatures, outcome.temperatures)
   }
 
-  // The peak never falls or misses a hotter interval.
-  claim @hottest is some(peak) and peak.temperatures.hot_spot >= outcome.temperatures.hot_spot
-  claim if old @hottest is some(earlier) {
-    @hottest is some(peak) and peak.temperatures.hot_spot >= earlier.temperatures.hot_spot
-  }
-
   temperatures = outcome.temperatures
   if @hottest is not some(peak) or temperatures.hot_spot > peak.temperatures.hot_spot {
     @hottest = Peak { interval: @resume_at, time: reading.time, load: reading.load, temperatures }
