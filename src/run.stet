@@ -260,18 +260,10 @@ fn replay_stream(
 
   // It takes a second reading to show that --interval is right. A first one that was counted at the
   // wrong length would block a run with the right one.
-  if readings.size == 1 {
-    if not ranges.accepts(unit, readings[0]) {
-      fail stop.at_interval(:out_of_range, unit, readings, 0)
-    }
-
-    if recorded.bad_line is some(bad_line) { fail stop.at_bad_line(bad_line, recorded) }
-    fail stop.at_lone_row(readings[0])
-  }
-
   countable = ranges.countable(unit, readings)
+  to_count = if readings.size == 1 { 0 } else { countable }
   prove every at in 0..countable { is_in_range(unit, readings[at]) }
-  while entry.tally.counted() < countable {
+  while entry.tally.counted() < to_count {
     invariant has_grown(old entry.tally, entry.tally)
     invariant keeps_others(old store.report, store.report, job.unit_name)
     invariant has_right_checksum(entry.tally)
@@ -280,7 +272,7 @@ fn replay_stream(
     invariant entry.tally.resume_at <= countable + 1
 
     counted = entry.tally.counted()
-    end = counted + min(countable - counted, store.intervals_until_save())
+    end = counted + min(to_count - counted, store.intervals_until_save())
     spec earlier = entry.tally
     replay.replay(model, unit, job.interval, readings[..end], edit entry.tally) catch halt {
       prove has_told(counted) and counted <= entry.tally.resume_at - 1
@@ -294,11 +286,7 @@ fn replay_stream(
     store.put(job.unit_name, entry)
   }
 
-  if countable < readings.size {
-    fail stop.at_interval(:out_of_range, unit, readings, countable)
-  }
-
-  if recorded.bad_line is some(bad_line) { fail stop.at_bad_line(bad_line, recorded) }
+  if stop.at_end(unit, recorded, countable) is some(stopped) { fail stopped }
 }
 
 fn basis_of(unit: Unit, interval: Interval) -> Basis {

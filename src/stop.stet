@@ -76,9 +76,17 @@ pub fn at_bad_line(bad_line: BadLine, recorded: Stream) -> Stopped {
   Stopped { reason: "{place(bad_line.line, recorded.readings.size)}: {bad_line.problem}" }
 }
 
-pub fn at_lone_row(reading: Reading) -> Stopped {
+// Returns why a stream isn't complete once all that may be counted has been, or none if it is.
+// `countable` is how many of its readings come before any that's out of range, and its gap.
+pub fn at_end(unit: Unit, recorded: Stream, countable: Int) -> Stopped? {
+  proved require countable == ranges.countable(unit, recorded.readings)
+
+  readings = recorded.readings
+  if countable < readings.size { return at_interval(:out_of_range, unit, readings, countable) }
+  if recorded.bad_line is some(bad_line) { return at_bad_line(bad_line, recorded) }
+  [lone] = readings else return none
   problem = "it needs a second reading, to show that --interval is right"
-  Stopped { reason: "{place(reading.line, 0)}: {problem}" }
+  Stopped { reason: "{place(lone.line, 0)}: {problem}" }
 }
 
 // The interval at this index is in the total, but `--show` can't print it.
