@@ -4,7 +4,8 @@ import ./gaps { MaxMissing }
 import ./messages
 import ./ranges { is_in_range, is_sound }
 import ./replay { aging_worked_out, intervals_worked_out }
-import ./report { Basis, Entry, Report, Status }
+import ./report { Entry, Report, Status }
+import ./resume { basis_of, is_total_of }
 import ./stop { Stopped }
 import ./store { Store }
 import ./stream { Interval, Reading, Stream }
@@ -247,14 +248,8 @@ fn replay_stream(
 
   unit = find_unit(units, job.unit_name)
   recorded = read_stream(job)
-  basis = basis_of(unit, job.interval)
-  if obstacle_to_resuming(entry, basis, unit, recorded) is some(obstacle) {
-    fail Stopped { ..obstacle, reason: "can't resume: {obstacle.reason}" }
-  }
-
-  entry.basis = basis
   readings = recorded.readings
-  entry.tally.make_checksum_current(readings)
+  resume.prepare(edit entry, unit, job.interval, recorded)
   if job.is_shown { resumed[job.unit_name] = readings }
   messages.log_filled(job.label, readings, 0, entry.tally.counted())
 
@@ -287,42 +282,6 @@ fn replay_stream(
   }
 
   if stop.at_end(unit, recorded, countable) is some(stopped) { fail stopped }
-}
-
-fn basis_of(unit: Unit, interval: Interval) -> Basis {
-  claim result.constants_checksum == unit.constants_checksum
-  claim identical(result.interval_seconds, interval.float_seconds())
-
-  Basis { constants_checksum: unit.constants_checksum, interval_seconds: interval.float_seconds() }
-}
-
-// A total may only be continued if a new replay would have reached the same one.
-fn obstacle_to_resuming(entry: Entry, basis: Basis, unit: Unit, recorded: Stream) -> Stopped? {
-  claim (result is none)
-    == (entry.tally.resume_at == 1 or is_total_of(entry, basis, unit, recorded.readings))
-
-  counted = entry.tally.counted()
-  if counted == 0 { return none }
-  saved_checksum = entry.basis?.constants_checksum
-  if saved_checksum != basis.constants_checksum and saved_checksum != unit.legacy_checksum {
-    return Stopped { reason: "the report's total is from other constants" }
-  }
-
-  if entry.basis?.interval_seconds != basis.interval_seconds {
-    return Stopped { reason: "the report's total is from another --interval" }
-  }
-
-  if recorded.readings.size < counted and recorded.bad_line is some(bad_line) {
-    return stop.at_bad_line(bad_line, recorded)
-  }
-
-  if not entry.tally.has_current_or_legacy_checksum(recorded.readings) {
-    return Stopped { reason: "the report's total is from other readings" }
-  }
-
-  countable = ranges.countable(unit, recorded.readings)
-  if counted <= countable { return none }
-  stop.at_interval(:out_of_range, unit, recorded.readings, countable)
 }
 
 fn find_unit(units: Map<Text, Unit>, name: Str) -> Unit {

@@ -68,16 +68,6 @@ spec fn has_whole_stream(tally: Tally) -> Bool {
     and tally.resume_at == recorded.readings.size + 1
 }
 
-// The entry's total is from this basis and these readings, and all that it counts are sound.
-spec fn is_total_of(entry: Entry, basis: Basis, unit: Unit, readings: [Reading]) -> Bool {
-  entry.basis is some(saved)
-    and (saved.constants_checksum == basis.constants_checksum
-      or saved.constants_checksum == unit.legacy_checksum)
-    and saved.interval_seconds == basis.interval_seconds
-    and (entry.tally.has_current_checksum(readings) or entry.tally.has_legacy_checksum(readings))
-    and every at in 0..entry.tally.resume_at - 1 { is_sound(unit, readings, at) }
-}
-
 // The job's unit and stream were found, and any total that the report had is from them.
 spec fn is_resumable(job: Job, had: Entry?) -> Bool {
   last find_unit(_, name) returned unit
@@ -88,7 +78,7 @@ spec fn is_resumable(job: Job, had: Entry?) -> Bool {
       or is_total_of(entry, basis_of(unit, job.interval), unit, recorded.readings))
 }
 
-spec fn was_resumed() -> Bool { obstacle_to_resuming returned none }
+spec fn was_resumed() -> Bool { resume.obstacle_to_resuming returned none }
 
 spec fn keeps_readings(job: Job, earlier: Resumed, later: Resumed) -> Bool {
   job.is_shown
