@@ -196,7 +196,7 @@ fn run_job(
   status is :complete
 }
 
-// Counts the stream's remaining intervals in slices, and gives the store the entry after each.
+// Resumes the entry and counts the rest of its stream. It fails unless the stream is then complete.
 fn replay_stream(
   model: Model,
   units: Map<Text, Unit>,
@@ -251,37 +251,49 @@ fn replay_stream(
   readings = recorded.readings
   resume.prepare(edit entry, unit, job.interval, recorded)
   if job.is_shown { resumed[job.unit_name] = readings }
-  messages.log_filled(job.label, readings, 0, entry.tally.counted())
 
   // It takes a second reading to show that --interval is right. A first one that was counted at the
   // wrong length would block a run with the right one.
   countable = ranges.countable(unit, readings)
-  to_count = if readings.size == 1 { 0 } else { countable }
-  prove every at in 0..countable { is_in_range(unit, readings[at]) }
-  while entry.tally.counted() < to_count {
+  end = if readings.size == 1 { 0 } else { countable }
+  count_in_slices(model, unit, job, readings, end, edit entry, edit store)
+  if stop.at_end(unit, recorded, countable) is some(stopped) { fail stopped }
+}
+
+// Counts the readings from the resume point to `end`, and gives the store the entry whenever a save
+// is due. Each filled gap is told of once it's in the total, so before any save that has it.
+fn count_in_slices(
+  model: Model,
+  unit: Unit,
+  job: Job,
+  readings: [Reading],
+  end: Int,
+  edit entry: Entry,
+  edit store: Store,
+) {
+  proved require entry.tally.has_current_checksum(readings)
+  proved require 0 <= end <= readings.size
+    and every at in 0..end { is_in_range(unit, readings[at]) }
+
+  messages.log_filled(job.label, readings, 0, entry.tally.counted())
+  while entry.tally.counted() < end {
     invariant has_grown(old entry.tally, entry.tally)
     invariant keeps_others(old store.report, store.report, job.unit_name)
-    invariant has_right_checksum(entry.tally)
-    invariant has_own_peak(old entry.tally, entry.tally)
-    invariant has_told_all(entry.tally)
-    invariant entry.tally.resume_at <= countable + 1
+    invariant entry.tally.has_current_checksum(readings)
+    invariant has_peak_of(readings, old entry.tally, entry.tally)
+    invariant has_told(entry.tally.resume_at - 1)
+    invariant entry.tally.resume_at <= max(end + 1, old entry.tally.resume_at)
 
-    counted = entry.tally.counted()
-    end = counted + min(to_count - counted, store.intervals_until_save())
-    spec earlier = entry.tally
-    replay.replay(model, unit, job.interval, readings[..end], edit entry.tally) catch halt {
-      prove has_told(counted) and counted <= entry.tally.resume_at - 1
-      prove has_own_peak(earlier, entry.tally)
-      prove has_own_peak(old entry.tally, entry.tally)
-      messages.log_filled(job.label, readings, counted, entry.tally.counted())
+    from = entry.tally.counted()
+    to = from + min(end - from, store.intervals_until_save())
+    replay.replay(model, unit, job.interval, readings[..to], edit entry.tally) catch halt {
+      messages.log_filled(job.label, readings, from, entry.tally.counted())
       fail stop.at_interval(halt, unit, readings, entry.tally.counted())
     }
 
-    messages.log_filled(job.label, readings, counted, end)
+    messages.log_filled(job.label, readings, from, to)
     store.put(job.unit_name, entry)
   }
-
-  if stop.at_end(unit, recorded, countable) is some(stopped) { fail stopped }
 }
 
 fn find_unit(units: Map<Text, Unit>, name: Str) -> Unit {

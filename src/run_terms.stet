@@ -113,13 +113,18 @@ spec fn has_right_checksum(tally: Tally) -> Bool {
 }
 
 // The hottest interval is the earlier tally's, or has the time and the load of its own reading.
+spec fn has_peak_of(readings: [Reading], earlier: Tally, later: Tally) -> Bool {
+  identical(later.hottest, earlier.hottest)
+    or later.hottest is some(peak)
+      and earlier.resume_at <= peak.interval < later.resume_at <= readings.size + 1
+      and peak.time == readings[peak.interval - 1].time
+      and identical(peak.load, readings[peak.interval - 1].load)
+}
+
+// The same, of the job's own stream.
 spec fn has_own_peak(earlier: Tally, later: Tally) -> Bool {
   identical(later.hottest, earlier.hottest)
-    or last read_stream(_) returned recorded
-      and later.hottest is some(peak)
-      and earlier.resume_at <= peak.interval < later.resume_at <= recorded.readings.size + 1
-      and peak.time == recorded.readings[peak.interval - 1].time
-      and identical(peak.load, recorded.readings[peak.interval - 1].load)
+    or last read_stream(_) returned recorded and has_peak_of(recorded.readings, earlier, later)
 }
 
 // The total was resumed, and the stream has a recorded reading that's out of range.
