@@ -2,12 +2,12 @@
 //
 // Replays load streams through the C thermal model, and totals each unit's insulation aging.
 import cli
-import glue
 import grants
 import io
 import reopen
 import system
 import tzdata
+import ./constants
 import ./gaps { MaxMissing }
 import ./history
 import ./periods { Limits }
@@ -15,7 +15,6 @@ import ./replay
 import ./report { Report }
 import ./run { Job }
 import ./show { View }
-import ./stop
 import ./store { SaveEvery, Store }
 import ./stream { Interval }
 import ./tally { Tally }
@@ -150,19 +149,6 @@ fn check_forgettable(names: [Text], report: Report, jobs: [Job]) {
   fail Failure { exit_code: 2, message }
 }
 
-// The library opens the constants in a process of its own. That's only given a path as text, and
-// has none of this one's descriptors, such as /dev/stdin. So a file that it can't find may still be
-// there.
-fn explain_no_file(constants: cli.File) -> Text {
-  found = io.stat(constants.path()) catch e { return "{e.reason}" }
-  if found is none { return "No such file or directory" }
-  if found?.kind == :file and constants.setting().exact_bytes().utf8() is none {
-    return "its path isn't UTF-8, so the library can't open it. Rename it, or give a link to it"
-  }
-
-  "the constants must be an ordinary file, and not a pipe, a device or standard input"
-}
-
 // Returns whether every stream was replayed to its end, and got any rows that were asked for.
 fn run_all(options: Options) -> Bool {
   claim before run.run_jobs(_, units, jobs, store, _) {
@@ -208,14 +194,8 @@ fn run_all(options: Options) -> Bool {
   settings = show_settings(options)
   jobs = plan_jobs(options)
   model = reopen.after_crash(() => Model.open(grants.readable(options.constants.path())))
-  units = replay.load_units(model, jobs.map(job => job.unit_name)) catch e {
-    problem = match e {
-      glue.LibraryError(mistake) => mistake.message
-      replay.Halt(halt) => stop.explain(halt)
-      thermal.NoFile(_) => explain_no_file(options.constants)
-    }
-
-    fail Failure { exit_code: 2, message: "{options.constants.text()}: {problem}" }
+  units = constants.load(model, options.constants, jobs.map(job => job.unit_name)) catch refused {
+    fail Failure { exit_code: 2, message: "{options.constants.text()}: {refused.reason}" }
   }
 
   var store = Store.open(options.report.path(), options.save_every) catch e {

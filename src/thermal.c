@@ -3,6 +3,7 @@
 // cc: -Ithm thm/load.c thm/step.c -lm -pthread
 #include <errno.h>
 #include <pthread.h>
+#include <stdbool.h>
 #include <stdlib.h>
 #include <string.h>
 #include <sys/stat.h>
@@ -29,26 +30,31 @@ static void thermal_free_Model(Model *self) {
   free(self);
 }
 
-static const char no_file[] = "there's no ordinary file of constants";
-
-// The library would wait on a pipe, and couldn't read it again after a crash. It has its own words
-// for a folder, and for a path that it can't follow.
-static int lacks_file(const char *path) {
+// The library would wait on a pipe, and couldn't read it again after a crash. So each load is
+// checked, and in this process, since the path may lead elsewhere in the run's. A folder, or a path
+// that can't be followed, is left to the library, which fails at once with the system's message.
+static bool lacks_ordinary_file(const char *path) {
   struct stat found;
   if (stat(path, &found) != 0) return errno == ENOENT || errno == ENAMETOOLONG;
   return !S_ISREG(found.st_mode) && !S_ISDIR(found.st_mode);
 }
 
-// Returns NULL if the file can't be loaded, and then the next call tries again.
-static const thm_model *loaded_model(Model *self, thm_error *error) {
+typedef struct {
+  const thm_model *model;  // NULL if the file wasn't loaded, and then the next call tries again
+  bool lacks_ordinary_file;
+  thm_error error;  // why the library refused the file, if it was given one
+} Load;
+
+static Load load_once(Model *self) {
+  Load load = {0};
   pthread_mutex_lock(&loading);
   if (!self->loaded) {
-    if (lacks_file(self->path)) *error = (thm_error){.message = no_file};
-    else self->loaded = thm_load(self->path, error);
+    load.lacks_ordinary_file = lacks_ordinary_file(self->path);
+    if (!load.lacks_ordinary_file) self->loaded = thm_load(self->path, &load.error);
   }
-  const thm_model *model = self->loaded;
+  load.model = self->loaded;
   pthread_mutex_unlock(&loading);
-  return model;
+  return load;
 }
 
 static StetOutcome fail_to_load(thm_error error) {
@@ -63,15 +69,14 @@ static const thm_unit *find_unit(const thm_model *model, Text name) {
 
 static StetOutcome thermal_Model_load(Model *self, TextList names,
                                       StetOutcome ok(TextUnitMap result)) {
-  thm_error error;
-  const thm_model *model = loaded_model(self, &error);
-  if (!model && error.message == no_file) return fail_with_NoFile((NoFile){0});
-  if (!model) return fail_to_load(error);
+  Load loaded = load_once(self);
+  if (loaded.lacks_ordinary_file) return fail_with_NoOrdinaryFile((NoOrdinaryFile){0});
+  if (!loaded.model) return fail_to_load(loaded.error);
 
   TextUnitMap found = {0};
   for (size_t at = 0; at < names.size; at++) {
     Text name = names.data[at];
-    const thm_unit *unit = find_unit(model, name);
+    const thm_unit *unit = find_unit(loaded.model, name);
     if (!unit) continue;
     stet_push(&found, (TextUnitTuple){name, {
       .name = name,
@@ -88,11 +93,11 @@ static StetOutcome thermal_Model_step(Model *self, Unit unit, TemperaturesOrNone
                                       double load, double ambient, Duration length,
                                       StetOutcome ok(Temperatures result)) {
   // A failure here is a panic in Stet, so the step is tried again, as it is after a crash.
-  thm_error error;
-  const thm_model *model = loaded_model(self, &error);
-  if (!model) return fail_to_load(error);
+  Load loaded = load_once(self);
+  if (loaded.lacks_ordinary_file) return stet_fail("there's no ordinary file of constants");
+  if (!loaded.model) return fail_to_load(loaded.error);
 
-  const thm_unit *fitted = find_unit(model, unit.name);
+  const thm_unit *fitted = find_unit(loaded.model, unit.name);
   if (!fitted || thm_checksum(fitted) != unit.constants_checksum) {
     return fail_with_ConstantsChanged((ConstantsChanged){0});
   }

@@ -28,8 +28,9 @@ pub data Temperatures { top_oil: Celsius, hot_spot: Celsius }
 // The model was rebuilt from a file that no longer has the constants that the Unit was found with.
 pub data ConstantsChanged {}
 
-// The library's process finds nothing at the path, or a pipe or a device.
-pub data NoFile {}
+// The library's process finds nothing at the path, or a pipe or a device, and so didn't try to load
+// it. constants.stet works out why.
+pub data NoOrdinaryFile {}
 
 pub port Thermal {
   // Only notes where the file is, and runs none of the library. `reopen` needs a Model to be made
@@ -38,7 +39,8 @@ pub port Thermal {
   Model.open(constants: grants.Readable) readonly -> Model
 
   // Loads the file, and returns each of these units that it declares.
-  Model.load(self, names: [Text]) readonly -> Map<Text, Unit> fails glue.LibraryError | NoFile
+  Model.load(self, names: [Text]) readonly -> Map<Text, Unit>
+    fails glue.LibraryError | NoOrdinaryFile
 
   // Returns the temperatures at the end of an interval. With no `start`, the unit has already
   // settled at this load and ambient. The library keeps nothing from one step to the next.
