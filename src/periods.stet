@@ -2,8 +2,9 @@
 import time
 import zone { Zone }
 import ./aging { Aging }
+import ./degrees
 import ./history { Step, aging_of }
-import ./thermal { Celsius, Temperatures, degrees }
+import ./thermal { Celsius, Temperatures }
 
 // In °C.
 pub data Limits { hot_spot: F64, top_oil: F64 }
@@ -24,12 +25,8 @@ pub data Spell { start: Moment, end: Moment?, totals: Totals }
 
 // This goes by the printed figures, so that a reader of the rows would say the same.
 pub fn is_over(temperatures: Temperatures, limits: Limits) -> Bool {
-  as_printed(temperatures.hot_spot) > limits.hot_spot
-    or as_printed(temperatures.top_oil) > limits.top_oil
-}
-
-fn as_printed(temperature: Celsius) -> F64 {
-  degrees(temperature).to_float() else panic("a temperature prints as a number")
+  degrees.as_printed(temperatures.hot_spot) > limits.hot_spot
+    or degrees.as_printed(temperatures.top_oil) > limits.top_oil
 }
 
 spec fn Totals.are_of(self, steps: [Step], limits: Limits) -> Bool {

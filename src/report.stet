@@ -2,8 +2,8 @@
 import crc
 import json { Json }
 import unicode
+import ./degrees
 import ./tally { Tally }
-import ./thermal { degrees }
 
 // How a unit's latest replay ended. It stays :unfinished if the run was killed.
 pub type Status = unfinished | complete | stopped(Text)
@@ -112,8 +112,8 @@ fn summary_row(name: Str, entry: Entry) -> List<Text> {
     row += [
       "{peak.time}",
       "{peak.load}",
-      degrees(peak.temperatures.top_oil),
-      degrees(peak.temperatures.hot_spot),
+      degrees.text(peak.temperatures.top_oil),
+      degrees.text(peak.temperatures.hot_spot),
     ]
   }
 

@@ -3,6 +3,7 @@ import csv
 import io
 import zone { Zone }
 import ./aging { Aging }
+import ./degrees
 import ./history { Step }
 import ./local_time
 import ./periods { Day, Limits, Spell }
@@ -11,7 +12,7 @@ import ./run { Job, Resumed }
 import ./stop { Stopped }
 import ./stream { Interval, Reading }
 import ./tally { Tally }
-import ./thermal { Model, Unit, degrees }
+import ./thermal { Model, Unit }
 
 pub table View | header: Str {
   intervals    | "unit,interval,time,load,ambient,top_oil,hot_spot,aging_hours"
@@ -119,8 +120,8 @@ fn interval_row(job: Job, zone: Zone, index: Int, step: Step) -> Text {
     local_time.text(zone, step.reading.time),
     "{step.reading.load}",
     "{step.reading.ambient}",
-    degrees(step.temperatures.top_oil),
-    degrees(step.temperatures.hot_spot),
+    degrees.text(step.temperatures.top_oil),
+    degrees.text(step.temperatures.hot_spot),
     "{step.aging}",
   ])
 }
@@ -133,8 +134,8 @@ fn day_row(job: Job, day: Day) -> Text {
     "{hours(day.totals.intervals_over, job.interval)}",
     "{day.totals.aging}",
     "{life_percent(day.totals.aging)}",
-    degrees(day.totals.max_top_oil),
-    degrees(day.totals.max_hot_spot),
+    degrees.text(day.totals.max_top_oil),
+    degrees.text(day.totals.max_hot_spot),
   ])
 }
 
@@ -145,8 +146,8 @@ fn spell_row(job: Job, zone: Zone, spell: Spell) -> Text {
     if spell.end is some(end) { local_time.text(zone, end) } else { "" },
     "{hours(spell.totals.intervals, job.interval)}",
     "{spell.totals.aging}",
-    degrees(spell.totals.max_top_oil),
-    degrees(spell.totals.max_hot_spot),
+    degrees.text(spell.totals.max_top_oil),
+    degrees.text(spell.totals.max_hot_spot),
   ])
 }
 

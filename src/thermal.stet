@@ -17,12 +17,6 @@ pub data Unit {
 // The aging formula takes absolute zero to be -273.
 pub type Celsius = F64 where it > -273.0 and it.is_finite()
 
-// How the summary and every view print a temperature.
-pub fn degrees(temperature: Celsius) -> Text {
-  printed = temperature.to_fixed(1)
-  if printed == "-0.0" { "0.0" } else { printed }
-}
-
 pub data Temperatures { top_oil: Celsius, hot_spot: Celsius }
 
 // The model was rebuilt from a file that no longer has the constants that the Unit was found with.
