@@ -18,7 +18,7 @@ import ./show { View }
 import ./store { SaveEvery, Store }
 import ./stream { Interval }
 import ./tally { Tally }
-import ./thermal { Model, Thermal }
+import ./thermal { Model, Thermal, Unit }
 
 // There's no other way to a total, or to the library's temperatures, than the one that's proved.
 claim never uses Tally.count except [replay.replay]
@@ -68,6 +68,10 @@ Options is cli.Cli {
 // What ends the whole run, and not just one stream.
 data Failure { exit_code: u8, message: Text }
 
+fn cant_start(message: Str) -> Failure { Failure { exit_code: 2, message } }
+
+fn cant_write(message: Str) -> Failure { Failure { exit_code: 3, message } }
+
 // Returns none without --show. These options are read as text, since cli's own messages leave out
 // the value that's wrong.
 fn show_settings(options: Options) -> show.Settings? {
@@ -88,7 +92,7 @@ fn read_limit(option: Str, value: Str) -> F64 {
 }
 
 fn bad_value(option: Str, value: Str, expected: Str) -> Failure {
-  Failure { exit_code: 2, message: "{option}: \"{value}\" isn't {expected}" }
+  cant_start("{option}: \"{value}\" isn't {expected}")
 }
 
 fn plan_jobs(options: Options) -> List<Job> {
@@ -115,7 +119,7 @@ fn plan_jobs(options: Options) -> List<Job> {
     label = file.text()
     unit_name = (label.cut_last('/').1 else label).trim_suffix(".csv")
     if names.has(unit_name) {
-      fail Failure { exit_code: 2, message: "there's more than one stream for {unit_name}" }
+      fail cant_start("there's more than one stream for {unit_name}")
     }
 
     names.add(unit_name)
@@ -144,9 +148,8 @@ fn check_forgettable(names: [Text], report: Report, jobs: [Job]) {
   unknown = Set.of(names.filter(name => not report.units.has(name) and not replayed.has(name)))
   if unknown.is_empty() { return }
 
-  message =
-    "can't forget {unknown.keys().join(", ")}: no entry in the report, and no stream in this run"
-  fail Failure { exit_code: 2, message }
+  listed = unknown.keys().join(", ")
+  fail cant_start("can't forget {listed}: no entry in the report, and no stream in this run")
 }
 
 // Returns whether every stream was replayed to its end, and got any rows that were asked for.
@@ -183,6 +186,8 @@ fn run_all(options: Options) -> Bool {
   claim before Store.open(_, _) { show_settings returned _ }
   claim if succeeds { (show.print called) == (options.show is not none) }
 
+  claim if fails Failure(failure) { failure.exit_code is 2 | 3 }
+
   // A run that couldn't start has saved nothing.
   claim if fails Failure { exit_code: 2, .. } { Store.save never called }
 
@@ -194,36 +199,64 @@ fn run_all(options: Options) -> Bool {
   settings = show_settings(options)
   jobs = plan_jobs(options)
   model = reopen.after_crash(() => Model.open(grants.readable(options.constants.path())))
-  units = constants.load(model, options.constants, jobs.map(job => job.unit_name)) catch refused {
-    fail Failure { exit_code: 2, message: "{options.constants.text()}: {refused.reason}" }
-  }
-
-  var store = Store.open(options.report.path(), options.save_every) catch e {
-    fail Failure { exit_code: 2, message: e.message }
-  }
-
+  units = load_constants(model, options.constants, jobs)
+  var store = open_store(options), resumed: run.Resumed = Map()
   check_forgettable(options.forget, store.report, jobs)
-  var resumed: run.Resumed = Map()
-  is_complete = {
-    if options.forget.size > 0 { store.forget(options.forget) }
-    run.run_jobs(model, units, jobs, edit store, edit resumed)
-  } catch e {
-    fail Failure { exit_code: 3, message: "the report wasn't saved: {e.unquoted()}" }
-  }
-
+  is_complete = update_report(options.forget, model, units, jobs, edit store, edit resumed)
   if settings is some(chosen) {
-    has_all_rows = show.print(chosen, model, units, jobs, resumed, store.report) catch e {
-      fail Failure { exit_code: 3, message: "the rows are incomplete: {e}" }
-    }
-
+    has_all_rows = print_rows(chosen, model, units, jobs, resumed, store.report)
     return is_complete and has_all_rows
   }
 
-  io.with_stdout(add => add(store.report.summary())) catch e {
-    fail Failure { exit_code: 3, message: "the summary is incomplete: {e}" }
-  }
-
+  print_summary(store.report)
   is_complete
+}
+
+fn load_constants(model: Model, file: cli.File, jobs: [Job]) -> Map<Text, Unit> {
+  constants.load(model, file, jobs.map(job => job.unit_name)) catch refused {
+    fail cant_start("{file.text()}: {refused.reason}")
+  }
+}
+
+fn open_store(options: Options) -> Store {
+  Store.open(options.report.path(), options.save_every) catch e { fail cant_start(e.message) }
+}
+
+// Forgets these units and replays the streams. Returns whether every stream is complete.
+fn update_report(
+  to_forget: [Text],
+  model: Model,
+  units: Map<Text, Unit>,
+  jobs: [Job],
+  edit store: Store,
+  edit resumed: run.Resumed,
+) -> Bool {
+  {
+    if to_forget.size > 0 { store.forget(to_forget) }
+    run.run_jobs(model, units, jobs, edit store, edit resumed)
+  } catch e {
+    fail cant_write("the report wasn't saved: {e.unquoted()}")
+  }
+}
+
+// Returns whether every unit got its rows.
+fn print_rows(
+  settings: show.Settings,
+  model: Model,
+  units: Map<Text, Unit>,
+  jobs: [Job],
+  resumed: run.Resumed,
+  report: Report,
+) -> Bool {
+  show.print(settings, model, units, jobs, resumed, report) catch e {
+    fail cant_write("the rows are incomplete: {e}")
+  }
+}
+
+fn print_summary(report: Report) {
+  io.with_stdout(add => add(report.summary())) catch e {
+    fail cant_write("the summary is incomplete: {e}")
+  }
 }
 
 fn main() -> u8 {
