@@ -65,6 +65,7 @@ pub fn parse(contents: [u8], interval: Interval, max_missing: MaxMissing = 0) ->
     stream.bad_line = bad_line
   }
 
+  // Readings that are one interval apart are in order, so a late row's gap can be searched for.
   proof late_rows.regular_times_rise(stream.readings, interval)
   stream.end_at_false_gap(contents, rows.names)
   stream
